@@ -1,0 +1,80 @@
+// A phrase is one wordless remark: a line of pitches, and the time that it takes to play.
+
+pub const top_pitch = 24
+pub const note_count = 25
+pub const shortest_millis = 100
+pub const breath_millis = 4000
+
+// A smaller rise or fall than this is taken for an unsteady hand.
+const least_swing = 3
+
+// Semitones above the bottom of an instrument's range, which is two octaves wide.
+pub type Pitch = Int where 0 <= it <= top_pitch
+pub type Millis = Int where shortest_millis <= it <= breath_millis
+
+// The notes are evenly spaced, and the instrument slides from each to the next.
+pub data Phrase { notes: List<Pitch>, millis: Millis } where notes.size == note_count
+
+// Makes a phrase that slides through evenly spaced pitches.
+pub fn through(pitches: [Pitch], millis: Millis) -> Phrase {
+  require pitches.size >= 2
+
+  notes: List<Pitch> = List.filled_by(note_count, i => {
+    place = F64(i * (pitches.size - 1)) / F64(note_count - 1)
+    leg = place.floor().to_int_clamped(0, pitches.size - 2)
+    rise = F64(pitches[leg + 1] - pitches[leg])
+    nearest_pitch(F64(pitches[leg]) + rise * (place - F64(leg)))
+  })
+
+  Phrase { notes, millis }
+}
+
+pub fn nearest_pitch(pitch: F64) -> Pitch { pitch.round().to_int_clamped(0, top_pitch) }
+
+// The semitones from each note to the next.
+pub fn Phrase.intervals(self) -> List<Int> {
+  List.filled_by(note_count - 1, i => @notes[i + 1] - @notes[i])
+}
+
+pub spec fn same_intervals(a: Phrase, b: Phrase) -> Bool {
+  every i in 1..note_count { a.notes[i] - a.notes[i - 1] == b.notes[i] - b.notes[i - 1] }
+}
+
+// Moves the whole phrase up or down. If it wouldn't fit in the range, the whole phrase moves less
+// far, since clipping a single note would change its intervals.
+pub fn Phrase.transposed(self, semitones: Int) -> Phrase {
+  claim same_intervals(result, self) and result.millis == @millis
+
+  lowest = @notes.min() else panic("a phrase has notes")
+  highest = @notes.max() else panic("a phrase has notes")
+  shift = semitones.clamp(-lowest, top_pitch - highest)
+  Phrase { notes: @notes.map(note => Pitch(note + shift)), millis: @millis }
+}
+
+// The outline that a listener hears: each rise and fall in semitones, such as [7, -4, 9].
+pub fn Phrase.swings(self) -> List<Int> { swings_of(@intervals()) }
+
+fn swings_of(intervals: [Int]) -> List<Int> {
+  var swings = List<Int>()
+
+  // All three are measured from where the latest swing ended.
+  var pitch = 0, lowest = 0, highest = 0
+  for interval in intervals {
+    pitch += interval
+    lowest = min(lowest, pitch)
+    highest = max(highest, pitch)
+    if swings.last() is some(latest) and latest * pitch > 0 {
+      swings[swings.size - 1] += pitch
+    } else if pitch - lowest >= least_swing {
+      swings.push(pitch - lowest)
+    } else if highest - pitch >= least_swing {
+      swings.push(pitch - highest)
+    } else {
+      continue
+    }
+
+    (pitch, lowest, highest) = (0, 0, 0)
+  }
+
+  swings
+}

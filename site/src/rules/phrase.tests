@@ -1,0 +1,27 @@
+// Makes a phrase of any shape from a test's generated pitches.
+pub fn any_phrase(pitches: [Pitch], millis: Millis) -> Phrase {
+  through(if pitches.size < 2 { [12, 12] } else { pitches }, millis)
+}
+
+expect through([0, 24], 500).notes == List.filled_by(25, i => i)
+expect through([5, 12, 8, 17], 500).swings() == [7, -4, 9]
+
+test "an unsteady hand makes no swings of its own" {
+  expect through([10, 12, 10, 12, 10], 500).swings() == []
+  expect through([2, 10, 8, 16, 14], 500).swings() == [14]
+  expect through([10, 12, 4], 500).swings() == [-8]
+  expect through([2, 10, 7], 500).swings() == [8, -3]
+}
+
+test "a phrase moves as far as it's asked to, or as far as it fits" {
+  arch = through([4, 20, 8], 500)
+  expect arch.transposed(3) == through([7, 23, 11], 500)
+  expect arch.transposed(9) == through([8, 24, 12], 500)
+  expect arch.transposed(-9) == through([0, 16, 4], 500)
+}
+
+test "swings go up and down by turns" (pitches: List<Pitch>) {
+  swings = any_phrase(pitches, 500).swings()
+  expect swings.all(swing => 3 <= swing.abs() <= 24)
+  for i in 1..swings.size { expect swings[i - 1] * swings[i] < 0 }
+}
