@@ -1,0 +1,62 @@
+// How a phrase is heard. That depends on nothing but the phrase and the one that it answers.
+import ./phrase { Phrase, same_intervals }
+
+pub type Reading = question | protest | plea | joke | imitation
+
+// What a listener noticed about a phrase. The page shows it as the reason for the reading.
+pub table Feature | reading: Reading | reason: Str {
+  copies          | :imitation       | "it follows his rises and falls"
+  wiggles         | :joke            | "it's a quick wiggle"
+  wails           | :plea            | "it's a long, wavering wail"
+  rises           | :question        | "it ends on the way up"
+  snaps           | :protest         | "it's short and sharp"
+  lingers         | :plea            | "it's slow, and doesn't lift at the end"
+}
+
+const least_swings_in_a_wiggle = 4
+const longest_wiggle_millis = 2500
+const longest_snap_millis = 900
+
+pub fn feature_of(said: Phrase, answering: Phrase) -> Feature {
+  swings = said.swings()
+
+  // Tracing a line takes time, so a copy may be as slow as it likes, but a snap isn't a copy of a
+  // sigh.
+  if are_alike(swings, answering.swings()) and said.millis * 3 >= answering.millis {
+    return :copies
+  }
+
+  if swings.size >= least_swings_in_a_wiggle {
+    return if said.millis <= longest_wiggle_millis { :wiggles } else { :wails }
+  }
+
+  if swings.last() is some(last) and last > 0 { return :rises }
+  if said.millis <= longest_snap_millis { :snaps } else { :lingers }
+}
+
+fn are_alike(mine: [Int], his: [Int]) -> Bool {
+  if mine.size != his.size { return false }
+  for i, swing in mine {
+    if not is_near(swing, his[i]) { return false }
+  }
+
+  true
+}
+
+// Two swings are near if they go the same way, and neither is more than twice the other.
+fn is_near(a: Int, b: Int) -> Bool {
+  (a > 0) == (b > 0) and a.abs() <= 2 * b.abs() and b.abs() <= 2 * a.abs()
+}
+
+// The same curve is read the same way, however high or low either player puts it.
+pub proof fn only_shape_and_timing_count(a: Phrase, b: Phrase, before_a: Phrase, before_b: Phrase) {
+  require same_intervals(a, b) and a.millis == b.millis
+  require same_intervals(before_a, before_b) and before_a.millis == before_b.millis
+  claim feature_of(a, before_a) == feature_of(b, before_b)
+}
+
+// Someone who plays his phrase back exactly is never told that it was something else.
+pub proof fn a_true_copy_is_an_imitation(said: Phrase, answering: Phrase) {
+  require same_intervals(said, answering) and said.millis >= answering.millis
+  claim feature_of(said, answering).reading == :imitation
+}
