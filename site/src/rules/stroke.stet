@@ -1,0 +1,52 @@
+// Turns the line that someone draws into a phrase.
+import ./phrase { Phrase, breath_millis, nearest_pitch, note_count, shortest_millis, top_pitch }
+
+// Going up or down counts for a little of a line's length, so that a vertical line has a shape too.
+const weight_of_a_semitone = 0.001
+
+// `across` runs from 0 at the left of the stave to 1 at its right.
+pub data Dot { across: F64, pitch: F64 }
+
+pub type Stroke { pub readonly dots: List<Dot> } where dots.size >= 1
+
+pub fn Stroke.new(first: Dot) -> Stroke { Stroke { dots: [on_the_stave(first)] } }
+
+pub fn Stroke.add(edit self, dot: Dot) { @dots.push(on_the_stave(dot)) }
+
+pub fn Stroke.tip(self) -> Dot { @dots[@dots.size - 1] }
+
+fn on_the_stave(dot: Dot) -> Dot {
+  Dot { across: dot.across.clamp(0.0, 1.0), pitch: dot.pitch.clamp(0.0, F64(top_pitch)) }
+}
+
+// The notes are spaced along the line and not by the clock. So a phrase looks like what was drawn,
+// and a hand that hesitates changes only how long it is.
+pub fn Stroke.as_phrase(self, millis: F64) -> Phrase {
+  distances = @distances()
+  length = distances[distances.size - 1]
+  Phrase {
+    notes: List.filled_by(note_count, i => {
+      nearest_pitch(@pitch_at(length * F64(i) / F64(note_count - 1), distances))
+    }),
+    millis: millis.round().to_int_clamped(shortest_millis, breath_millis),
+  }
+}
+
+// How far along the line each dot is.
+fn Stroke.distances(self) -> List<F64> {
+  var distances: List<F64> = [0.0]
+  for i in 1..@dots.size {
+    (from, to) = (@dots[i - 1], @dots[i])
+    step = (to.across - from.across).abs() + (to.pitch - from.pitch).abs() * weight_of_a_semitone
+    distances.push(distances[i - 1] + step)
+  }
+
+  distances
+}
+
+fn Stroke.pitch_at(self, distance: F64, distances: [F64]) -> F64 {
+  next = distances.find_where(reached => reached >= distance) else return @tip().pitch
+  if next == 0 { return @dots[0].pitch }
+  share = (distance - distances[next - 1]) / (distances[next] - distances[next - 1])
+  @dots[next - 1].pitch + (@dots[next].pitch - @dots[next - 1].pitch) * share
+}
