@@ -13,16 +13,14 @@ pub table Feature | reading: Reading | reason: Str {
   lingers         | :plea            | "it's slow, and doesn't lift at the end"
 }
 
+const least_swings_in_a_winding_line = 3
 const least_swings_in_a_wiggle = 4
 const longest_wiggle_millis = 2500
 const longest_snap_millis = 900
 
 pub fn feature_of(said: Phrase, answering: Phrase) -> Feature {
   swings = said.swings()
-
-  // Tracing a line takes time, so a copy may be as slow as it likes, but a snap isn't a copy of a
-  // sigh.
-  if are_alike(swings, answering.swings()) and said.millis * 3 >= answering.millis {
+  if are_alike(swings, answering.swings()) and keeps_pace(swings.size, said, answering) {
     return :copies
   }
 
@@ -31,8 +29,17 @@ pub fn feature_of(said: Phrase, answering: Phrase) -> Feature {
   }
 
   if swings.last() is some(last) and last > 0 { return :rises }
-  if said.millis <= longest_snap_millis { :snaps } else { :lingers }
+  if is_quick(said) { :snaps } else { :lingers }
 }
+
+// A winding line takes time to trace, so its copy may be as slow as it likes. But a plain fall has
+// only its speed to go by, and a sigh mustn't be taken for a copy of a snap.
+fn keeps_pace(swing_count: Int, said: Phrase, answering: Phrase) -> Bool {
+  if swing_count >= least_swings_in_a_winding_line { return said.millis * 3 >= answering.millis }
+  is_quick(said) == is_quick(answering)
+}
+
+fn is_quick(said: Phrase) -> Bool { said.millis <= longest_snap_millis }
 
 fn are_alike(mine: [Int], his: [Int]) -> Bool {
   if mine.size != his.size { return false }
@@ -58,5 +65,6 @@ pub proof fn only_shape_and_timing_count(a: Phrase, b: Phrase, before_a: Phrase,
 // Someone who plays his phrase back exactly is never told that it was something else.
 pub proof fn a_true_copy_is_an_imitation(said: Phrase, answering: Phrase) {
   require same_intervals(said, answering) and said.millis >= answering.millis
+  require said.millis == answering.millis or answering.swings().size >= 3
   claim feature_of(said, answering).reading == :imitation
 }

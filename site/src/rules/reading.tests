@@ -37,3 +37,9 @@ test "a copy can't be far too small, too large, too quick or upside down" {
   expect hear([4, 12, 6, 16], 499) == :question
   expect hear([16, 8, 14, 4], 1500) == :plea
 }
+
+test "a slow fall in answer to a quick one is a plea, and not a copy" {
+  snap = through([20, 6], 800)
+  expect feature_of(through([20, 6], 1200), snap).reading == :plea
+  expect feature_of(through([20, 6], 300), snap).reading == :imitation
+}
