@@ -1,5 +1,5 @@
 // Makes a phrase of any shape from a test's generated pitches.
-pub fn any_phrase(pitches: [Pitch], millis: Millis) -> Phrase {
+fn any_phrase(pitches: [Pitch], millis: Millis) -> Phrase {
   through(if pitches.size < 2 { [12, 12] } else { pitches }, millis)
 }
 
