@@ -67,7 +67,7 @@ pub proof fn imitation_follows_his_mood(reading: Reading, feelings: Feelings) {
 pub table effect_of(strongest: Feeling, sense: Sense) -> Shift {
   _       | :mockery  => Shift { temper: 3, warmth: -1 }
   _       | :sympathy => Shift { hurt: -2, warmth: 2 }
-  :temper | :question => Shift { temper: -2, hurt: 1 }
+  :temper | :question => Shift { temper: -3, hurt: 1, warmth: 1 }
   :temper | :protest  => Shift { temper: 2 }
   :temper | :plea     => Shift { temper: -1, warmth: 1 }
   :temper | :joke     => Shift { temper: 2, hurt: 1 }

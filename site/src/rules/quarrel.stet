@@ -1,12 +1,15 @@
 // A quarrel, from the first complaint to its ending. Nothing in it is left to chance.
 import ./feelings { Feelings, Sense, Shift, effect_of, full, sense_of }
-import ./phrase { Phrase }
+import ./phrase { Phrase, same_intervals }
 import ./reading { Feature, feature_of }
 import ./repertoire
 import ./topics { Topic }
 
 // The clock strikes midnight after this many replies.
 pub const most_turns = 12
+
+// If nothing has stung by this reply, he takes the first one the wrong way.
+const dredging_turn = 4
 
 pub type Ending = duet | slam | sulk
 
@@ -15,23 +18,37 @@ pub data Remark { phrase: Phrase, cuts_in: Bool = false }
 
 pub data Hearing { feature: Feature, sense: Sense }
 
-// One remark of the trumpet's, and all that came of it.
+// One remark of the trumpet's, and all that came of it. `mends` is the earlier turn that it made
+// up for, and `recalls` is the one whose phrase he throws back as his reply.
 pub data Turn {
   remark: Remark,
   heard: Hearing,
   is_stale: Bool,
   before: Feelings,
   after: Feelings,
+  mends: Size?,
+  recalls: Size?,
   reply: Phrase,
 }
 
 pub type Quarrel {
   pub readonly topic: Topic,
   pub readonly turns: List<Turn> = [],
+  // The turns that he's still sore about, in the order that he'll bring them up.
+  pub readonly sores: List<Size> = [],
   pub readonly ending: Ending? = none,
 }
   // Every quarrel is over by midnight.
   claim @turns.size < most_turns or (@turns.size == most_turns and @ending is not none)
+  // He's only sore about things that were said, and he never plays a duet while he's sore.
+  claim every sore in @sores { sore < @turns.size }
+  claim if @ending == :duet { @sores.is_empty() }
+  // A phrase that he throws back is an earlier one of the trumpet's, with the same intervals.
+  claim every i, turn in @turns {
+    if turn.recalls is some(earlier) {
+      earlier < i and same_intervals(turn.reply, @turns[earlier].remark.phrase)
+    }
+  }
 
 pub fn Quarrel.new(topic: Topic) -> Quarrel { Quarrel { topic } }
 
@@ -70,27 +87,55 @@ pub fn Quarrel.say(edit self, remark: Remark) {
   claim every i in 0..turn { @turns[i] == (old @turns)[i] }
 
   if @ending is not none { return }
+  var turn = @take_in(remark)
+  if turn.mends is some(mended) { @sores.retain(sore => sore != mended) }
+  ending = ending_for(turn.after, @turns.size + 1, turn.stings() or not @sores.is_empty())
+  if ending is none and @sore_to_recall() is some(sore) {
+    turn.recalls = sore
+    turn.reply = @turns[sore].remark.phrase.transposed(repertoire.lift(turn.after.mood()))
+    @sores.retain(other => other != sore)
+    @sores.push(sore)
+  }
+
+  if turn.stings() { @sores.push(@turns.size) }
+  @turns.push(turn)
+  @ending = ending
+}
+
+// What the remark does to him, and what he'd answer if he had nothing to bring up.
+fn Quarrel.take_in(self, remark: Remark) -> Turn {
   heard = @hear(remark.phrase)
   before = @feelings()
   is_stale = @turns.last() is some(latest) and latest.heard.sense == heard.sense
-  after =
-    before.shifted(with_manners(effect_of(before.mood().feeling, heard.sense), remark, is_stale))
-  reply = repertoire.line_for(after.mood(), @turns.size)
-  @turns.push(Turn { remark, heard, is_stale, before, after, reply })
-  @ending = ending_for(after, @turns.size)
-}
+  mends = if heard.sense is :plea | :sympathy { @raised_sore() } else { none }
 
-// He minds being interrupted, and the same tone twice running moves him less.
-fn with_manners(effect: Shift, remark: Remark, is_stale: Bool) -> Shift {
-  var shift = effect
+  // He minds being interrupted, and the same tone twice running moves him less.
+  var shift = effect_of(before.mood().feeling, heard.sense)
   if remark.cuts_in { shift.temper += 1 }
   if is_stale and shift.warmth > 0 { shift.warmth /= 2 }
-  shift
+  if mends is not none { shift.warmth += 1 }
+
+  after = before.shifted(shift)
+  reply = repertoire.line_for(after.mood(), @turns.size)
+  Turn { remark, heard, is_stale, before, after, mends, recalls: none, reply }
 }
 
-fn ending_for(felt: Feelings, turn_count: Int) -> Ending? {
+// The sore subject that he has just thrown back, if any.
+pub fn Quarrel.raised_sore(self) -> Size? { (try @turns.last()).recalls }
+
+// He brings up a sore subject in every second reply.
+fn Quarrel.sore_to_recall(self) -> Size? {
+  number = @turns.size + 1
+  if number % 2 == 1 { return none }
+  if @sores.first() is some(sore) { return sore }
+  if number == dredging_turn and @turns.all(turn => turn.recalls is none) { 0 } else { none }
+}
+
+pub fn Turn.stings(self) -> Bool { effect_of(@before.mood().feeling, @heard.sense).stings() }
+
+fn ending_for(felt: Feelings, turn_count: Int, is_sore: Bool) -> Ending? {
   if felt.temper == full { return :slam }
   if felt.hurt == full { return :sulk }
-  if felt.warmth == full { return :duet }
+  if felt.warmth == full and not is_sore { return :duet }
   if turn_count == most_turns { :sulk } else { none }
 }

@@ -1,5 +1,7 @@
 import ./examples { example_of }
 import ./helpers { played }
+import ./phrase
+import ./reading { Reading }
 
 test "copying him is mockery while he's cross, and sympathy once he's glum" {
   mocked = played(:dishes, [:imitation])
@@ -8,7 +10,7 @@ test "copying him is mockery while he's cross, and sympathy once he's glum" {
 
   consoled = played(:dishes, [:question, :imitation])
   expect consoled.turns[1].heard.sense == :sympathy
-  expect consoled.feelings() == Feelings { temper: 2, hurt: 1, warmth: 2 }
+  expect consoled.feelings() == Feelings { temper: 1, hurt: 1, warmth: 3 }
 }
 
 test "he answers from the mood that the remark left him in" {
@@ -18,7 +20,7 @@ test "he answers from the mood that the remark left him in" {
 test "cutting in costs a point of temper" {
   var so_far = Quarrel(:dishes)
   so_far.say(Remark { phrase: example_of(:question, so_far), cuts_in: true })
-  expect so_far.feelings() == Feelings { temper: 3, hurt: 3 }
+  expect so_far.feelings() == Feelings { temper: 2, hurt: 3, warmth: 1 }
 }
 
 test "the same tone twice running warms him half as much" {
@@ -38,4 +40,57 @@ test "joking while he's hurt ends in a sulk" {
 test "a quarrel that's still going at midnight ends in a sulk" {
   dragged = played(:plunger, [:plea; 20])
   expect dragged.ending == :sulk and dragged.turns.size == 12
+}
+
+test "what stung comes back in every second reply, each sore subject in its turn" {
+  so_far = played(:dishes, [:protest, :question, :joke, :question, :question, :question])
+  expect so_far.turns.map(turn => turn.recalls) == [none, 0, none, 0, none, 2]
+  expect so_far.sores == [0, 2]
+}
+
+test "his mood moves a phrase that he throws back, and leaves its shape alone" {
+  so_far = played(:dishes, [:protest, :question])
+  expect so_far.turns[0].remark.phrase == phrase.through([22, 20, 6], 450)
+  expect so_far.his_phrase() == phrase.through([24, 22, 8], 450)
+  expect played(:solo, [:protest, :question]).his_phrase() == phrase.through([17, 15, 1], 450)
+}
+
+test "a plea or sympathy mends a sore subject, but only when he has just raised it" {
+  expect played(:solo, [:protest, :plea]).sores == [0]
+  expect played(:solo, [:protest, :plea, :question]).sores == [0]
+  mended = played(:solo, [:protest, :plea, each(Reading.plea, Reading.imitation)])
+  expect mended.sores == [] and mended.turns[2].mends == 0
+}
+
+test "copying a sore subject while he's cross makes a second one" {
+  expect played(:dishes, [:protest, :plea, :imitation]).sores == [0, 2]
+}
+
+test "if nothing has stung, he dredges up the first remark" {
+  expect played(:solo, [:imitation, :plea, :imitation, :joke]).raised_sore() == 0
+}
+
+test "however warm he is, the duet waits until the last sore subject is mended" {
+  warm: List<Reading> = [:imitation, :plea, :imitation, :joke, :question, :joke]
+  expect played(:solo, warm).feelings().warmth == 12 and played(:solo, warm).ending is none
+  expect played(:solo, warm + [Reading.plea]).ending == :duet
+}
+
+// The endings that can be reached in this many more replies.
+fn endings_within(so_far: Quarrel, replies: Int) -> List<Ending> {
+  if so_far.ending is some(ending) { return [ending] }
+  var found = List<Ending>()
+  if replies == 0 { return found }
+  for kind in Reading.all {
+    var next = so_far
+    next.say(Remark { phrase: example_of(kind, so_far) })
+    found += endings_within(next, replies - 1).filter(ending => not found.has(ending))
+    if found.size == Ending.all.size { break }
+  }
+
+  found
+}
+
+test "every topic can end in each of the three ways, well before midnight" {
+  for topic in Topic.all { expect endings_within(Quarrel(topic), 7).size == 3 }
 }

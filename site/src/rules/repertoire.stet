@@ -26,3 +26,12 @@ table line(mood: Mood, choice: Int) -> Phrase {
   :fond    | 1 => through([20, 13, 19, 11, 17, 10], 1400)
   :fond    | _ => through([17, 10, 19, 21, 13], 1600)
 }
+
+// How many semitones higher he plays a phrase of the trumpet's, when he throws it back.
+pub table lift(mood: Mood) -> Int {
+  :furious          => 5
+  :cross            => 2
+  :wounded          => -5
+  :glum             => -3
+  :thawing or :fond => -1
+}
