@@ -31,6 +31,22 @@ pub fn through(pitches: [Pitch], millis: Millis) -> Phrase {
 
 pub fn nearest_pitch(pitch: F64) -> Pitch { pitch.round().to_int_clamped(0, top_pitch) }
 
+// The pitch at a share of the way through, from 0 to 1. It rounds off the corners between notes, as
+// a player's lips would, with a cubic B-spline.
+pub fn Phrase.pitch_at(self, share: F64) -> F64 {
+  place = share.clamp(0.0, 1.0) * F64(note_count - 1)
+  index = place.floor().to_int_clamped(0, note_count - 1)
+  past = place - F64(index)
+  left = 1.0 - past
+  weighted = @note_near(index - 1) * left.powi(3)
+    + @note_near(index) * (4.0 - 6.0 * past.powi(2) + 3.0 * past.powi(3))
+    + @note_near(index + 1) * (4.0 - 6.0 * left.powi(2) + 3.0 * left.powi(3))
+    + @note_near(index + 2) * past.powi(3)
+  weighted / 6.0
+}
+
+fn Phrase.note_near(self, index: Int) -> F64 { F64(@notes[index.clamp(0, note_count - 1)]) }
+
 // The semitones from each note to the next.
 pub fn Phrase.intervals(self) -> List<Int> {
   List.filled_by(note_count - 1, i => @notes[i + 1] - @notes[i])

@@ -5,6 +5,7 @@ fn any_phrase(pitches: [Pitch], millis: Millis) -> Phrase {
 
 expect through([0, 24], 500).notes == List.filled_by(25, i => i)
 expect through([5, 12, 8, 17], 500).swings() == [7, -4, 9]
+expect through([0, 24], 500).pitch_at(0.4).is_near(9.6, 0.001)
 
 test "an unsteady hand makes no swings of its own" {
   expect through([10, 12, 10, 12, 10], 500).swings() == []

@@ -15,6 +15,14 @@ pub fn Stroke.add(edit self, dot: Dot) { @dots.push(on_the_stave(dot)) }
 
 pub fn Stroke.tip(self) -> Dot { @dots[@dots.size - 1] }
 
+// A stray click isn't a line, even if the hand slips a little.
+pub fn Stroke.is_a_line(self) -> Bool {
+  first = @dots[0]
+  @dots.any(
+    dot => (dot.across - first.across).abs() >= 0.02 or (dot.pitch - first.pitch).abs() >= 2.0
+  )
+}
+
 fn on_the_stave(dot: Dot) -> Dot {
   Dot { across: dot.across.clamp(0.0, 1.0), pitch: dot.pitch.clamp(0.0, F64(top_pitch)) }
 }

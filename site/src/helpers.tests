@@ -1,0 +1,43 @@
+import test_tabs { BrowserTab, css, open_tab, wait }
+
+pub const stave = css("#stave")
+
+pub fn open_quarrel(topic: Str) -> BrowserTab {
+  tab = open_tab("/")
+  tab.set_frame_rate(10)
+  tab.click(topic)
+  let_him_finish()
+  tab
+}
+
+pub fn let_him_finish() { wait(8s) }
+
+pub fn point_at_pitch(tab: BrowserTab, x: F64, pitch: Int) {
+  tab.point_at(stave, x, 260.0 - 10.0 * F64(pitch))
+}
+
+// Draws through evenly spaced pitches, and leaves the pointer down.
+pub fn sketch(tab: BrowserTab, pitches: [Int], time: Duration) {
+  for i, pitch in pitches {
+    point_at_pitch(tab, 200.0 + 600.0 * F64(i) / F64(pitches.size - 1), pitch)
+    if i == 0 { tab.pointer_down() }
+  }
+
+  wait(time)
+}
+
+pub fn draw(tab: BrowserTab, pitches: [Int], time: Duration) {
+  sketch(tab, pitches, time)
+  tab.pointer_up()
+  let_him_finish()
+}
+
+// Presses each of these ready-made replies in turn.
+pub fn reply(tab: BrowserTab, kinds: [Str]) {
+  for kind in kinds {
+    tab.click(kind)
+    let_him_finish()
+  }
+}
+
+pub fn verdict(tab: BrowserTab) -> Text { tab.texts(css(".verdict")).join("") }

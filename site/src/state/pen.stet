@@ -1,0 +1,46 @@
+// The line that's being drawn, from the press to the release.
+import ../rules/phrase { Phrase, breath_millis }
+import ../rules/quarrel { Remark }
+import ../rules/stroke { Dot, Stroke }
+import ./game
+
+pub data Sketch { pointer: Int, line: Stroke, began: F64, millis: F64 = 0.0 }
+
+pub var sketch: Sketch? = none
+
+// What he would hear if the pointer were lifted now. Lifting it says this very phrase, so the
+// reading can't differ from the one that was showing.
+pub live drawn: Phrase? = if @sketch is some(held) and held.line.is_a_line() {
+  held.line.as_phrase(held.millis)
+} else {
+  none
+}
+
+pub fn press(pointer: Int, dot: Dot, time: F64) {
+  if @sketch is not none or not game.can_reply { return }
+  @sketch = Sketch { pointer, line: Stroke(dot), began: time }
+}
+
+pub fn move(pointer: Int, dot: Dot) {
+  if edit @sketch is some(held) and held.pointer == pointer { held.line.add(dot) }
+}
+
+pub fn lift(pointer: Int) {
+  if @sketch?.pointer != pointer { return }
+  said = @drawn
+  drop()
+  if said is some(whole) { game.say(Remark { phrase: whole }) }
+}
+
+pub fn drop() { @sketch = none }
+
+// This times the line, and ends it when the trumpet runs out of breath.
+task breathe {
+  run while @sketch is not none
+
+  loop {
+    now = await Window.next_frame()
+    if edit @sketch is some(held) { held.millis = max(now - held.began, 0.0) }
+    if @sketch is some(held) and held.millis >= F64(breath_millis) { lift(held.pointer) }
+  }
+}

@@ -1,0 +1,44 @@
+.desk { display: grid; gap: 0.6rem }
+
+.verdict { align-content: center; min-height: 2rem; text-align: center; color: var(--muted-foreground) }
+
+.verdict strong {
+  display: inline-block;
+  margin-inline: 0.2rem;
+  padding: 0.1rem 0.7rem;
+  border-radius: 1rem;
+  background: var(--tone);
+  color: var(--ink);
+}
+
+.examples { display: grid; grid-template-columns: repeat(5, 1fr); gap: 0.5rem }
+
+button {
+  display: flex;
+  flex-wrap: wrap;
+  align-items: center;
+  justify-content: center;
+  gap: 0 0.5rem;
+  padding: 0.5rem 0.25rem;
+  border: 2px solid transparent;
+  border-radius: 12px;
+  background: var(--panel);
+  color: var(--tone);
+  transition: border-color 0.15s, opacity 0.15s;
+}
+
+button:hover, button.lit { border-color: var(--tone) }
+button span { display: grid; line-height: 1.25 }
+small { color: var(--muted-foreground) }
+
+@media (width < 1180px) {
+  button { flex-flow: column; justify-content: start; text-align: center }
+}
+
+@media (width < 720px) {
+  /* The verdict keeps room for two lines, so that the stave never moves under a finger. */
+  .verdict { height: 3rem; font-size: 0.85rem; line-height: 1.3 }
+  .examples { gap: 0.25rem; font-size: 0.8rem }
+  button { font-size: inherit }
+  small { font-size: 0.7rem }
+}

@@ -1,0 +1,61 @@
+// Where the player speaks for the trumpet, and is told how it came across.
+import ../rules/examples { example_of }
+import ../rules/quarrel { Hearing }
+import ../rules/reading { Reading }
+import ../state/game
+import ../state/pen
+import ./curve { Thumbnail }
+import ./stave { Stave }
+import ./words
+
+live forming: Hearing? = pen.drawn.map(said => game.so_far.hear(said))
+
+table recipe(kind: Reading) -> (Str, Str) {
+  :question  => ("Question", "end going up")
+  :protest   => ("Protest", "a quick fall")
+  :plea      => ("Plea", "a slow fall")
+  :joke      => ("Joke", "a quick wiggle")
+  :imitation => ("Imitation", "trace his line")
+}
+
+pub view Desk() {
+  <section class="desk" aria-label="Your reply">
+    <Verdict/>
+    <Stave/>
+    <div class="examples" role="group" aria-label="Ready-made replies">
+      for kind in Reading.all { <Example kind={kind}/> }
+    </div>
+  </section>
+}
+
+view Verdict() {
+  live heard = @forming else game.so_far.turns.last()?.heard
+
+  <p class="verdict" role="status">
+    if @heard is some(heard) {
+      <span>
+        if @forming is none { "He heard " } else { "So far " }
+      </span>
+      <strong data-tone={heard.sense.name}>{words.name_of(heard.sense)}</strong>
+      <span>" because {words.reason_for(heard)}."</span>
+    } else {
+      <span>"Draw the trumpet's reply on the stave, or pick a ready-made one below."</span>
+    }
+  </p>
+}
+
+view Example(kind: Reading) {
+  (title, how) = recipe(kind)
+
+  <button
+    class="plain"
+    class.lit={@forming?.feature.reading == kind}
+    data-tone={kind.name}
+    aria-label={title}
+    disabled={not game.can_reply}
+    on.click={if pen.sketch is none { game.say_example(kind) }}
+  >
+    <Thumbnail shape={example_of(kind, game.so_far)}/>
+    <span><b>{title}</b><small>{how}</small></span>
+  </button>
+}

@@ -1,0 +1,23 @@
+.menu { display: grid; gap: 0.7rem }
+h2 { font-size: 1.5rem; font-style: italic; text-align: center }
+.topics { display: grid; grid-template-columns: 1fr 1fr; gap: 0.7rem }
+
+button {
+  display: grid;
+  justify-content: stretch;
+  gap: 0.15rem;
+  padding: 0.8rem 1.1rem;
+  border-radius: 14px;
+  background: var(--paper);
+  color: var(--ink);
+  text-align: start;
+  transition: translate 0.15s, background 0.15s;
+}
+
+button:hover { translate: 0 -3px; background: #ffe7ab }
+b { display: flex; justify-content: space-between; font: bold 1.3rem var(--font-heading) }
+small { color: #8c3a22; font-weight: 600 }
+
+@media (width < 560px) {
+  .topics { grid-template-columns: 1fr }
+}

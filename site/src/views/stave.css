@@ -1,0 +1,31 @@
+.paper {
+  position: relative;
+  overflow: hidden;
+  border-radius: 14px;
+  background: var(--paper);
+  user-select: none;
+}
+
+svg {
+  display: block;
+  width: 100%;
+  height: clamp(170px, 25vh, 280px);
+  cursor: crosshair;
+  touch-action: none;
+}
+
+svg :global(*) { vector-effect: non-scaling-stroke }
+.rules { stroke: #d8c7a3; stroke-width: 1.5 }
+.his { color: #c9b48a; stroke-width: 12 }
+.his.thrown { color: #eaa08f }
+.ink { color: color-mix(in oklab, var(--tone, gray) 72%, black); stroke-width: 7 }
+
+.prompt {
+  position: absolute;
+  inset: auto 0.9rem 0.4rem;
+  color: #6b5836;
+  font: italic 1rem/1.2 var(--font-heading);
+  pointer-events: none;
+}
+
+.breath { position: absolute; bottom: 0; height: 6px; background: #b9852a }

@@ -1,0 +1,61 @@
+// The sheet of music paper that the player draws on.
+import ../rules/phrase { breath_millis, top_pitch }
+import ../rules/stroke { Dot }
+import ../state/game
+import ../state/pen { Sketch }
+import ./curve { Curve, Frame }
+
+const width = 1000.0
+const height = 280.0
+const paper = Frame { x: 0.0, y: 20.0, width, height: 240.0 }
+
+// His phrase is drawn to the same scale as the player's line, so that tracing it copies it.
+const his_place = Frame { ..paper, x: 200.0, width: 600.0 }
+
+fn dot_under(event: PointerEvent) -> Dot {
+  y = event.y * height / event.height
+  Dot {
+    across: event.x / event.width,
+    pitch: (1.0 - (y - paper.y) / paper.height) * F64(top_pitch),
+  }
+}
+
+pub view Stave() {
+  <div class="paper">
+    <svg
+      id="stave"
+      viewBox="0 0 {width} {height}"
+      preserveAspectRatio="none"
+      role="img"
+      aria-label="A stave to draw the trumpet's reply on"
+      on.pointerdown={
+        if event.button == 0 { pen.press(event.id, dot_under(event), event.time_stamp) }
+      }
+      on.pointermove={pen.move(event.id, dot_under(event))}
+      on.pointerup={pen.lift(event.id)}
+      on.pointercancel={pen.drop()}
+    >
+      <path class="rules" d="M0 60H1000M0 100H1000M0 140H1000M0 180H1000M0 220H1000"/>
+      <g class="his" class.thrown={game.so_far.raised_sore() is not none}>
+        <Curve shape={game.so_far.his_phrase()} frame={his_place}/>
+      </g>
+      if pen.sketch is some(sketch) { <Ink sketch={sketch}/> }
+    </svg>
+    if pen.sketch is some(sketch) {
+      <div class="breath" style.width="{100.0 - 100.0 * sketch.millis / F64(breath_millis)}%"></div>
+    } else {
+      <p class="prompt">"Your turn. Press and draw a line: higher up is a higher note."</p>
+    }
+  </div>
+}
+
+// The ink takes the color of whatever the line would be heard as.
+view Ink(sketch: Sketch) {
+  live sense = pen.drawn.map(said => game.so_far.hear(said).sense)
+
+  <polyline
+    class="curve ink"
+    data-tone={@sense?.name}
+    points={sketch.line.dots.map(dot => paper.point(dot.across, dot.pitch)).join(" ")}
+  />
+}
