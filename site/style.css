@@ -35,5 +35,12 @@ body { background: none }
 .masthead h1 { flex: 1; font-size: clamp(1.1rem, 3.5vw, 1.8rem); line-height: 1.1 }
 .masthead em { color: var(--brass); white-space: nowrap }
 
+main { display: grid; grid-template-columns: minmax(0, 1fr); gap: 0.9rem }
+.theater { display: grid; grid-template-columns: minmax(0, 1fr); align-content: start; gap: 0.6rem }
+
+@media (width >= 960px) {
+  main { grid-template-columns: minmax(0, 1fr) 20.5rem; min-height: 38rem }
+}
+
 .curve { fill: none; stroke: currentColor; stroke-linecap: round; stroke-linejoin: round }
 .thumbnail { flex: none; width: 56px; height: 30px; stroke-width: 2.5 }

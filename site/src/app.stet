@@ -2,16 +2,20 @@
 import ./state/game
 import ./state/pen
 import ./views/desk { Desk }
-import ./views/menu { Menu }
+import ./views/menu { Menu, Program }
+import ./views/notebook { Notebook }
 
 view Page() {
   <div class="house dark" on.keydown.escape={pen.drop()}>
     <Masthead/>
     <main>
-      match game.screen {
-        :choosing => <Menu/>
-        :quarreling => <Desk/>
-      }
+      <div class="theater">
+        match game.screen {
+          :choosing => <Menu/>
+          :quarreling => <Desk/>
+        }
+      </div>
+      if game.screen == :choosing { <Program/> } else { <Notebook so_far={game.so_far}/> }
     </main>
   </div>
 }

@@ -18,6 +18,11 @@ button:hover { translate: 0 -3px; background: #ffe7ab }
 b { display: flex; justify-content: space-between; font: bold 1.3rem var(--font-heading) }
 small { color: #8c3a22; font-weight: 600 }
 
+aside { padding: 1.3rem; border-radius: 14px; background: var(--panel) }
+aside h2 { font-size: 2rem; line-height: 1.1; text-align: start }
+aside h3 { margin-top: 1.5rem; color: var(--brass); font-size: 1.25rem }
+aside p { margin-top: 0.4rem }
+
 @media (width < 560px) {
   .topics { grid-template-columns: 1fr }
 }

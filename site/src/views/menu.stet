@@ -17,3 +17,18 @@ pub view Menu() {
     </div>
   </section>
 }
+
+pub view Program() {
+  <aside>
+    <h2>"A quarrel without words"</h2>
+    <p>"You're the trumpet. You share a flat with a trombone, and he's upset."</p>
+    <h3>"Draw what you say"</h3>
+    <p>
+      "The shape and speed of your line make it a question, a protest, a plea, a joke or an imitation."
+    </p>
+    <h3>"Mind your tone"</h3>
+    <p>"He remembers whatever stings, and he'll play it back at you, interval for interval."</p>
+    <h3>"You have until midnight"</h3>
+    <p>"It ends in a duet, a slammed door or a sulk."</p>
+  </aside>
+}

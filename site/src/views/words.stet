@@ -1,6 +1,7 @@
 // The words with which the page describes a quarrel.
-import ../rules/feelings { Sense }
-import ../rules/quarrel { Hearing }
+import ../rules/feelings { Feeling, Sense }
+import ../rules/phrase { Phrase }
+import ../rules/quarrel { Hearing, Turn }
 
 pub table name_of(sense: Sense) -> Str {
   :question => "A question"
@@ -17,4 +18,35 @@ pub fn reason_for(heard: Hearing) -> Text {
     :mockery => "{heard.feature.reason} while he's angry"
     else => heard.feature.reason
   }
+}
+
+pub table hint_for(strongest: Feeling) -> Str {
+  :temper => "He wants to be asked what's wrong. Copy him now, and it's mockery."
+  :hurt   => "He wants company, and no jokes. Copy him now, and it's sympathy."
+  :warmth => "He might even laugh. Copy him now, and it's sympathy."
+}
+
+// What a turn did to him, and anything about it that he took specially.
+pub fn consequences(turn: Turn) -> Text {
+  var parts = List<Text>()
+  for feeling in Feeling.all {
+    change = turn.after.level(feeling) - turn.before.level(feeling)
+    if change != 0 { parts.push("{feeling.name} {signed(change)}") }
+  }
+
+  if parts.is_empty() { parts.push("no change") }
+  if turn.remark.cuts_in { parts.push("you cut in") }
+  if turn.is_stale { parts.push("same tone again") }
+  if turn.mends is some(mended) { parts.push("mended no. {mended + 1}") }
+  parts.join(", ")
+}
+
+// A phrase's rises and falls, as in "+7 −4".
+pub fn outline(shape: Phrase) -> Text {
+  swings = shape.swings()
+  if swings.is_empty() { "level" } else { swings.map(signed).join(" ") }
+}
+
+fn signed(number: Int) -> Text {
+  if number < 0 { "−{-number}" } else { "+{number}" }
 }

@@ -1,0 +1,86 @@
+// What the trombone feels and remembers, and a record of what's been said.
+import ../rules/feelings { Feeling, Feelings, full }
+import ../rules/quarrel { Quarrel, Turn, most_turns }
+import ./curve { Thumbnail }
+import ./words
+
+pub view Notebook(so_far: Quarrel) {
+  <aside class="notebook">
+    <Temperament felt={so_far.feelings()}/>
+    <Sores so_far={so_far}/>
+    <Record turns={so_far.turns}/>
+  </aside>
+}
+
+table leads_to(feeling: Feeling) -> Str {
+  :temper => "slam"
+  :hurt   => "sulk"
+  :warmth => "duet"
+}
+
+view Temperament(felt: Feelings) {
+  live mood = felt.mood()
+
+  <section id="mood">
+    <h2>"Trombone is " <em data-tone={@mood.feeling.name}>{@mood.name}</em></h2>
+    <p class="hint">{words.hint_for(@mood.feeling)}</p>
+    for feeling in Feeling.all {
+      <div class="gauge" data-tone={feeling.name}>
+        <span>{feeling.name}</span>
+        <div
+          role="meter"
+          aria-label={feeling.name}
+          aria-valuemin="0"
+          aria-valuemax={full}
+          aria-valuenow={felt.level(feeling)}
+        >
+          <div style.width="{felt.level(feeling) * 100 / full}%"></div>
+        </div>
+        <small>{leads_to(feeling)}</small>
+      </div>
+    }
+  </section>
+}
+
+view Sores(so_far: Quarrel) {
+  <section id="sores">
+    <h3>"Sore subjects"</h3>
+    if so_far.sores.is_empty() {
+      <p>"None at the moment. But he forgets nothing."</p>
+    } else {
+      <ul>
+        for sore in so_far.sores.sorted() {
+          turn = so_far.turns.get(sore) else continue
+          <li data-tone={turn.heard.sense.name} class.raised={so_far.raised_sore() == sore}>
+            "no. {sore + 1}"
+            <Thumbnail shape={turn.remark.phrase}/>
+          </li>
+        }
+      </ul>
+      <p>
+        "No duet until these are mended. When he throws one back, answer with a plea or sympathy."
+      </p>
+    }
+  </section>
+}
+
+view Record(turns: List<Turn>) {
+  <section id="record">
+    <h3>"Your replies " <small>"{most_turns - turns.size} left before midnight"</small></h3>
+    if turns.is_empty() { <p>"You haven't made a sound yet."</p> }
+    <ol>
+      for i, turn in reverse turns key i {
+        <li data-tone={turn.heard.sense.name}>
+          <Thumbnail shape={turn.remark.phrase}/>
+          <div>
+            <b>"{i + 1}. {words.name_of(turn.heard.sense)}"</b>
+            <small>{words.consequences(turn)}</small>
+            if turn.recalls is some(sore) {
+              <i>"He threw back no. {sore + 1} ({words.outline(turn.reply)})"</i>
+            }
+          </div>
+        </li>
+      }
+    </ol>
+  </section>
+}

@@ -1,0 +1,40 @@
+import test_tabs { BrowserTab, css }
+import ../helpers { draw, open_quarrel, reply }
+
+with test_tabs
+
+fn gauges(tab: BrowserTab) -> Text {
+  levels = ["temper", "hurt", "warmth"].filter_map(name => {
+    tab.attribute(css("[role=meter][aria-label={name}]"), "aria-valuenow")
+  })
+
+  levels.join(" ")
+}
+
+test "the gauges and the record follow each reply" {
+  tab = open_quarrel("The Dishes")
+  expect tab.texts(css("#mood h2")) == ["Trombone is cross"] and gauges(tab) == "4 2 0"
+  expect tab.is_visible("You haven't made a sound yet.")
+  reply(tab, ["Question", "Imitation", "Imitation"])
+  expect tab.texts(css("#mood h2")) == ["Trombone is thawing"] and gauges(tab) == "1 0 4"
+  expect tab.texts(css("#record h3 small")) == ["9 left before midnight"]
+  expect tab.texts(css("#record b"))
+    == ["3. Imitation, as sympathy", "2. Imitation, as sympathy", "1. A question"]
+  expect tab.texts(css("#record li small")) == [
+    "hurt −1, warmth +1, same tone again",
+    "hurt −2, warmth +2",
+    "temper −3, hurt +1, warmth +1",
+  ]
+}
+
+test "a drawn protest becomes a sore subject, comes back with its intervals, and can be mended" {
+  tab = open_quarrel("The Solo")
+  draw(tab, [10, 21, 7], 400ms)
+  expect tab.texts(css("#sores li")) == ["no. 1"] and tab.count(css(".raised")) == 0
+  reply(tab, ["Question"])
+  expect tab.texts(css("#record i")) == ["He threw back no. 1 (+11 −14)"]
+  expect tab.texts(css(".raised")) == ["no. 1"]
+  draw(tab, [18, 6], 1500ms)
+  expect tab.count(css("#sores li")) == 0
+  expect tab.texts(css("#record li small"))[0] == "hurt −1, warmth +2, mended no. 1"
+}
