@@ -15,7 +15,7 @@ view Page() {
           :quarreling => <Desk/>
         }
       </div>
-      if game.screen == :choosing { <Program/> } else { <Notebook so_far={game.so_far}/> }
+      if game.screen == :choosing { <Program/> } else { <Notebook so_far={game.shown}/> }
     </main>
   </div>
 }

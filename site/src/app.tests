@@ -73,3 +73,22 @@ test "a ready-made reply is heard like a drawn one, and a new quarrel forgets it
   tab.click("The Solo")
   expect verdict(tab) == nothing_said
 }
+
+test "a line that's begun while he's playing cuts in, even if he finishes first" {
+  tab = open_quarrel("The Solo")
+  tab.click("Protest")
+  wait(1800ms)
+  expect tab.is_visible("He's still playing. You can cut in, but he won't like it.")
+  draw(tab, [6, 18], 3s)
+  reply(tab, ["Plea"])
+  expect tab.texts(css("#record li small")).map(line => line.contains("you cut in"))
+    == [false, true, false]
+}
+
+test "nothing more can be said until he has begun to answer" {
+  tab = open_quarrel("The Dishes")
+  tab.double_click("Plea")
+  expect tab.is_visible("Listen…") and tab.count(css("#record li")) == 0
+  draw(tab, [6, 18], 300ms)
+  expect tab.texts(css("#record b")) == ["1. A plea"]
+}

@@ -62,6 +62,13 @@ pub fn Quarrel.his_phrase(self) -> Phrase {
   latest.reply
 }
 
+// The quarrel as it stood after its first few replies.
+pub fn Quarrel.rewound(self, replies: Size) -> Quarrel {
+  var earlier = Quarrel(@topic)
+  for turn in @turns[..min(replies, @turns.size)] { earlier.say(turn.remark) }
+  earlier
+}
+
 // How he would take this phrase, if it were played now.
 pub fn Quarrel.hear(self, said: Phrase) -> Hearing {
   feature = feature_of(said, @his_phrase())

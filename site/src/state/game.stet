@@ -3,26 +3,47 @@ import ../rules/examples { example_of }
 import ../rules/quarrel { Quarrel, Remark }
 import ../rules/reading { Reading }
 import ../rules/topics { Topic }
+import ../show/scenes { scenes_of }
+import ./playback
 
 pub type Screen = choosing | quarreling
 
 pub var screen = Screen.choosing
 pub var so_far = Quarrel(:dishes)
 
-pub live can_reply = @screen == :quarreling and @so_far.ending is none
+// The quarrel as far as it has been performed, so that the page gives nothing away early.
+pub live shown = @so_far.rewound(@replies_shown)
+live replies_shown: Size = playback.scene?.replies else 0
+
+// How much of his latest phrase he has played, from 0 to 1.
+pub live his_share = if playback.scene?.event == :remark { 0.0 } else { playback.share_played }
+
+// The trumpet can cut in, but can't answer a phrase that he hasn't begun.
+pub live can_reply = @screen == :quarreling and @so_far.ending is none and @his_share > 0.0
+pub live would_cut_in = @his_share < 1.0
 
 pub fn begin(topic: Topic) {
   @so_far = Quarrel(topic)
   @screen = :quarreling
+  playback.perform(scenes_of(@so_far))
 }
 
 pub fn leave() {
+  playback.clear()
   @so_far = Quarrel(@so_far.topic)
   @screen = :choosing
 }
 
-pub fn say(remark: Remark) {
-  if @can_reply { @so_far.say(remark) }
+// A drawn line was heard as it was drawn, so only what follows it is performed.
+pub fn say_drawn(remark: Remark) { say(remark, scenes_to_skip: 1) }
+
+pub fn say_example(kind: Reading) {
+  say(Remark { phrase: example_of(kind, @so_far), cuts_in: @would_cut_in })
 }
 
-pub fn say_example(kind: Reading) { say(Remark { phrase: example_of(kind, @so_far) }) }
+fn say(remark: Remark, scenes_to_skip: Size = 0) {
+  if not @can_reply { return }
+  performed = scenes_of(@so_far).size
+  @so_far.say(remark)
+  playback.perform(scenes_of(@so_far)[performed + scenes_to_skip..])
+}

@@ -4,7 +4,7 @@ import ../rules/quarrel { Remark }
 import ../rules/stroke { Dot, Stroke }
 import ./game
 
-pub data Sketch { pointer: Int, line: Stroke, began: F64, millis: F64 = 0.0 }
+pub data Sketch { pointer: Int, line: Stroke, cuts_in: Bool, began: F64, millis: F64 = 0.0 }
 
 pub var sketch: Sketch? = none
 
@@ -18,7 +18,7 @@ pub live drawn: Phrase? = if @sketch is some(held) and held.line.is_a_line() {
 
 pub fn press(pointer: Int, dot: Dot, time: F64) {
   if @sketch is not none or not game.can_reply { return }
-  @sketch = Sketch { pointer, line: Stroke(dot), began: time }
+  @sketch = Sketch { pointer, line: Stroke(dot), cuts_in: game.would_cut_in, began: time }
 }
 
 pub fn move(pointer: Int, dot: Dot) {
@@ -26,10 +26,13 @@ pub fn move(pointer: Int, dot: Dot) {
 }
 
 pub fn lift(pointer: Int) {
-  if @sketch?.pointer != pointer { return }
-  said = @drawn
+  held = @sketch else return
+  if held.pointer != pointer { return }
+  if @drawn is some(said) {
+    game.say_drawn(Remark { phrase: said, cuts_in: held.cuts_in })
+  }
+
   drop()
-  if said is some(whole) { game.say(Remark { phrase: whole }) }
 }
 
 pub fn drop() { @sketch = none }

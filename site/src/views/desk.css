@@ -28,6 +28,7 @@ button {
 }
 
 button:hover, button.lit { border-color: var(--tone) }
+button[aria-disabled=true] { opacity: 0.5 }
 button span { display: grid; line-height: 1.25 }
 small { color: var(--muted-foreground) }
 

@@ -44,6 +44,7 @@ view Verdict() {
   </p>
 }
 
+// A button that waits is only `aria-disabled`, so that it keeps the keyboard's focus.
 view Example(kind: Reading) {
   (title, how) = recipe(kind)
 
@@ -52,7 +53,7 @@ view Example(kind: Reading) {
     class.lit={@forming?.feature.reading == kind}
     data-tone={kind.name}
     aria-label={title}
-    disabled={not game.can_reply}
+    aria-disabled={not game.can_reply}
     on.click={if pen.sketch is none { game.say_example(kind) }}
   >
     <Thumbnail shape={example_of(kind, game.so_far)}/>

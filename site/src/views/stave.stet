@@ -20,6 +20,19 @@ fn dot_under(event: PointerEvent) -> Dot {
   }
 }
 
+fn prompt() -> Text {
+  if not game.can_reply { return "Listen…" }
+  if game.would_cut_in {
+    return "He's still playing. You can cut in, but he won't like it."
+  }
+
+  if game.so_far.raised_sore() is some(sore) {
+    return "That was your own no. {sore + 1}, thrown back at you."
+  }
+
+  "Your turn. Press and draw a line: higher up is a higher note."
+}
+
 pub view Stave() {
   <div class="paper">
     <svg
@@ -36,15 +49,17 @@ pub view Stave() {
       on.pointercancel={pen.drop()}
     >
       <path class="rules" d="M0 60H1000M0 100H1000M0 140H1000M0 180H1000M0 220H1000"/>
-      <g class="his" class.thrown={game.so_far.raised_sore() is not none}>
-        <Curve shape={game.so_far.his_phrase()} frame={his_place}/>
-      </g>
+      if game.his_share > 0.0 {
+        <g class="his" class.thrown={game.so_far.raised_sore() is not none}>
+          <Curve shape={game.so_far.his_phrase()} frame={his_place} played={game.his_share}/>
+        </g>
+      }
       if pen.sketch is some(sketch) { <Ink sketch={sketch}/> }
     </svg>
     if pen.sketch is some(sketch) {
       <div class="breath" style.width="{100.0 - 100.0 * sketch.millis / F64(breath_millis)}%"></div>
     } else {
-      <p class="prompt">"Your turn. Press and draw a line: higher up is a higher note."</p>
+      <p class="prompt">{prompt()}</p>
     }
   </div>
 }

@@ -1,0 +1,63 @@
+// Cuts a quarrel into scenes, which are performed one after another.
+import ../rules/feelings { Mood, Sense }
+import ../rules/phrase { Phrase }
+import ../rules/quarrel { Quarrel }
+import ../rules/topics
+import ./part { Breath, Manner, Part, Player }
+
+pub type Event = complaint | remark | answer
+
+// `replies` is how many of the trumpet's replies he has taken in when the scene begins.
+pub data Scene { event: Event, replies: Size, parts: List<Part>, millis: Int }
+
+// He draws breath before he speaks, and the trumpet hardly does.
+const his_pause_millis = 550
+const trumpet_pause_millis = 60
+
+pub fn scenes_of(whole: Quarrel) -> List<Scene> {
+  first_mood = topics.first_feelings(whole.topic).mood()
+  var scenes: List<Scene> = [
+    solo(:complaint, 0, his_part(topics.grievance(whole.topic), first_mood)),
+  ]
+  for i, turn in whole.turns {
+    scenes.push(solo(:remark, i, trumpet_part(turn.remark.phrase, turn.heard.sense)))
+    scenes.push(solo(:answer, i + 1, his_part(turn.reply, turn.after.mood())))
+  }
+
+  scenes
+}
+
+fn solo(event: Event, replies: Size, only: Part) -> Scene {
+  Scene { event, replies, parts: [only], millis: only.end() }
+}
+
+fn his_part(shape: Phrase, mood: Mood) -> Part {
+  Part { player: :trombone, start: his_pause_millis, shape, manner: manner_in(mood) }
+}
+
+fn trumpet_part(shape: Phrase, sense: Sense) -> Part {
+  Part { player: :trumpet, start: trumpet_pause_millis, shape, manner: manner_for(sense) }
+}
+
+table manner_in(mood: Mood) -> Manner {
+  :furious => :roaring
+  :cross   => :snapping
+  :wounded => :sobbing
+  :glum    => :sighing
+  :thawing => :talking
+  :fond    => :laughing
+}
+
+table manner_for(sense: Sense) -> Manner {
+  :question         => :talking
+  :protest          => :snapping
+  :plea             => :sobbing
+  :sympathy         => :sighing
+  :joke or :mockery => :laughing
+}
+
+// What a player is playing at this time in the scene, if anything.
+pub fn Scene.breath_of(self, player: Player, millis: F64) -> Breath? {
+  sounding = try @parts.first_where(one => one.player == player and one.is_sounding(millis))
+  sounding.breath_at(sounding.share_played(millis))
+}

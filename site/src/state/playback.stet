@@ -1,0 +1,34 @@
+// Performs scenes in time.
+import ../show/scenes { Scene }
+
+// The last scene stays on the stage once it's over.
+pub var scene: Scene? = none
+pub var millis = 0.0
+
+pub live is_running = perform.running
+
+// How much of the phrase in this scene has been played, from 0 to 1.
+pub live share_played = if @scene is some(current) and current.parts.first() is some(first) {
+  first.share_played(@millis)
+} else {
+  0.0
+}
+
+pub action perform(queue: List<Scene>) {
+  restart if running
+
+  for next in queue {
+    @scene = next
+    @millis = 0.0
+    began = await Window.next_frame()
+    while @millis < F64(next.millis) {
+      now = await Window.next_frame()
+      @millis = min(now - began, F64(next.millis))
+    }
+  }
+}
+
+pub fn clear() {
+  perform.stop()
+  @scene = none
+}
