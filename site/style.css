@@ -14,6 +14,8 @@
 }
 
 body { background: none }
+h1, h2, h3, p { margin: 0 }
+h2, h3 { font-family: var(--font-heading) }
 
 /* Each way of being heard, and each feeling, has the same color wherever it appears. */
 [data-tone=question], [data-tone=hurt] { --tone: #7cc0ff }
@@ -25,9 +27,12 @@ body { background: none }
 
 .house {
   --muted-foreground: #bdb3c9;
-  max-width: 1280px;
+
+  /* A short window gets a narrower stage, so that the stave still fits below it. */
+  max-width: clamp(960px, 190vh - 190px, 1600px);
   margin-inline: auto;
   padding: 0 clamp(0.6rem, 2vw, 1.5rem) 1rem;
+  background: none;
   color: var(--paper);
 }
 

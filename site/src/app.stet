@@ -1,4 +1,5 @@
 // Two brass roommates have a quarrel, and the player draws the trumpet's side of it.
+import ./stage/stage { Stage }
 import ./state/game
 import ./state/pen
 import ./views/desk { Desk }
@@ -10,6 +11,7 @@ view Page() {
     <Masthead/>
     <main>
       <div class="theater">
+        <Stage/>
         match game.screen {
           :choosing => <Menu/>
           :quarreling => <Desk/>

@@ -1,6 +1,6 @@
 // The quarrel that's being played.
 import ../rules/examples { example_of }
-import ../rules/quarrel { Quarrel, Remark }
+import ../rules/quarrel { Hearing, Quarrel, Remark, Turn }
 import ../rules/reading { Reading }
 import ../rules/topics { Topic }
 import ../show/scenes { scenes_of }
@@ -15,8 +15,23 @@ pub var so_far = Quarrel(:dishes)
 pub live shown = @so_far.rewound(@replies_shown)
 live replies_shown: Size = playback.scene?.replies else 0
 
-// How much of his latest phrase he has played, from 0 to 1.
-pub live his_share = if playback.scene?.event == :remark { 0.0 } else { playback.share_played }
+// The trumpet's latest turn counts from when he begins to play it.
+live latest_turn: Turn? = if @is_remarking {
+  @so_far.turns.get(@replies_shown)
+} else {
+  @shown.turns.last()
+}
+
+live is_remarking = playback.scene?.event == :remark
+pub live latest_heard: Hearing? = @latest_turn?.heard
+
+// The trumpet's latest phrase, and how much of it he has played.
+pub live trumpet_line = @latest_turn.map(turn => {
+  (turn.remark.phrase, if @is_remarking { playback.share_played } else { 1.0 })
+})
+
+// How much of his latest phrase the trombone has played, from 0 to 1.
+pub live his_share = if @is_remarking { 0.0 } else { playback.share_played }
 
 // The trumpet can cut in, but can't answer a phrase that he hasn't begun.
 pub live can_reply = @screen == :quarreling and @so_far.ending is none and @his_share > 0.0

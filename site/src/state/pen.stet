@@ -1,7 +1,8 @@
 // The line that's being drawn, from the press to the release.
 import ../rules/phrase { Phrase, breath_millis }
-import ../rules/quarrel { Remark }
+import ../rules/quarrel { Hearing, Remark }
 import ../rules/stroke { Dot, Stroke }
+import ../show/part { Breath, improvised }
 import ./game
 
 pub data Sketch { pointer: Int, line: Stroke, cuts_in: Bool, began: F64, millis: F64 = 0.0 }
@@ -15,6 +16,9 @@ pub live drawn: Phrase? = if @sketch is some(held) and held.line.is_a_line() {
 } else {
   none
 }
+
+pub live forming: Hearing? = @drawn.map(said => game.so_far.hear(said))
+pub live breath: Breath? = @sketch.map(held => improvised(held.line.tip().pitch, held.millis))
 
 pub fn press(pointer: Int, dot: Dot, time: F64) {
   if @sketch is not none or not game.can_reply { return }

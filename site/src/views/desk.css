@@ -1,4 +1,4 @@
-.desk { display: grid; gap: 0.6rem }
+.desk { display: grid; gap: 0.6rem; container-type: inline-size }
 
 .verdict { align-content: center; min-height: 2rem; text-align: center; color: var(--muted-foreground) }
 
@@ -32,7 +32,7 @@ button[aria-disabled=true] { opacity: 0.5 }
 button span { display: grid; line-height: 1.25 }
 small { color: var(--muted-foreground) }
 
-@media (width < 1180px) {
+@container (width < 880px) {
   button { flex-flow: column; justify-content: start; text-align: center }
 }
 

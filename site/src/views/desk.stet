@@ -1,14 +1,11 @@
 // Where the player speaks for the trumpet, and is told how it came across.
 import ../rules/examples { example_of }
-import ../rules/quarrel { Hearing }
 import ../rules/reading { Reading }
 import ../state/game
 import ../state/pen
 import ./curve { Thumbnail }
 import ./stave { Stave }
 import ./words
-
-live forming: Hearing? = pen.drawn.map(said => game.so_far.hear(said))
 
 table recipe(kind: Reading) -> (Str, Str) {
   :question  => ("Question", "end going up")
@@ -29,12 +26,12 @@ pub view Desk() {
 }
 
 view Verdict() {
-  live heard = @forming else game.so_far.turns.last()?.heard
+  live heard = pen.forming else game.latest_heard
 
   <p class="verdict" role="status">
     if @heard is some(heard) {
       <span>
-        if @forming is none { "He heard " } else { "So far " }
+        if pen.forming is none { "He heard " } else { "So far " }
       </span>
       <strong data-tone={heard.sense.name}>{words.name_of(heard.sense)}</strong>
       <span>" because {words.reason_for(heard)}."</span>
@@ -50,7 +47,7 @@ view Example(kind: Reading) {
 
   <button
     class="plain"
-    class.lit={@forming?.feature.reading == kind}
+    class.lit={pen.forming?.feature.reading == kind}
     data-tone={kind.name}
     aria-label={title}
     aria-disabled={not game.can_reply}

@@ -1,12 +1,14 @@
-.menu { display: grid; gap: 0.7rem }
+.menu { padding-top: 0.4rem; display: grid; gap: 0.7rem }
 h2 { font-size: 1.5rem; font-style: italic; text-align: center }
 .topics { display: grid; grid-template-columns: 1fr 1fr; gap: 0.7rem }
 
 button {
   display: grid;
+  grid-template-rows: auto 1fr auto;
+  align-items: start;
   justify-content: stretch;
   gap: 0.15rem;
-  padding: 0.8rem 1.1rem;
+  padding: 1rem 1.2rem;
   border-radius: 14px;
   background: var(--paper);
   color: var(--ink);

@@ -66,11 +66,9 @@ pub view Stave() {
 
 // The ink takes the color of whatever the line would be heard as.
 view Ink(sketch: Sketch) {
-  live sense = pen.drawn.map(said => game.so_far.hear(said).sense)
-
   <polyline
     class="curve ink"
-    data-tone={@sense?.name}
+    data-tone={pen.forming?.sense.name}
     points={sketch.line.dots.map(dot => paper.point(dot.across, dot.pitch)).join(" ")}
   />
 }

@@ -1,0 +1,101 @@
+// The picture of the two roommates at home.
+import ../rules/feelings { Mood }
+import ../show/part { Breath, Player }
+import ../state/game
+import ../state/pen
+import ../state/playback
+import ../views/curve { Curve, Frame }
+import ./blocking { Pose }
+import ./cast { Trombone, Trumpet }
+import ./evidence { Evidence }
+import ./room { Door, Room, WallClock }
+
+live mood = game.shown.feelings().mood()
+live sense = (pen.forming else game.latest_heard)?.sense
+
+fn breath_of(player: Player) -> Breath? { (try playback.scene).breath_of(player, playback.millis) }
+
+pub view Stage() {
+  <svg
+    id="stage"
+    viewBox="0 0 960 380"
+    role="img"
+    aria-label="Trumpet and Trombone in their flat. Trombone looks {@mood.name}."
+  >
+    <Room/>
+    <WallClock replies={game.shown.turns.size}/>
+    <Door/>
+    <Evidence topic={game.shown.topic}/>
+    <Placed pose={blocking.trombone_pose(@mood)}>
+      <Trombone face={blocking.trombone_pose(@mood).face} breath={breath_of(:trombone)}/>
+      <Weather mood={@mood}/>
+    </Placed>
+    <Placed pose={blocking.trumpet_pose(@sense)}>
+      <Trumpet
+        face={blocking.trumpet_pose(@sense).face}
+        breath={pen.breath else breath_of(:trumpet)}
+      />
+    </Placed>
+    <Balloons/>
+  </svg>
+}
+
+view Placed(pose: Pose, children: view()) {
+  <g transform="translate({pose.x.to_fixed(1)} 350) scale({if pose.faces_left { -1 } else { 1 }} 1)">
+    children()
+  </g>
+}
+
+// His mood hangs in the air behind his head.
+view Weather(mood: Mood) {
+  <g transform="translate(-84 -186)">
+    match mood {
+      :furious => <path
+        class="drift"
+        d="M-22 6q-10-12 0-22t0-22M0 2q-10-12 0-22t0-22M22 6q-10-12 0-22t0-22"
+        fill="none"
+        stroke="#ff8468"
+        stroke-width="6"
+        stroke-linecap="round"
+      />
+      :wounded => {
+        <path class="rain" d="M-20-20v34M0-14v30M20-20v34"/>
+        <path d="M-28-18a13 13 0 0 1 0-26a20 20 0 0 1 38-6a17 17 0 1 1 14 32z" fill="#93a3b8"/>
+      }
+      :fond => <path class="drift" d="M0 4C-34-18-14-42 0-24C14-42 34-18 0 4" fill="#ff8c9c"/>
+      else => {}
+    }
+  </g>
+}
+
+// What each has last played stays over his head.
+view Balloons() {
+  if game.trumpet_line is some((shape, played)) {
+    <g
+      id="trumpet-balloon"
+      class="balloon"
+      data-tone={game.latest_heard?.sense.name}
+      transform="translate(196 26)"
+    >
+      <path d="M24 0H186q24 0 24 24V68q0 24-24 24H160l-14 34-10-34H24Q0 92 0 68V24Q0 0 24 0"/>
+      <Curve shape={shape} frame={in_a_balloon} played={played}/>
+    </g>
+  }
+  if game.his_share > 0.0 {
+    <g
+      id="trombone-balloon"
+      class="balloon"
+      class.thrown={game.shown.raised_sore() is not none}
+      transform="translate(526 14)"
+    >
+      <path d="M24 0H186q24 0 24 24V68q0 24-24 24H62l-2 32-22-32H24Q0 92 0 68V24Q0 0 24 0"/>
+      <Curve shape={game.shown.his_phrase()} frame={in_a_balloon} played={game.his_share}/>
+      if game.shown.raised_sore() is not none {
+        <text x="7" y="46">"“"</text>
+        <text x="180" y="100">"”"</text>
+      }
+    </g>
+  }
+}
+
+const in_a_balloon = Frame { x: 38.0, y: 12.0, width: 134.0, height: 68.0 }
