@@ -1,10 +1,14 @@
 // Two brass roommates have a quarrel, and the player draws the trumpet's side of it.
+import icons { Icon }
+import ./sound/speaker { Speaker, WebAudio }
 import ./stage/stage { Stage }
 import ./state/game
 import ./state/pen
 import ./views/desk { Desk }
 import ./views/menu { Menu, Program }
 import ./views/notebook { Notebook }
+
+with Speaker = WebAudio {}
 
 view Page() {
   <div class="house dark" on.keydown.escape={pen.drop()}>
@@ -33,5 +37,19 @@ view Masthead() {
     if game.screen != :choosing {
       <button class="ghost" on.click={leave()}>"New quarrel"</button>
     }
+    <SoundSwitch/>
   </header>
+}
+
+view SoundSwitch() {
+  var is_on = true
+
+  fn flip() {
+    @is_on = not @is_on
+    Speaker.set_muted(not @is_on)
+  }
+
+  <button class="ghost icon" aria-label="Sound" aria-pressed={@is_on} on.click={flip()}>
+    <Icon name={if @is_on { icons.volume_2 } else { icons.volume_x }}/>
+  </button>
 }

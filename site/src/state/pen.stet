@@ -3,6 +3,7 @@ import ../rules/phrase { Phrase, breath_millis }
 import ../rules/quarrel { Hearing, Remark }
 import ../rules/stroke { Dot, Stroke }
 import ../show/part { Breath, improvised }
+import ../sound/speaker { Speaker }
 import ./game
 
 pub data Sketch { pointer: Int, line: Stroke, cuts_in: Bool, began: F64, millis: F64 = 0.0 }
@@ -39,15 +40,27 @@ pub fn lift(pointer: Int) {
   drop()
 }
 
-pub fn drop() { @sketch = none }
+pub fn drop() {
+  @sketch = none
+  Speaker.release()
+}
 
-// This times the line, and ends it when the trumpet runs out of breath.
+// A button that's let go in another window may never be reported.
+task drop_on_leaving {
+  loop {
+    await Window.wait_for(["blur"])
+    drop()
+  }
+}
+
+// This times and sounds the line, and ends it when the trumpet runs out of breath.
 task breathe {
   run while @sketch is not none
 
   loop {
     now = await Window.next_frame()
     if edit @sketch is some(held) { held.millis = max(now - held.began, 0.0) }
+    if @breath is some(blown) { Speaker.hold(blown) }
     if @sketch is some(held) and held.millis >= F64(breath_millis) { lift(held.pointer) }
   }
 }

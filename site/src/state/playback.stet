@@ -1,5 +1,6 @@
 // Performs scenes in time.
 import ../show/scenes { Scene }
+import ../sound/speaker { Speaker }
 
 // The last scene stays on the stage once it's over.
 pub var scene: Scene? = none
@@ -17,10 +18,12 @@ pub live share_played = if @scene is some(current) and current.parts.first() is 
 pub action perform(queue: List<Scene>) {
   restart if running
 
+  Speaker.hush()
   for next in queue {
     @scene = next
     @millis = 0.0
     began = await Window.next_frame()
+    Speaker.play(next)
     while @millis < F64(next.millis) {
       now = await Window.next_frame()
       @millis = min(now - began, F64(next.millis))
@@ -30,5 +33,6 @@ pub action perform(queue: List<Scene>) {
 
 pub fn clear() {
   perform.stop()
+  Speaker.hush()
   @scene = none
 }

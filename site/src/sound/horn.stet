@@ -1,0 +1,61 @@
+// One sounding instrument, made of Web Audio nodes.
+import browser
+import ../rules/phrase { breath_millis }
+import ../show/part { Breath, Part, Player }
+import ./timbre { build_of, setting_for }
+
+const millis_between_settings = 8
+
+pub type Horn { lips: OscillatorNode, mute: BiquadFilterNode, air: GainNode }
+
+fn Horn.new(player: Player, output: AudioNode) -> Horn {
+  context = output.context
+  build = build_of(player)
+  lips = OscillatorNode(context, type: :sawtooth, frequency: build.bottom)
+  mute = BiquadFilterNode(context, type: :lowpass, q: 9, frequency: build.shut)
+  air = GainNode(context, gain: 0)
+  thin = BiquadFilterNode(context, type: :highpass, frequency: build.thinness)
+  side = StereoPannerNode(context, pan: build.pan)
+  lips.connect(mute).connect(thin).connect(air).connect(side).connect(output)
+  Horn { lips, mute, air }
+}
+
+// Plays a part of a scene that begins at `scene_time`, in the audio clock's seconds.
+pub fn play(whole: Part, scene_time: F64, output: AudioNode) {
+  steps = whole.shape.millis / millis_between_settings
+  settings = List.filled_by(steps + 1, i => {
+    setting_for(whole.player, whole.manner, whole.breath_at(F64(i) / F64(steps)))
+  })
+
+  start = scene_time + F64(whole.start) / 1000.0
+  seconds = F64(whole.shape.millis) / 1000.0
+  Horn { lips, mute, air } = Horn(whole.player, output)
+  lips.frequency.set_value_curve_at_time(settings.map(one => one.hertz), start, seconds)
+  mute.frequency.set_value_curve_at_time(settings.map(one => one.cutoff), start, seconds)
+  air.gain.set_value_curve_at_time(settings.map(one => one.gain), start, seconds)
+  lips.start(start)
+  lips.stop(start + seconds)
+}
+
+// Starts a trumpet that follows the pointer. It stops by itself if nobody lets go of it.
+pub fn raise_trumpet(output: AudioNode) -> Horn {
+  trumpet = Horn(:trumpet, output)
+  now = output.context.current_time
+  trumpet.lips.start(now)
+  trumpet.lips.stop(now + F64(breath_millis) / 1000.0 + 0.5)
+  trumpet
+}
+
+pub fn Horn.follow(self, breath: Breath) {
+  now = @air.context.current_time
+  setting = setting_for(:trumpet, :talking, breath)
+  @lips.frequency.set_target_at_time(setting.hertz, now, 0.015)
+  @mute.frequency.set_target_at_time(setting.cutoff, now, 0.015)
+  @air.gain.set_target_at_time(setting.gain, now, 0.015)
+}
+
+pub fn Horn.let_go(self) {
+  now = @air.context.current_time
+  @air.gain.set_target_at_time(0, now, 0.025)
+  @lips.stop(now + 0.2)
+}
