@@ -5,6 +5,7 @@
 :root {
   --font-heading: "Iowan Old Style", "Palatino Linotype", Palatino, Georgia, "Liberation Serif", serif;
   --font-size: 15px;
+  --muted-foreground: light-dark(#5b5268, #bdb3c9);
   --night: #1b1726;
   --panel: #2a2438;
   --paper: #fbf1d9;
@@ -26,8 +27,6 @@ h2, h3 { font-family: var(--font-heading) }
 [data-tone=mockery] { --tone: #ff8cc0 }
 
 .house {
-  --muted-foreground: #bdb3c9;
-
   /* A short window gets a narrower stage, so that the stave still fits below it. */
   max-width: clamp(960px, 190vh - 190px, 1600px);
   margin-inline: auto;
@@ -36,7 +35,10 @@ h2, h3 { font-family: var(--font-heading) }
   color: var(--paper);
 }
 
-.masthead { display: flex; align-items: center; gap: 0.25rem; min-height: 3.75rem }
+button:not(.plain, .primary) { background: #ffffff14; color: var(--paper) }
+button:not(.plain, .primary):hover { background: #ffffff29 }
+
+.masthead { display: flex; align-items: center; gap: 0.5rem; min-height: 3.75rem }
 .masthead h1 { flex: 1; font-size: clamp(1.1rem, 3.5vw, 1.8rem); line-height: 1.1 }
 .masthead em { color: var(--brass); white-space: nowrap }
 

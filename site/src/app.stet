@@ -4,6 +4,7 @@ import ./sound/speaker { Speaker, WebAudio }
 import ./stage/stage { Stage }
 import ./state/game
 import ./state/pen
+import ./views/curtain { Curtain }
 import ./views/desk { Desk }
 import ./views/menu { Menu, Program }
 import ./views/notebook { Notebook }
@@ -18,7 +19,11 @@ view Page() {
         <Stage/>
         match game.screen {
           :choosing => <Menu/>
-          :quarreling => <Desk/>
+          :quarreling => if game.ending is some(ending) {
+            <Curtain ending={ending}/>
+          } else {
+            <Desk/>
+          }
         }
       </div>
       if game.screen == :choosing { <Program/> } else { <Notebook so_far={game.shown}/> }

@@ -1,6 +1,6 @@
 // How an instrument performs a phrase. The sound and the picture both follow this.
 import math { tau }
-import ../rules/phrase { Phrase }
+import ../rules/phrase { Millis, Phrase, Pitch, through }
 
 pub type Player = trumpet | trombone
 
@@ -25,6 +25,10 @@ pub data Breath { pitch: F64, loudness: F64, openness: F64 }
 const attack_millis = 30.0
 const release_millis = 60.0
 const vibrato_hertz = 5.5
+
+pub fn held_note(player: Player, start: Int, pitch: Pitch, millis: Millis) -> Part {
+  Part { player, start, shape: through([pitch, pitch], millis), manner: :singing }
+}
 
 pub fn Part.end(self) -> Int { @start + @shape.millis }
 

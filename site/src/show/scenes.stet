@@ -1,14 +1,22 @@
 // Cuts a quarrel into scenes, which are performed one after another.
 import ../rules/feelings { Mood, Sense }
 import ../rules/phrase { Phrase }
-import ../rules/quarrel { Quarrel }
+import ../rules/quarrel { Ending, Quarrel, Turn }
 import ../rules/topics
+import ./duet
+import ./finale { Thud }
 import ./part { Breath, Manner, Part, Player }
 
-pub type Event = complaint | remark | answer
+pub type Event = complaint | remark | answer | ending(Ending)
 
 // `replies` is how many of the trumpet's replies he has taken in when the scene begins.
-pub data Scene { event: Event, replies: Size, parts: List<Part>, millis: Int }
+pub data Scene {
+  event: Event,
+  replies: Size,
+  parts: List<Part>,
+  thuds: List<Thud> = [],
+  millis: Int,
+}
 
 // He draws breath before he speaks, and the trumpet hardly does.
 const his_pause_millis = 550
@@ -24,7 +32,20 @@ pub fn scenes_of(whole: Quarrel) -> List<Scene> {
     scenes.push(solo(:answer, i + 1, his_part(turn.reply, turn.after.mood())))
   }
 
+  if whole.ending is some(ending) { scenes.push(last_scene(ending, whole.turns)) }
   scenes
+}
+
+fn last_scene(ending: Ending, turns: [Turn]) -> Scene {
+  parts: List<Part> = match ending {
+    :duet => duet.compose(turns, 2 * his_pause_millis)
+    :slam => [finale.afterthought()]
+    :sulk => finale.sulking()
+  }
+
+  thuds: List<Thud> = if ending == :slam { finale.storming_out() } else { [] }
+  millis = parts.map(one => one.end()).max() else panic("every ending has a part")
+  Scene { event: :ending(ending), replies: turns.size, parts, thuds, millis }
 }
 
 fn solo(event: Event, replies: Size, only: Part) -> Scene {

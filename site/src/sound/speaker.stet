@@ -1,6 +1,7 @@
 // The page's loudspeaker. It's a port, so that a test can listen in.
 import browser
 import random
+import ../show/finale { Thud }
 import ../show/part { Breath }
 import ../show/scenes { Scene }
 import ./horn { Horn }
@@ -30,6 +31,7 @@ pub WebAudio is Speaker {
     ready = switch_on() else return
     now = ready.context.current_time
     for one in scene.parts { horn.play(one, now, ready.scene_level) }
+    for one in scene.thuds { bang(one, now, ready.scene_level) }
   }
 
   fn hush(self) {
@@ -87,6 +89,15 @@ fn fader_into(output: AudioNode) -> GainNode {
   fader = GainNode(output.context)
   fader.connect(output)
   fader
+}
+
+// A thud is a burst of dull noise. A heavier one is louder, brighter and longer.
+fn bang(thud: Thud, scene_time: F64, output: AudioNode) {
+  context = output.context
+  burst = AudioBufferSourceNode(context, buffer: dying_noise(context, 0.8 * thud.weight))
+  wood = BiquadFilterNode(context, type: :lowpass, q: 4, frequency: 150.0 + 500.0 * thud.weight)
+  burst.connect(wood).connect(GainNode(context, gain: 4.0 * thud.weight)).connect(output)
+  burst.start(scene_time + F64(thud.start) / 1000.0)
 }
 
 // Noise that dies away is what a small room does to a click.

@@ -62,11 +62,14 @@ pub view WallClock(replies: Size) {
   </g>
 }
 
-pub view Door() {
+pub view Door(opening: F64) {
   <g transform="translate(822 84)" stroke="#2a1c1a" stroke-width="3" stroke-linejoin="round">
     <rect x="-8" y="-8" width="124" height="235" fill="#e8d9b8"/>
-    <rect width="108" height="227" fill="#8a4a35"/>
-    <path d="M18 20H90V96H18zM18 140H90V208H18z" fill="#783e2d" stroke="#5d3024"/>
-    <circle cx="14" cy="118" r="6" fill="#f2b843"/>
+    <rect width="108" height="227" fill="#120f1c"/>
+    <g transform="translate({88.0 * opening} 0) scale({1.0 - opening * 88.0 / 108.0} 1)">
+      <rect width="108" height="227" fill="#8a4a35"/>
+      <path d="M18 20H90V96H18zM18 140H90V208H18z" fill="#783e2d" stroke="#5d3024"/>
+      <circle cx="14" cy="118" r="6" fill="#f2b843"/>
+    </g>
   </g>
 }

@@ -1,5 +1,6 @@
 // The picture of the two roommates at home.
 import ../rules/feelings { Mood }
+import ../show/finale { door_slams }
 import ../show/part { Breath, Player }
 import ../state/game
 import ../state/pen
@@ -16,33 +17,72 @@ live sense = (pen.forming else game.latest_heard)?.sense
 fn breath_of(player: Player) -> Breath? { (try playback.scene).breath_of(player, playback.millis) }
 
 pub view Stage() {
+  live trombone = blocking.trombone_pose(@mood, game.ending, playback.millis)
+  live trumpet = blocking.trumpet_pose(@sense, game.ending, playback.millis)
+  live has_slammed = game.ending == :slam and playback.millis >= F64(door_slams)
+
   <svg
     id="stage"
     viewBox="0 0 960 380"
+    class.shaken={@has_slammed}
     role="img"
-    aria-label="Trumpet and Trombone in their flat. Trombone looks {@mood.name}."
+    aria-label={description()}
   >
     <Room/>
     <WallClock replies={game.shown.turns.size}/>
-    <Door/>
+    <Door
+      opening={if game.ending == :slam { blocking.door_opening(playback.millis) } else { 0.0 }}
+    />
     <Evidence topic={game.shown.topic}/>
-    <Placed pose={blocking.trombone_pose(@mood)}>
-      <Trombone face={blocking.trombone_pose(@mood).face} breath={breath_of(:trombone)}/>
-      <Weather mood={@mood}/>
+    if game.ending == :duet { <Limelight/> }
+    if game.ending == :sulk {
+      <rect class="lighting" width="960" height="380" fill="#0a0f33a8"/>
+    }
+    <Placed pose={@trombone}>
+      <Trombone face={@trombone.face} breath={breath_of(:trombone)}/>
+      <Weather mood={if game.ending == :sulk { :wounded } else { @mood }}/>
     </Placed>
-    <Placed pose={blocking.trumpet_pose(@sense)}>
-      <Trumpet
-        face={blocking.trumpet_pose(@sense).face}
-        breath={pen.breath else breath_of(:trumpet)}
-      />
+    <Placed pose={@trumpet}>
+      <Trumpet face={@trumpet.face} breath={pen.breath else breath_of(:trumpet)}/>
     </Placed>
-    <Balloons/>
+    if game.ending is none { <Balloons/> }
+    if @has_slammed {
+      <text class="slam" transform="translate(560 210) rotate(-9)">"SLAM!"</text>
+    }
   </svg>
 }
 
+fn description() -> Text {
+  match game.ending {
+    none => "Trumpet and Trombone in their flat. Trombone looks {@mood.name}."
+    some(:duet) => "Trumpet and Trombone dance as they play."
+    some(:slam) => "Trombone storms out, and Trumpet is left alone."
+    some(:sulk) => "Trombone turns his back, under a small rain cloud."
+  }
+}
+
 view Placed(pose: Pose, children: view()) {
-  <g transform="translate({pose.x.to_fixed(1)} 350) scale({if pose.faces_left { -1 } else { 1 }} 1)">
+  live facing = if pose.faces_left { -1 } else { 1 }
+
+  <g transform="translate({pose.x} {350.0 - pose.lift}) scale({@facing} 1)" opacity={pose.opacity}>
     children()
+  </g>
+}
+
+view Limelight() {
+  <g class="lighting">
+    <rect width="960" height="380" fill="#3a0f3380"/>
+    <path d="M370 0H530L790 350A340 28 0 0 1 110 350z" fill="#ffd98a59"/>
+    for i in 0..7 {
+      <text
+        class="note"
+        x={290 + i * 52}
+        y={130 - i % 3 * 22}
+        style.animation-delay="{i * -1100}ms"
+      >
+        if i % 2 == 0 { "♪" } else { "♫" }
+      </text>
+    }
   </g>
 }
 

@@ -1,6 +1,6 @@
 // The quarrel that's being played.
 import ../rules/examples { example_of }
-import ../rules/quarrel { Hearing, Quarrel, Remark, Turn }
+import ../rules/quarrel { Ending, Hearing, Quarrel, Remark, Turn }
 import ../rules/reading { Reading }
 import ../rules/topics { Topic }
 import ../show/scenes { scenes_of }
@@ -14,6 +14,9 @@ pub var so_far = Quarrel(:dishes)
 // The quarrel as far as it has been performed, so that the page gives nothing away early.
 pub live shown = @so_far.rewound(@replies_shown)
 live replies_shown: Size = playback.scene?.replies else 0
+
+// This is none until the last scene begins.
+pub live ending: Ending? = if playback.scene?.event is some(:ending(how)) { how } else { none }
 
 // The trumpet's latest turn counts from when he begins to play it.
 live latest_turn: Turn? = if @is_remarking {
@@ -31,7 +34,7 @@ pub live trumpet_line = @latest_turn.map(turn => {
 })
 
 // How much of his latest phrase the trombone has played, from 0 to 1.
-pub live his_share = if @is_remarking { 0.0 } else { playback.share_played }
+pub live his_share = if @is_remarking or @ending is not none { 0.0 } else { playback.share_played }
 
 // The trumpet can cut in, but can't answer a phrase that he hasn't begun.
 pub live can_reply = @screen == :quarreling and @so_far.ending is none and @his_share > 0.0

@@ -14,6 +14,8 @@ h2 em, li { color: var(--tone) }
 h3 { display: flex; align-items: baseline; justify-content: space-between; font-size: 1.1rem }
 p, small { color: var(--muted-foreground); font: 0.87rem/1.35 var(--font-sans) }
 
+.over .hint { display: none }
+
 .gauge { display: grid; grid-template-columns: 3.5rem 1fr 2rem; align-items: center; gap: 0.5rem }
 .gauge span { font-size: 0.92rem; text-transform: capitalize }
 [role=meter] { overflow: hidden; border-radius: 6px; background: var(--night) }

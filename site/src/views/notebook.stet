@@ -5,7 +5,7 @@ import ./curve { Thumbnail }
 import ./words
 
 pub view Notebook(so_far: Quarrel) {
-  <aside class="notebook">
+  <aside class="notebook" class.over={so_far.ending is not none}>
     <Temperament felt={so_far.feelings()}/>
     <Sores so_far={so_far}/>
     <Record turns={so_far.turns}/>
@@ -57,7 +57,7 @@ view Sores(so_far: Quarrel) {
           </li>
         }
       </ul>
-      <p>
+      <p class="hint">
         "No duet until these are mended. When he throws one back, answer with a plea or sympathy."
       </p>
     }

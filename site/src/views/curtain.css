@@ -1,0 +1,17 @@
+.curtain {
+  display: grid;
+  align-content: center;
+  gap: 1.5rem;
+  min-height: 19rem;
+  padding: 1.5rem;
+  border-radius: 14px;
+  outline: 3px double #f2b84366;
+  outline-offset: -12px;
+  background: var(--panel);
+  text-align: center;
+}
+
+small { color: var(--muted-foreground); letter-spacing: 0.1em; text-transform: uppercase }
+h2 { color: var(--brass); font-size: clamp(2.2rem, 6vw, 3.4rem); font-style: italic }
+p { font: 1.2rem/1.4 var(--font-heading) }
+.row { justify-content: center }

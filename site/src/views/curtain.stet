@@ -1,0 +1,26 @@
+// What takes the stave's place once the quarrel is over.
+import ../rules/feelings { full }
+import ../rules/quarrel { Ending }
+import ../state/game
+
+table summary(ending: Ending, is_heartbroken: Bool) -> (Str, Str) {
+  :duet | _     => ("A duet", "They've made up, and the tune is made of what you said to each other.")
+  :slam | _     => ("A slammed door", "His temper boiled over. He's staying with the tuba tonight.")
+  :sulk | true  => ("A sulk", "That hurt too much. He'll be facing the wall until further notice.")
+  :sulk | false => ("A sulk", "Midnight came with nothing settled. He says that it's fine.")
+}
+
+pub view Curtain(ending: Ending) {
+  (title, story) = summary(ending, game.so_far.feelings().hurt == full)
+
+  <section class="curtain">
+    <div role="status">
+      <small>"After {game.so_far.turns.size.with_noun("reply", "replies")}, it ends in"</small>
+      <h2>{title}</h2>
+      <p>{story}</p>
+    </div>
+    <div class="row">
+      <button on.click={game.begin(game.so_far.topic)}>"Try it again"</button>
+    </div>
+  </section>
+}
