@@ -1,0 +1,124 @@
+// Puts a quarrel into words. The same quarrel always gets the same ones.
+import ../rules/feelings { Sense }
+import ../rules/phrase { Phrase, note_count }
+import ../rules/quarrel { Ending, Quarrel }
+import ../rules/topics { Topic }
+import ../show/part { Player }
+import ./trombone_lines
+import ./trumpet_lines { Register }
+
+// `direction` says how it's delivered, and `gist` is the part of it that can be quoted later. The
+// last subtitle describes the ending, and has no speaker.
+pub data Subtitle { speaker: Player?, direction: Text, text: Text, gist: Text }
+
+// There's one subtitle for each of the quarrel's scenes, in the same order.
+pub fn subtitles_of(whole: Quarrel) -> List<Subtitle> {
+  complaint = trombone_lines.complaint(whole.topic)
+  direction = topics.first_feelings(whole.topic).mood().name
+  var script: List<Subtitle> = [
+    Subtitle { speaker: :trombone, direction, text: complaint, gist: complaint },
+  ]
+  for i, turn in whole.turns {
+    script.push(remark(whole, i, script[2 * i].gist))
+    if turn.recalls is some(sore) {
+      script.push(throwback(whole, i, sore, script[2 * sore + 1].gist))
+    } else {
+      script.push(answer(whole, i))
+    }
+  }
+
+  if whole.ending is some(ending) {
+    script.push(Subtitle { speaker: none, direction: "", text: closing(ending), gist: "" })
+  }
+
+  script
+}
+
+fn remark(whole: Quarrel, index: Size, his_gist: Str) -> Subtitle {
+  turn = whole.turns[index]
+  sense = turn.heard.sense
+  times_before = whole.turns[..index].count(earlier => earlier.heard.sense == sense)
+  line = in_rotation(lines_for(sense, whole.topic), times_before)
+  is_echo = turn.heard.feature == :copies
+  opener = if turn.remark.cuts_in {
+    "No, let me speak."
+  } else {
+    trumpet_lines.opener(sense, register_of(turn.remark.phrase))
+  }
+
+  Subtitle {
+    speaker: :trumpet,
+    direction: direction_for(sense),
+    text: sentences([opener, if is_echo { quoted(his_gist) } else { "" }, line]),
+    gist: if is_echo { his_gist } else { line },
+  }
+}
+
+fn answer(whole: Quarrel, index: Size) -> Subtitle {
+  turn = whole.turns[index]
+  direction = turn.after.mood().name
+  if whole.ending is some(ending) and index == whole.turns.size - 1 {
+    text = trombone_lines.last_word(ending, whole.topic)
+    return Subtitle { speaker: :trombone, direction, text, gist: text }
+  }
+
+  strongest = turn.after.mood().feeling
+  times_before = whole.turns[..index].count(
+    earlier => earlier.recalls is none and earlier.after.mood().feeling == strongest
+  )
+  gist = in_rotation(trombone_lines.thoughts(whole.topic, strongest), times_before)
+  reaction = if turn.mends is not none {
+    "All right. That's forgiven."
+  } else {
+    trombone_lines.reaction(turn.before.mood().feeling, turn.heard.sense)
+  }
+
+  Subtitle { speaker: :trombone, direction, text: sentences([reaction, gist]), gist }
+}
+
+fn throwback(whole: Quarrel, index: Size, sore: Size, gist: Str) -> Subtitle {
+  mood = whole.turns[index].after.mood()
+  times_before = whole.turns[..index].count(earlier => earlier.recalls is not none)
+  reproaches = trombone_lines.reproaches(mood.feeling, whole.turns[sore].heard.feature == :copies)
+  Subtitle {
+    speaker: :trombone,
+    direction: "throwing back no. {sore + 1}",
+    text: sentences([quoted(gist), in_rotation(reproaches, times_before)]),
+    gist,
+  }
+}
+
+table lines_for(sense: Sense, topic: Topic) -> List<Text> {
+  :question | _ => trumpet_lines.questions(topic)
+  :protest  | _ => trumpet_lines.protests(topic)
+  :plea     | _ => trumpet_lines.pleas(topic)
+  :joke     | _ => trumpet_lines.jokes(topic)
+  :sympathy | _ => trumpet_lines.comforts
+  :mockery  | _ => trumpet_lines.jeers
+}
+
+table direction_for(sense: Sense) -> Str {
+  :question => "asking"
+  :protest  => "protesting"
+  :plea     => "pleading"
+  :joke     => "joking"
+  :sympathy => "in sympathy"
+  :mockery  => "mocking"
+}
+
+table closing(ending: Ending) -> Str {
+  :duet => "[They play. The neighbors bang on the wall, in time.]"
+  :slam => "[Footsteps. A door, fortissimo.]"
+  :sulk => "[It is not fine.]"
+}
+
+fn register_of(said: Phrase) -> Register {
+  average = said.notes.sum(note => Int(note)) / note_count
+  if average <= 9 { :low } else if average >= 15 { :high } else { :middle }
+}
+
+fn in_rotation(lines: [Text], times_before: Size) -> Text { lines[times_before % lines.size] }
+
+fn quoted(gist: Str) -> Text { "“{gist}”" }
+
+fn sentences(parts: List<Text>) -> Text { parts.filter(one => not one.is_empty()).join(" ") }

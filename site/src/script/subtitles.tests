@@ -1,0 +1,42 @@
+import ../rules/helpers { played }
+import ../rules/phrase { through }
+import ../rules/quarrel { Remark }
+import ../rules/reading { Reading }
+import ../show/scenes { scenes_of }
+
+test "a whole quarrel reads as a conversation, with quotations where phrases came back" {
+  script = subtitles_of(played(:dishes, [:protest, :joke, :plea, :imitation, :protest]))
+  expect script.map(line => line.text) == [
+    "Would you care to explain the sink?",
+    "Oh, come ON. They're SOAKING!",
+    "Don't you blare at me. I ate my cereal out of a cymbal.",
+    "You always said this place needed more culture.",
+    "“They're SOAKING!” Your words. Your EXACT notes.",
+    "I'll wash every one. Even the whisk.",
+    "All right. That's forgiven. Something in that pan waved at me.",
+    "“Something in that pan waved at me.” That's you. That's how you sound.",
+    "“You always said this place needed more culture.” I'm having that engraved.",
+    "Oh, come ON. One of those forks is yours!",
+    "I'm going to Tuba's. He owns a SPONGE.",
+    "[Footsteps. A door, fortissimo.]",
+  ]
+}
+
+test "how a line was drawn changes how its subtitle begins" {
+  low = through([9, 1], 1500)
+  var mumbled = Quarrel(:solo), blurted = Quarrel(:solo)
+  mumbled.say(Remark { phrase: low })
+  blurted.say(Remark { phrase: low, cuts_in: true })
+  expect subtitles_of(mumbled)[1].text == "Look. I should have been there."
+  expect subtitles_of(blurted)[1].text == "No, let me speak. I should have been there."
+}
+
+test "every scene has a subtitle, for whoever is playing" (topic: Topic, kinds: List<Reading>) {
+  whole = played(topic, kinds)
+  script = subtitles_of(whole)
+  expect script.size == scenes_of(whole).size
+  for i, scene in scenes_of(whole) {
+    if scene.event is not :ending(_) { expect script[i].speaker == scene.parts[0].player }
+    expect not script[i].text.is_blank() and not script[i].text.contains("““")
+  }
+}
