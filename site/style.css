@@ -44,6 +44,7 @@ button:not(.plain, .primary):hover { background: #ffffff29 }
 
 main { display: grid; grid-template-columns: minmax(0, 1fr); gap: 0.9rem }
 .theater { display: grid; grid-template-columns: minmax(0, 1fr); align-content: start; gap: 0.6rem }
+.theater:focus { outline: none }
 
 @media (width >= 960px) {
   main { grid-template-columns: minmax(0, 1fr) 20.5rem; min-height: 38rem }

@@ -4,6 +4,7 @@ import ./sound/speaker { Speaker, WebAudio }
 import ./stage/stage { Stage }
 import ./state/game
 import ./state/pen
+import ./views/cinema { Cinema }
 import ./views/curtain { Curtain }
 import ./views/desk { Desk }
 import ./views/menu { Menu, Program }
@@ -15,10 +16,11 @@ view Page() {
   <div class="house dark" on.keydown.escape={pen.drop()}>
     <Masthead/>
     <main>
-      <div class="theater">
+      <div class="theater" tabindex="-1">
         <Stage/>
         match game.screen {
           :choosing => <Menu/>
+          :replaying => <Cinema/>
           :quarreling => if game.ending is some(ending) {
             <Curtain ending={ending}/>
           } else {

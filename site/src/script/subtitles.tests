@@ -36,6 +36,7 @@ test "every scene has a subtitle, for whoever is playing" (topic: Topic, kinds: 
   script = subtitles_of(whole)
   expect script.size == scenes_of(whole).size
   for i, scene in scenes_of(whole) {
+    expect scene.position() == i
     if scene.event is not :ending(_) { expect script[i].speaker == scene.parts[0].player }
     expect not script[i].text.is_blank() and not script[i].text.contains("““")
   }

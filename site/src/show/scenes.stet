@@ -77,6 +77,11 @@ table manner_for(sense: Sense) -> Manner {
   :joke or :mockery => :laughing
 }
 
+// Where it comes among its quarrel's scenes, counting from 0.
+pub fn Scene.position(self) -> Int {
+  2 * @replies + (if @event is :complaint | :answer { 0 } else { 1 })
+}
+
 // What a player is playing at this time in the scene, if anything.
 pub fn Scene.breath_of(self, player: Player, millis: F64) -> Breath? {
   sounding = try @parts.first_where(one => one.player == player and one.is_sounding(millis))

@@ -6,7 +6,7 @@ import ../rules/topics { Topic }
 import ../show/scenes { scenes_of }
 import ./playback
 
-pub type Screen = choosing | quarreling
+pub type Screen = choosing | quarreling | replaying
 
 pub var screen = Screen.choosing
 pub var so_far = Quarrel(:dishes)
@@ -47,9 +47,16 @@ pub fn begin(topic: Topic) {
 }
 
 pub fn leave() {
-  playback.clear()
+  playback.rest_on(none)
   @so_far = Quarrel(@so_far.topic)
   @screen = :choosing
+}
+
+pub fn watch() { @screen = :replaying }
+
+pub fn show_ending() {
+  playback.rest_on(scenes_of(@so_far).last())
+  @screen = :quarreling
 }
 
 // A drawn line was heard as it was drawn, so only what follows it is performed.

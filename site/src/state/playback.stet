@@ -31,8 +31,12 @@ pub action perform(queue: List<Scene>) {
   }
 }
 
-pub fn clear() {
+// Stops performing, and leaves the stage as it is at the end of this scene, or bare.
+pub fn rest_on(last: Scene?) {
   perform.stop()
   Speaker.hush()
-  @scene = none
+  @scene = last
+  @millis = F64(last?.millis else 0)
 }
+
+pub fn pause() { rest_on(@scene) }

@@ -1,7 +1,10 @@
 // What takes the stave's place once the quarrel is over.
+import icons { Icon }
 import ../rules/feelings { full }
 import ../rules/quarrel { Ending }
 import ../state/game
+import ../state/replay
+import ./cinema { Script }
 
 table summary(ending: Ending, is_heartbroken: Bool) -> (Str, Str) {
   :duet | _     => ("A duet", "They've made up, and the tune is made of what you said to each other.")
@@ -11,6 +14,8 @@ table summary(ending: Ending, is_heartbroken: Bool) -> (Str, Str) {
 }
 
 pub view Curtain(ending: Ending) {
+  var is_reading = false
+
   (title, story) = summary(ending, game.so_far.feelings().hurt == full)
 
   <section class="curtain">
@@ -20,7 +25,13 @@ pub view Curtain(ending: Ending) {
       <p>{story}</p>
     </div>
     <div class="row">
+      <button class="primary" on.click={replay.play_from(0)}>
+        <Icon name={icons.captions}/>
+        "Replay with subtitles"
+      </button>
+      <button on.click={@is_reading = true}>"Read the script"</button>
       <button on.click={game.begin(game.so_far.topic)}>"Try it again"</button>
     </div>
   </section>
+  if @is_reading { <Script on.close={@is_reading = false}/> }
 }

@@ -29,6 +29,8 @@ pub view Program() {
     <h3>"Mind your tone"</h3>
     <p>"He remembers whatever stings, and he'll play it back at you, interval for interval."</p>
     <h3>"You have until midnight"</h3>
-    <p>"It ends in a duet, a slammed door or a sulk."</p>
+    <p>
+      "It ends in a duet, a slammed door or a sulk. Then watch it again with subtitles, and find out what you said."
+    </p>
   </aside>
 }

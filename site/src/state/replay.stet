@@ -1,0 +1,26 @@
+// Performs a finished quarrel again, with subtitles.
+import ../script/subtitles { Subtitle, subtitles_of }
+import ../show/scenes { Scene, scenes_of }
+import ./game
+import ./playback
+
+pub live script: List<Subtitle> = subtitles_of(game.so_far)
+pub live position: Int = playback.scene.map(scene => scene.position()) else 0
+
+pub fn play_from(wanted: Int) {
+  var queue = scenes_of(game.so_far)
+  for i, line in @script { queue[i].millis = time_to_read(queue[i], line) }
+  game.watch()
+  playback.perform(queue[wanted.clamp(0, queue.size - 1)..])
+}
+
+fn time_to_read(scene: Scene, line: Subtitle) -> Int {
+  max(scene.millis + 400, 1000 + 45 * line.text.char_count())
+}
+
+task return_to_the_ending {
+  run while game.screen == :replaying
+
+  await until game.ending is not none and not playback.is_running
+  game.show_ending()
+}
