@@ -1,11 +1,12 @@
 // Two brass roommates have a quarrel, and the player draws the trumpet's side of it.
 import icons { Icon }
+import widgets/toasts
 import ./sound/speaker { Speaker, WebAudio }
 import ./stage/stage { Stage }
 import ./state/game
 import ./state/pen
 import ./views/cinema { Cinema }
-import ./views/curtain { Curtain }
+import ./views/curtain { Curtain, Invitation }
 import ./views/desk { Desk }
 import ./views/menu { Menu, Program }
 import ./views/notebook { Notebook }
@@ -20,6 +21,7 @@ view Page() {
         <Stage/>
         match game.screen {
           :choosing => <Menu/>
+          :invited => <Invitation/>
           :replaying => <Cinema/>
           :quarreling => if game.ending is some(ending) {
             <Curtain ending={ending}/>
@@ -28,8 +30,9 @@ view Page() {
           }
         }
       </div>
-      if game.screen == :choosing { <Program/> } else { <Notebook so_far={game.shown}/> }
+      if game.screen is :choosing | :invited { <Program/> } else { <Notebook so_far={game.shown}/> }
     </main>
+    <toasts.ToastList/>
   </div>
 }
 

@@ -6,7 +6,7 @@ import ../rules/topics { Topic }
 import ../show/scenes { scenes_of }
 import ./playback
 
-pub type Screen = choosing | quarreling | replaying
+pub type Screen = choosing | quarreling | invited | replaying
 
 pub var screen = Screen.choosing
 pub var so_far = Quarrel(:dishes)
@@ -50,6 +50,12 @@ pub fn leave() {
   playback.rest_on(none)
   @so_far = Quarrel(@so_far.topic)
   @screen = :choosing
+}
+
+pub fn invite_to(finished: Quarrel) {
+  playback.rest_on(none)
+  @so_far = finished
+  @screen = :invited
 }
 
 pub fn watch() { @screen = :replaying }

@@ -4,6 +4,7 @@ import ../rules/feelings { full }
 import ../rules/quarrel { Ending }
 import ../state/game
 import ../state/replay
+import ../state/sharing
 import ./cinema { Script }
 
 table summary(ending: Ending, is_heartbroken: Bool) -> (Str, Str) {
@@ -30,8 +31,26 @@ pub view Curtain(ending: Ending) {
         "Replay with subtitles"
       </button>
       <button on.click={@is_reading = true}>"Read the script"</button>
+      <button on.click={sharing.copy_link()}>"Copy a link"</button>
       <button on.click={game.begin(game.so_far.topic)}>"Try it again"</button>
     </div>
   </section>
   if @is_reading { <Script on.close={@is_reading = false}/> }
+}
+
+// What someone sees first when they open a link. It doesn't give the ending away.
+pub view Invitation() {
+  <section class="curtain">
+    <div>
+      <small>"Someone has sent you a quarrel"</small>
+      <h2>{game.so_far.topic.title}</h2>
+      <p>{game.so_far.topic.premise}</p>
+    </div>
+    <div class="row">
+      <button class="primary" on.click={replay.play_from(0)}>
+        <Icon name={icons.captions}/>
+        "Watch with subtitles"
+      </button>
+    </div>
+  </section>
 }
