@@ -38,6 +38,8 @@ h2, h3 { font-family: var(--font-heading) }
 button:not(.plain, .primary) { background: #ffffff14; color: var(--paper) }
 button:not(.plain, .primary):hover { background: #ffffff29 }
 
+dialog, .toast { background: var(--panel) }
+
 .masthead { display: flex; align-items: center; gap: 0.5rem; min-height: 3.75rem }
 .masthead h1 { flex: 1; font-size: clamp(1.1rem, 3.5vw, 1.8rem); line-height: 1.1 }
 .masthead em { color: var(--brass); white-space: nowrap }
@@ -47,7 +49,7 @@ main { display: grid; grid-template-columns: minmax(0, 1fr); gap: 0.9rem }
 .theater:focus { outline: none }
 
 @media (width >= 960px) {
-  main { grid-template-columns: minmax(0, 1fr) 20.5rem; min-height: 38rem }
+  main { grid-template-columns: minmax(0, 1fr) 20.5rem; min-height: 35rem }
 }
 
 .curve { fill: none; stroke: currentColor; stroke-linecap: round; stroke-linejoin: round }

@@ -42,7 +42,7 @@ view Masthead() {
     game.leave()
   }
 
-  <header class="masthead">
+  <header id="top" class="masthead">
     <h1>"Trumpet and Trombone " <em>"Make Up"</em></h1>
     if game.screen != :choosing {
       <button class="ghost" on.click={leave()}>"New quarrel"</button>

@@ -1,4 +1,4 @@
-import test_tabs { css, wait }
+import test_tabs { css, open_tab, wait }
 import ./helpers { draw, open_quarrel, reply, sketch, stave, verdict }
 
 with test_tabs
@@ -91,4 +91,23 @@ test "nothing more can be said until he has begun to answer" {
   expect tab.is_visible("Listen…") and tab.count(css("#record li")) == 0
   draw(tab, [6, 18], 300ms)
   expect tab.texts(css("#record b")) == ["1. A plea"]
+}
+
+test "on a phone the page fits, the stage is in view, and the stave holds still" {
+  tab = open_tab("/")
+  tab.set_frame_rate(10)
+  tab.resize(360, 560)
+  expect not tab.overflows_horizontally(css("html"))
+  reply(tab, ["The Saxophone"])
+  expect tab.bounding_box(css("#stage")).y >= 0.0
+  place = tab.bounding_box(stave)
+  sketch(tab, [16, 6, 20, 9], 1s)
+  expect tab.is_visible("Imitation, as mockery") and tab.bounding_box(stave) == place
+  expect not tab.overflows_horizontally(css("html, .examples button"))
+}
+
+test "clicking about at random breaks nothing" {
+  set_time_limit(120s)
+  tab = open_quarrel("The Plunger")
+  tab.run_random_steps(40)
 }

@@ -11,7 +11,7 @@
   color: var(--ink);
 }
 
-.examples { display: grid; grid-template-columns: repeat(5, 1fr); gap: 0.5rem }
+.examples { display: grid; grid-template-columns: repeat(5, minmax(0, 1fr)); gap: 0.5rem }
 
 button {
   display: flex;
@@ -39,7 +39,7 @@ small { color: var(--muted-foreground) }
 @media (width < 720px) {
   /* The verdict keeps room for two lines, so that the stave never moves under a finger. */
   .verdict { height: 3rem; font-size: 0.85rem; line-height: 1.3 }
-  .examples { gap: 0.25rem; font-size: 0.8rem }
-  button { font-size: inherit }
+  .examples { gap: 0.25rem; font-size: min(0.8rem, 3.3vw) }
+  button { padding-inline: 0; font-size: inherit }
   small { font-size: 0.7rem }
 }

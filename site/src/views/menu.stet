@@ -3,12 +3,18 @@ import ../rules/topics { Topic }
 import ../state/game
 import ./curve { Thumbnail }
 
+// On a phone the last topics are a scroll away, and the stage has to come back into view.
+fn choose(topic: Topic) {
+  game.begin(topic)
+  Window.scroll_into_view("top")
+}
+
 pub view Menu() {
   <section class="menu">
     <h2>"What is it this time?"</h2>
     <div class="topics">
       for topic in Topic.all {
-        <button class="plain" aria-label={topic.title} on.click={game.begin(topic)}>
+        <button class="plain" aria-label={topic.title} on.click={choose(topic)}>
           <b>{topic.title}<Thumbnail shape={topics.grievance(topic)}/></b>
           <span>{topic.premise}</span>
           <small>"He starts out {topics.first_feelings(topic).mood().name}."</small>

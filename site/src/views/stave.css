@@ -16,15 +16,15 @@ svg {
 
 svg :global(*) { vector-effect: non-scaling-stroke }
 .rules { stroke: #d8c7a3; stroke-width: 1.5 }
-.his { color: #c9b48a; stroke-width: 12 }
-.his.thrown { color: #eaa08f }
-.ink { color: color-mix(in oklab, var(--tone, gray) 72%, black); stroke-width: 7 }
+.his { color: #6b583647; stroke-width: 12 }
+.his.thrown { color: #d9482f61 }
+.ink { color: color-mix(in oklab, var(--tone, gray) 78%, #3d1500); stroke-width: 7 }
 
 .prompt {
   position: absolute;
   inset: auto 0.9rem 0.4rem;
   color: #6b5836;
-  font: italic 1rem/1.2 var(--font-heading);
+  font: italic clamp(0.8rem, 2.5vw, 1rem)/1.2 var(--font-heading);
   pointer-events: none;
 }
 

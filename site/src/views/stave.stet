@@ -30,7 +30,7 @@ fn prompt() -> Text {
     return "That was your own no. {sore + 1}, thrown back at you."
   }
 
-  "Your turn. Press and draw a line: higher up is a higher note."
+  "Your turn. Draw a line: higher up is a higher note."
 }
 
 pub view Stave() {
