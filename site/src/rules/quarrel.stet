@@ -71,6 +71,12 @@ pub fn Quarrel.rewound(self, replies: Size) -> Quarrel {
 
 // How he would take this phrase, if it were played now.
 pub fn Quarrel.hear(self, said: Phrase) -> Hearing {
+  spec felt = @feelings()
+  spec is_angry = felt.temper >= felt.hurt and felt.temper >= felt.warmth
+  claim if result.feature.reading == :imitation {
+    result.sense == (if is_angry { Sense.mockery } else { Sense.sympathy })
+  }
+
   feature = feature_of(said, @his_phrase())
   Hearing { feature, sense: sense_of(feature.reading, @feelings().mood()) }
 }
@@ -83,15 +89,26 @@ pub proof fn same_curve_same_context(one: Quarrel, other: Quarrel, said: Phrase)
 }
 
 pub fn Quarrel.say(edit self, remark: Remark) {
-  spec turn = old @turns.size
+  spec next = old @turns.size
   claim if old @ending is not none { identical(self, old self) }
   claim if old @ending is none {
-    @turns.size == turn + 1
-      and @turns[turn].remark == remark
-      and @turns[turn].heard == (old self).hear(remark.phrase)
+    @turns.size == next + 1
+      and @turns[next].remark == remark
+      and @turns[next].heard == (old self).hear(remark.phrase)
   }
 
-  claim every i in 0..turn { @turns[i] == (old @turns)[i] }
+  claim every i in 0..next { @turns[i] == (old @turns)[i] }
+
+  // He doesn't forget. What stings becomes a sore subject, and stays one until it's mended.
+  claim if old @ending is none and @turns[next].stings() { @sores.has(next) }
+  claim every sore in old @sores { @sores.has(sore) or @turns[next].mends == sore }
+
+  // Someone who waits their turn, and pleads or sympathizes, never makes things worse.
+  claim if old @ending is none
+      and not remark.cuts_in
+      and @turns[next].heard.sense is :plea | :sympathy {
+    is_no_worse(@feelings(), (old self).feelings())
+  }
 
   if @ending is not none { return }
   var turn = @take_in(remark)
@@ -107,6 +124,10 @@ pub fn Quarrel.say(edit self, remark: Remark) {
   if turn.stings() { @sores.push(@turns.size) }
   @turns.push(turn)
   @ending = ending
+}
+
+spec fn is_no_worse(now: Feelings, before: Feelings) -> Bool {
+  now.temper <= before.temper and now.hurt <= before.hurt and now.warmth >= before.warmth
 }
 
 // What the remark does to him, and what he'd answer if he had nothing to bring up.

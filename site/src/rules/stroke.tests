@@ -1,4 +1,8 @@
+import ./feelings { Mood }
 import ./phrase { through }
+import ./reading { feature_of }
+import ./repertoire
+import ./topics { Topic }
 
 fn line(points: [(F64, F64)]) -> Stroke {
   var stroke = Stroke(Dot { across: points[0].0, pitch: points[0].1 })
@@ -25,4 +29,23 @@ test "a tap is one short note" {
 
 test "a line can't leave the stave or outlast a breath" {
   expect line([(-3.0, -50.0), (7.0, 90.0)]).as_phrase(60000.0) == through([0, 24], 4000)
+}
+
+test "any of his own lines is an imitation when it's traced by a shaky hand" {
+  var lines = Topic.all.map(topics.grievance)
+  for mood in Mood.all {
+    lines += List.filled_by(3, turn => repertoire.line_for(mood, turn))
+  }
+
+  for his in lines {
+    shares = List.filled_by(101, i => F64(i) / 100.0)
+    traced = line(shares.map(share => (share, his.pitch_at(share) + 0.8 * (share * 50.0).sin())))
+    expect feature_of(traced.as_phrase(2500.0), his).reading == :imitation
+  }
+}
+
+test "a wiggle is a joke, from four strokes up to two dozen" {
+  legs = each(4..=24)
+  zigzag = line(List.filled_by(legs + 1, i => (F64(i) / 30.0, F64(8 + i % 2 * 8))))
+  expect feature_of(zigzag.as_phrase(1500.0), topics.grievance(:dishes)).reading == :joke
 }
