@@ -34,8 +34,10 @@ pub WebAudio is Speaker {
     for one in scene.thuds { bang(one, now, ready.scene_level) }
   }
 
+  // Every performance begins with this, while its click is still being handled. Some browsers won't
+  // switch the sound on any later.
   fn hush(self) {
-    ready = speaker.mixer else return
+    ready = switch_on() else return
     ready.scene_level.gain.set_target_at_time(0, ready.context.current_time, 0.02)
     speaker.mixer = Mixer { ..ready, scene_level: fader_into(ready.room) }
   }
@@ -96,7 +98,7 @@ fn bang(thud: Thud, scene_time: F64, output: AudioNode) {
   context = output.context
   burst = AudioBufferSourceNode(context, buffer: dying_noise(context, 0.8 * thud.weight))
   wood = BiquadFilterNode(context, type: :lowpass, q: 4, frequency: 150.0 + 500.0 * thud.weight)
-  burst.connect(wood).connect(GainNode(context, gain: 4.0 * thud.weight)).connect(output)
+  burst.connect(wood).connect(GainNode(context, gain: 0.7 + 0.4 * thud.weight)).connect(output)
   burst.start(scene_time + F64(thud.start) / 1000.0)
 }
 

@@ -21,4 +21,4 @@ svg { display: block; width: 100%; border-radius: 14px }
 @keyframes shake { 25% { translate: -6px 3px } 75% { translate: 6px -3px } }
 @keyframes rise { from { translate: 0 60px; opacity: 0 } 30% { opacity: 1 } to { translate: 0 -70px; opacity: 0 } }
 @keyframes drift { to { translate: 0 -8px } }
-@keyframes rain { to { stroke-dashoffset: -14 } }
+@keyframes rain { from { translate: 0 -8px } to { translate: 0 6px } }
