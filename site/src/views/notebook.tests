@@ -15,8 +15,12 @@ test "the gauges and the record follow each reply" {
   tab = open_quarrel("The Dishes")
   expect tab.texts(css("#mood h2")) == ["Trombone is cross"] and gauges(tab) == "4 2 0"
   expect tab.is_visible("You haven't made a sound yet.")
+  expect tab.has_text(css("#mood"), "Copy him now, and it's mockery.")
+  track = tab.bounding_box(css("[aria-label=temper]"))
+  expect tab.bounding_box(css("[aria-label=temper] div")).width.is_near(track.width / 3.0, 1.0)
   reply(tab, ["Question", "Imitation", "Imitation"])
   expect tab.texts(css("#mood h2")) == ["Trombone is thawing"] and gauges(tab) == "1 0 4"
+  expect tab.has_text(css("#mood"), "Copy him now, and it's sympathy.")
   expect tab.texts(css("#record h3 small")) == ["9 left before midnight"]
   expect tab.texts(css("#record b"))
     == ["3. Imitation, as sympathy", "2. Imitation, as sympathy", "1. A question"]
