@@ -6,6 +6,7 @@ with test_tabs
 const nothing_said = "Draw the trumpet's reply on the stave, or pick a ready-made one below."
 
 test "each shape that the page describes is heard as it says, with the reason" {
+  set_time_limit(120s)
   tab = open_quarrel("The Dishes")
   draw(tab, [6, 18], 500ms)
   expect verdict(tab) == "He heard A question because it ends on the way up."

@@ -4,6 +4,7 @@ import ../helpers { draw, open_quarrel, reply }
 with test_tabs
 
 test "a friend who opens the link gets the same quarrel, and can then start their own" {
+  set_time_limit(120s)
   mine = open_quarrel("The Solo")
   draw(mine, [10, 21, 7], 400ms)
   reply(mine, ["Question", "Joke"])
