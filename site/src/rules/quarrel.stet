@@ -53,11 +53,17 @@ pub type Quarrel {
 pub fn Quarrel.new(topic: Topic) -> Quarrel { Quarrel { topic } }
 
 pub fn Quarrel.feelings(self) -> Feelings {
+  claim if @turns.is_empty() { result == topics.first_feelings(@topic) }
+  claim if @turns.size > 0 { result == @turns[@turns.size - 1].after }
+
   @turns.last()?.after else topics.first_feelings(@topic)
 }
 
 // The phrase that the trumpet has to answer.
 pub fn Quarrel.his_phrase(self) -> Phrase {
+  claim if @turns.is_empty() { result == topics.grievance(@topic) }
+  claim if @turns.size > 0 { result == @turns[@turns.size - 1].reply }
+
   latest = @turns.last() else return topics.grievance(@topic)
   latest.reply
 }
@@ -73,9 +79,16 @@ pub fn Quarrel.rewound(self, replies: Size) -> Quarrel {
 pub fn Quarrel.hear(self, said: Phrase) -> Hearing {
   spec felt = @feelings()
   spec is_angry = felt.temper >= felt.hurt and felt.temper >= felt.warmth
-  claim if result.feature.reading == :imitation {
-    result.sense == (if is_angry { Sense.mockery } else { Sense.sympathy })
-  }
+  spec kind = result.feature.reading
+  claim result.feature == feature_of(said, @his_phrase())
+
+  // His mood decides what an imitation means, and anything else is taken for what it is.
+  claim (result.sense == :mockery) == (kind == :imitation and is_angry)
+  claim (result.sense == :sympathy) == (kind == :imitation and not is_angry)
+  claim (result.sense == :question) == (kind == :question)
+  claim (result.sense == :protest) == (kind == :protest)
+  claim (result.sense == :plea) == (kind == :plea)
+  claim (result.sense == :joke) == (kind == :joke)
 
   feature = feature_of(said, @his_phrase())
   Hearing { feature, sense: sense_of(feature.reading, @feelings().mood()) }
@@ -86,6 +99,17 @@ pub proof fn same_curve_same_context(one: Quarrel, other: Quarrel, said: Phrase)
   require one.his_phrase() == other.his_phrase()
   require one.feelings().mood() == other.feelings().mood()
   claim one.hear(said) == other.hear(said)
+}
+
+// He takes a phrase the same way, however high or low it's played.
+pub proof fn height_changes_nothing(so_far: Quarrel, said: Phrase, moved: Phrase) {
+  require same_intervals(said, moved) and said.millis == moved.millis
+  claim so_far.hear(said) == so_far.hear(moved)
+}
+
+pub proof fn he_knows_his_own_phrase(so_far: Quarrel, said: Phrase) {
+  require same_intervals(said, so_far.his_phrase()) and said.millis == so_far.his_phrase().millis
+  claim so_far.hear(said).feature.reading == :imitation
 }
 
 pub fn Quarrel.say(edit self, remark: Remark) {

@@ -13,6 +13,19 @@ test "copying him is mockery while he's cross, and sympathy once he's glum" {
   expect consoled.feelings() == Feelings { temper: 1, hurt: 1, warmth: 3 }
 }
 
+test "a wail is a plea in any mood, wherever it starts and however long it lasts" {
+  low = each(0..=16)
+  wail = phrase.through([low, low + 8, low, low + 8, low], each(2501, 3001, 4000))
+  for topic in Topic.all {
+    expect Quarrel(topic).hear(wail) == Hearing { feature: :wails, sense: :plea }
+  }
+}
+
+test "a slow rise is a question, wherever it starts" {
+  low = each(0..=16)
+  expect Quarrel(:dishes).hear(phrase.through([low, low + 8], 4000)).sense == :question
+}
+
 test "he answers from the mood that the remark left him in" {
   expect played(:dishes, [:question]).his_phrase() == repertoire.line_for(:glum, 0)
 }
