@@ -49,6 +49,9 @@ fn Phrase.note_near(self, index: Int) -> F64 { F64(@notes[index.clamp(0, note_co
 
 // The semitones from each note to the next.
 pub fn Phrase.intervals(self) -> List<Int> {
+  claim result.size == note_count - 1
+  claim every i, interval in result { @notes[i] + interval == @notes[i + 1] }
+
   List.filled_by(note_count - 1, i => @notes[i + 1] - @notes[i])
 }
 

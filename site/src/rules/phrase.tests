@@ -26,3 +26,47 @@ test "swings go up and down by turns" (pitches: List<Pitch>) {
   expect swings.all(swing => 3 <= swing.abs() <= 24)
   for i in 1..swings.size { expect swings[i - 1] * swings[i] < 0 }
 }
+
+// Finds the outline another way: from each corner, it looks ahead for the farthest note that the
+// line reaches before it comes back by three semitones.
+fn plain_swings(notes: [Pitch]) -> List<Int> {
+  var next = 1
+  while next < notes.size and notes[..next].all(note => (notes[next] - note).abs() < 3) {
+    next += 1
+  }
+
+  if next == notes.size { return [] }
+  var corner = notes[..next].max_by(note => (notes[next] - note).abs()) else panic("no notes")
+  var direction = if notes[next] > corner { 1 } else { -1 }
+  var found = List<Int>()
+  while next < notes.size {
+    var farthest = notes[next]
+    while next < notes.size and (farthest - notes[next]) * direction < 3 {
+      if (notes[next] - farthest) * direction > 0 { farthest = notes[next] }
+      next += 1
+    }
+
+    found.push(farthest - corner)
+    corner = farthest
+    direction = -direction
+  }
+
+  found
+}
+
+test "a leaping line has the swings that a plain search finds" (notes: [Pitch; 25]) {
+  expect through(notes, 500).swings() == plain_swings(notes)
+}
+
+test "so has every line of five small steps, wherever in the phrase they come" {
+  for code in 0..7.pow(5) {
+    var notes: List<Pitch> = List.filled(1 + code % 20, 12)
+    for place in 0..5 {
+      step = code / 7.pow(place) % 7 - 3
+      notes.push((notes[notes.size - 1] + step).clamp(0, 24))
+    }
+
+    notes.grow_by(25 - notes.size, notes[notes.size - 1])
+    expect Phrase { notes, millis: 500 }.swings() == plain_swings(notes)
+  }
+}

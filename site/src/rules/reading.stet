@@ -18,7 +18,26 @@ const least_swings_in_a_wiggle = 4
 const longest_wiggle_millis = 2500
 const longest_snap_millis = 900
 
+// The claims are README.md's list. They spell out its numbers, so that they judge the constants
+// too.
 pub fn feature_of(said: Phrase, answering: Phrase) -> Feature {
+  spec outline = said.swings()
+  spec is_copy = imitates(said, answering)
+  spec wavers = not is_copy and outline.size >= 4
+  spec is_plain = not is_copy and outline.size < 4
+  spec ends_up = outline.size > 0 and outline[outline.size - 1] > 0
+  claim if is_copy { result == :copies and result.reading == :imitation }
+  claim if wavers and said.millis <= 2500 { result == :wiggles and result.reading == :joke }
+  claim if wavers and said.millis > 2500 { result == :wails and result.reading == :plea }
+  claim if is_plain and ends_up { result == :rises and result.reading == :question }
+  claim if is_plain and not ends_up and said.millis <= 900 {
+    result == :snaps and result.reading == :protest
+  }
+
+  claim if is_plain and not ends_up and said.millis > 900 {
+    result == :lingers and result.reading == :plea
+  }
+
   swings = said.swings()
   if are_alike(swings, answering.swings()) and keeps_pace(swings.size, said, answering) {
     return :copies
@@ -30,6 +49,19 @@ pub fn feature_of(said: Phrase, answering: Phrase) -> Feature {
 
   if swings.last() is some(last) and last > 0 { return :rises }
   if is_quick(said) { :snaps } else { :lingers }
+}
+
+spec fn imitates(said: Phrase, answering: Phrase) -> Bool {
+  (mine, his) = (said.swings(), answering.swings())
+  is_in_time = if mine.size >= 3 {
+    3 * said.millis >= answering.millis
+  } else {
+    (said.millis <= 900) == (answering.millis <= 900)
+  }
+
+  is_in_time and mine.size == his.size and every i in 0..mine.size {
+    (mine[i] > 0) == (his[i] > 0) and his[i].abs() <= 2 * mine[i].abs() <= 4 * his[i].abs()
+  }
 }
 
 // A winding line takes time to trace, so its copy may be as slow as it likes. But a plain fall has
