@@ -49,6 +49,31 @@ pub type Quarrel {
       earlier < i and same_intervals(turn.reply, @turns[earlier].remark.phrase)
     }
   }
+  // A plea or sympathy mends the sore subject that he has just thrown back, and nothing else mends.
+  claim every i, turn in @turns {
+    if i > 0 and turn.heard.sense is :plea | :sympathy {
+      turn.mends == @turns[i - 1].recalls
+    } else {
+      turn.mends is none
+    }
+  }
+  // Whatever stung is still sore, unless a later turn mended it.
+  claim every i, turn in @turns {
+    if turn.stings() {
+      @sores.has(i) or any later in @turns { later.mends == i }
+    }
+  }
+  // Until the fourth reply, he holds nothing against the trumpet that didn't sting.
+  claim every sore in @sores { @turns[sore].stings() or (sore == 0 and @turns.size >= 4) }
+  claim every i, turn in @turns {
+    if turn.recalls is some(sore) { @turns[sore].stings() or (sore == 0 and i >= 3) }
+  }
+  // What he has forgiven is never held against the trumpet again.
+  claim every i, turn in @turns {
+    if turn.mends is some(mended) {
+      not @sores.has(mended) and every later in i..@turns.size { @turns[later].recalls != mended }
+    }
+  }
 
 pub fn Quarrel.new(topic: Topic) -> Quarrel { Quarrel { topic } }
 
@@ -127,6 +152,24 @@ pub fn Quarrel.say(edit self, remark: Remark) {
   claim if old @ending is none and @turns[next].stings() { @sores.has(next) }
   claim every sore in old @sores { @sores.has(sore) or @turns[next].mends == sore }
 
+  // Nothing else becomes one, unless he dredges up the first reply in answer to the fourth.
+  claim every sore in @sores {
+    (old @sores).has(sore)
+      or (sore == next and @turns[next].stings())
+      or (sore == 0 and next == 3 and every turn in old @turns { not turn.stings() })
+  }
+
+  // While the quarrel goes on, he throws one back in every second reply, if he has one to throw.
+  claim if old @ending is none {
+    (@turns[next].recalls is not none)
+      == (@ending is none and next % 2 == 1 and any sore in @sores { sore < next })
+  }
+
+  claim if old @ending is none and @turns[next].recalls is some(sore) { @sores.has(sore) }
+  claim if @ending is none and next == 3 and every turn in old @turns { not turn.stings() } {
+    @turns[next].recalls == 0
+  }
+
   // Someone who waits their turn, and pleads or sympathizes, never makes things worse.
   claim if old @ending is none
       and not remark.cuts_in
@@ -138,7 +181,7 @@ pub fn Quarrel.say(edit self, remark: Remark) {
   var turn = @take_in(remark)
   if turn.mends is some(mended) { @sores.retain(sore => sore != mended) }
   ending = ending_for(turn.after, @turns.size + 1, turn.stings() or not @sores.is_empty())
-  if ending is none and @sore_to_recall() is some(sore) {
+  if ending is none and sore_to_recall(@turns, @sores) is some(sore) {
     turn.recalls = sore
     turn.reply = @turns[sore].remark.phrase.transposed(repertoire.lift(turn.after.mood()))
     @sores.retain(other => other != sore)
@@ -176,14 +219,20 @@ fn Quarrel.take_in(self, remark: Remark) -> Turn {
 pub fn Quarrel.raised_sore(self) -> Size? { (try @turns.last()).recalls }
 
 // He brings up a sore subject in every second reply.
-fn Quarrel.sore_to_recall(self) -> Size? {
-  number = @turns.size + 1
+fn sore_to_recall(turns: [Turn], sores: [Size]) -> Size? {
+  number = turns.size + 1
   if number % 2 == 1 { return none }
-  if @sores.first() is some(sore) { return sore }
-  if number == dredging_turn and @turns.all(turn => turn.recalls is none) { 0 } else { none }
+  if sores.first() is some(sore) { return sore }
+  if number == dredging_turn and turns.all(turn => turn.recalls is none) { 0 } else { none }
 }
 
-pub fn Turn.stings(self) -> Bool { effect_of(@before.mood().feeling, @heard.sense).stings() }
+pub fn Turn.stings(self) -> Bool {
+  spec has_warmed = @before.warmth > @before.temper and @before.warmth > @before.hurt
+  claim result
+    == (@heard.sense is :protest | :mockery or (@heard.sense == :joke and not has_warmed))
+
+  effect_of(@before.mood().feeling, @heard.sense).stings()
+}
 
 fn ending_for(felt: Feelings, turn_count: Int, is_sore: Bool) -> Ending? {
   if felt.temper == full { return :slam }

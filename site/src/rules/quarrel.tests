@@ -75,6 +75,13 @@ test "a plea or sympathy mends a sore subject, but only when he has just raised 
   expect mended.sores == [] and mended.turns[2].mends == 0
 }
 
+test "cutting in makes no difference to what mends a sore subject" {
+  kind = each(Reading.question, Reading.protest, Reading.plea, Reading.joke, Reading.imitation)
+  var so_far = played(:solo, [:protest, :plea])
+  so_far.say(Remark { phrase: example_of(kind, so_far), cuts_in: each(false, true) })
+  expect so_far.sores.has(0) == (kind is :question | :protest | :joke)
+}
+
 test "copying a sore subject while he's cross makes a second one" {
   expect played(:dishes, [:protest, :plea, :imitation]).sores == [0, 2]
 }
