@@ -39,7 +39,7 @@ pub type Quarrel {
   pub readonly ending: Ending? = none,
 }
   // Every quarrel is over by midnight.
-  claim @turns.size < most_turns or (@turns.size == most_turns and @ending is not none)
+  claim @turns.size < 12 or (@turns.size == 12 and @ending is not none)
   // He's only sore about things that were said, and he never plays a duet while he's sore.
   claim every sore in @sores { sore < @turns.size }
   claim if @ending == :duet { @sores.is_empty() }
@@ -147,6 +147,16 @@ pub fn Quarrel.say(edit self, remark: Remark) {
   }
 
   claim every i in 0..next { @turns[i] == (old @turns)[i] }
+  claim @topic == old @topic
+
+  // His feelings carry over from turn to turn, and he answers from the mood that he's left in.
+  claim if old @ending is none { @turns[next].before == (old self).feelings() }
+  claim if old @ending is none and @turns[next].recalls is none {
+    @turns[next].reply == repertoire.line_for(@feelings().mood(), next)
+  }
+
+  // It ends as soon as an ending is earned, and no sooner.
+  claim if old @ending is none { has_earned_its_ending(self) }
 
   // He doesn't forget. What stings becomes a sore subject, and stays one until it's mended.
   claim if old @ending is none and @turns[next].stings() { @sores.has(next) }
@@ -177,6 +187,11 @@ pub fn Quarrel.say(edit self, remark: Remark) {
     is_no_worse(@feelings(), (old self).feelings())
   }
 
+  // And what stings never makes things better.
+  claim if old @ending is none and @turns[next].stings() {
+    is_no_worse((old self).feelings(), @feelings())
+  }
+
   if @ending is not none { return }
   var turn = @take_in(remark)
   if turn.mends is some(mended) { @sores.retain(sore => sore != mended) }
@@ -191,6 +206,19 @@ pub fn Quarrel.say(edit self, remark: Remark) {
   if turn.stings() { @sores.push(@turns.size) }
   @turns.push(turn)
   @ending = ending
+}
+
+spec fn has_earned_its_ending(so_far: Quarrel) -> Bool {
+  felt = so_far.feelings()
+  is_bearable = felt.temper < 12 and felt.hurt < 12
+  have_made_up = is_bearable and felt.warmth == 12 and so_far.sores.is_empty()
+  is_midnight = so_far.turns.size == 12
+  match so_far.ending {
+    some(:slam) => felt.temper == 12
+    some(:sulk) => felt.temper < 12 and (felt.hurt == 12 or (is_midnight and not have_made_up))
+    some(:duet) => have_made_up
+    none => is_bearable and not have_made_up and not is_midnight
+  }
 }
 
 spec fn is_no_worse(now: Feelings, before: Feelings) -> Bool {
