@@ -1,5 +1,5 @@
 import ./examples { example_of }
-import ./helpers { played }
+import ./helpers { Move, played }
 import ./phrase
 import ./reading { Reading }
 
@@ -113,4 +113,71 @@ fn endings_within(so_far: Quarrel, replies: Int) -> List<Ending> {
 
 test "every topic can end in each of the three ways, well before midnight" {
   for topic in Topic.all { expect endings_within(Quarrel(topic), 7).size == 3 }
+}
+
+// How far each sense moves his temper, hurt and warmth: when he's angry, when he's hurt, and when
+// he's warm. It's written apart from `effect_of`, so that a slip in either shows.
+table plain_effects(sense: Sense) -> [(Int, Int, Int); 3] {
+  :question => [(-3, 1, 1), (0, 1, 0), (-1, 0, 1)]
+  :protest  => [(2, 0, 0), (1, 2, -1), (3, 1, -2)]
+  :plea     => [(-1, 0, 1), (0, -1, 1), (0, -1, 2)]
+  :joke     => [(2, 1, 0), (0, 3, -1), (-1, 0, 3)]
+  :sympathy => [(0, -2, 2); 3]
+  :mockery  => [(3, 0, -1); 3]
+}
+
+fn plain_feelings_after(so_far: Quarrel, remark: Remark) -> Feelings {
+  Feelings { temper, hurt, warmth } = so_far.feelings()
+  sense = so_far.hear(remark.phrase).sense
+  column = if warmth > max(temper, hurt) { 2 } else if hurt > temper { 1 } else { 0 }
+  (angered, saddened, warmed) = plain_effects(sense)[column]
+  is_repeated = so_far.turns.last()?.heard.sense == sense
+  is_amends = sense is :plea | :sympathy and so_far.raised_sore() is not none
+  thaw = if is_repeated and warmed > 0 { warmed / 2 } else { warmed }
+  Feelings {
+    temper: (temper + angered + (if remark.cuts_in { 1 } else { 0 })).clamp(0, 12),
+    hurt: (hurt + saddened).clamp(0, 12),
+    warmth: (warmth + thaw + (if is_amends { 1 } else { 0 })).clamp(0, 12),
+  }
+}
+
+test "at each point of a quarrel, every kind of reply moves him as a plain model says" (
+  topic: Topic,
+  moves: [Move; 12],
+) {
+  var so_far = Quarrel(topic)
+  for made in moves {
+    expect_replies_follow_the_model(so_far)
+    so_far.say(made.remark_in(so_far))
+  }
+}
+
+test "it does once he has warmed too, which a random quarrel seldom gets to" {
+  kinds: List<Reading> = [:question, :imitation, :plea, :imitation, :plea, :joke]
+  expect played(:saxophone, kinds[..4]).feelings().mood() == :thawing
+  expect_replies_follow_the_model(played(:saxophone, kinds[..each(4..=6)]))
+}
+
+fn expect_replies_follow_the_model(so_far: Quarrel) {
+  if so_far.ending is not none { return }
+  for kind in Reading.all {
+    for cuts_in in [false, true] {
+      remark = Remark { phrase: example_of(kind, so_far), cuts_in }
+      var next = so_far
+      next.say(remark)
+      expect next.feelings() == plain_feelings_after(so_far, remark)
+    }
+  }
+}
+
+// The page shows a rewound quarrel, and not the one that was played.
+test "rewinding gives the quarrel just as it stood" (topic: Topic, moves: [Move; 12]) {
+  var whole = Quarrel(topic)
+  var stages: List<Quarrel> = [whole]
+  for made in moves {
+    whole.say(made.remark_in(whole))
+    stages.push(whole)
+  }
+
+  for replies, stage in stages { expect whole.rewound(replies) == stage }
 }
