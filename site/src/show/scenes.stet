@@ -23,6 +23,16 @@ const his_pause_millis = 550
 const trumpet_pause_millis = 60
 
 pub fn scenes_of(whole: Quarrel) -> List<Scene> {
+  // Each phrase is performed just as it's recorded, by whoever said it, and in order.
+  claim result.size == 2 * whole.turns.size + (if whole.ending is none { 1 } else { 2 })
+  claim is_solo(result[0], :trombone, topics.grievance(whole.topic))
+  claim every i, turn in whole.turns {
+    is_solo(result[2 * i + 1], :trumpet, turn.remark.phrase)
+      and is_solo(result[2 * i + 2], :trombone, turn.reply)
+  }
+
+  claim if whole.ending is some(ending) { result[result.size - 1].event == :ending(ending) }
+
   first_mood = topics.first_feelings(whole.topic).mood()
   var scenes: List<Scene> = [
     solo(:complaint, 0, his_part(topics.grievance(whole.topic), first_mood)),
@@ -34,6 +44,10 @@ pub fn scenes_of(whole: Quarrel) -> List<Scene> {
 
   if whole.ending is some(ending) { scenes.push(last_scene(ending, whole.turns)) }
   scenes
+}
+
+spec fn is_solo(scene: Scene, player: Player, said: Phrase) -> Bool {
+  scene.parts.size == 1 and scene.parts[0].player == player and scene.parts[0].shape == said
 }
 
 fn last_scene(ending: Ending, turns: [Turn]) -> Scene {

@@ -22,6 +22,12 @@ fn Horn.new(player: Player, output: AudioNode) -> Horn {
 
 // Plays a part of a scene that begins at `scene_time`, in the audio clock's seconds.
 pub fn play(whole: Part, scene_time: F64, output: AudioNode) {
+  // The lips go through the part's pitches once, from first to last, in the time that it takes.
+  claim glide.calls.size == 1
+  claim before glide(_, pitches, _, duration) {
+    duration == F64(whole.shape.millis) / 1000.0 and follows(pitches, whole)
+  }
+
   steps = whole.shape.millis / millis_between_settings
   settings = List.filled_by(steps + 1, i => {
     setting_for(whole.player, whole.manner, whole.breath_at(F64(i) / F64(steps)))
@@ -30,11 +36,24 @@ pub fn play(whole: Part, scene_time: F64, output: AudioNode) {
   start = scene_time + F64(whole.start) / 1000.0
   seconds = F64(whole.shape.millis) / 1000.0
   Horn { lips, mute, air } = Horn(whole.player, output)
-  lips.frequency.set_value_curve_at_time(settings.map(one => one.hertz), start, seconds)
+  glide(lips, settings.map(one => one.hertz), start, seconds)
   mute.frequency.set_value_curve_at_time(settings.map(one => one.cutoff), start, seconds)
   air.gain.set_value_curve_at_time(settings.map(one => one.gain), start, seconds)
   lips.start(start)
   lips.stop(start + seconds)
+}
+
+// The frequencies are evenly spaced along the part, and there are at least a hundred a second.
+spec fn follows(frequencies: [F64], whole: Part) -> Bool {
+  10 * frequencies.size > whole.shape.millis and every i, hertz in frequencies {
+    breath = whole.breath_at(F64(i) / F64(frequencies.size - 1))
+    identical(hertz, setting_for(whole.player, whole.manner, breath).hertz)
+  }
+}
+
+// This is a function so that a claim can name it.
+fn glide(lips: OscillatorNode, frequencies: [F64], start: F64, seconds: F64) {
+  lips.frequency.set_value_curve_at_time(frequencies, start, seconds)
 }
 
 // Starts a trumpet that follows the pointer. It stops by itself if nobody lets go of it.

@@ -1,4 +1,5 @@
-import ../rules/phrase { Pitch }
+import ../rules/phrase { Millis, Pitch, through }
+import ../show/part { Part }
 
 fn hertz(player: Player, pitch: Int) -> F64 {
   setting_for(player, :talking, Breath { pitch: F64(pitch), loudness: 1.0, openness: 0.5 }).hertz
@@ -9,4 +10,20 @@ expect hertz(:trumpet, 14).is_near(440.0, 0.1)
 test "the trombone sounds an octave below the trumpet, so intervals carry over" (pitch: Pitch) {
   expect (2.0 * hertz(:trombone, pitch)).is_near(hertz(:trumpet, pitch), 0.001)
   expect (hertz(:trombone, pitch + 7) / hertz(:trombone, pitch)).is_near(1.4983, 0.0001)
+}
+
+test "each note sounds in its turn, rounded toward its neighbors, give or take the vibrato" (
+  notes: [Pitch; 25],
+  millis: Millis,
+  player: Player,
+  manner: Manner,
+) {
+  whole = Part { player, start: 0, shape: through(notes, millis), manner }
+  bottom = if player == :trumpet { 196.0 } else { 98.0 }
+  leeway = if manner == :snapping { 0.001 } else if manner == :sobbing { 0.56 } else { 0.21 }
+  for i, note in notes {
+    rounded = F64(notes[max(i - 1, 0)] + 4 * note + notes[min(i + 1, 24)]) / 6.0
+    sounded = setting_for(player, manner, whole.breath_at(F64(i) / 24.0)).hertz
+    expect (12.0 * (sounded / bottom).log2()).is_near(rounded, leeway)
+  }
 }
