@@ -1,0 +1,160 @@
+#!/usr/bin/env python3
+"""Plays a quarrel on the built page in Chromium, and measures the sound that Web Audio makes.
+
+A page test can't hear past the Speaker port. listen.js does the playing and the recording.
+"""
+import array
+import http.server
+import json
+import math
+import os
+import pathlib
+import shutil
+import signal
+import statistics
+import subprocess
+import sys
+import tempfile
+import threading
+import urllib.parse
+
+# This is a joke, which stings. Backward or upside down, it would have other intervals.
+PITCHES = [6, 15, 10, 20, 3]
+STEP_MILLIS = 400
+
+SITE = pathlib.Path(os.environ["SITE"])
+PAGE = (SITE / "index.html").read_bytes()
+posted = {}
+has_reported = threading.Event()
+
+
+class Handler(http.server.SimpleHTTPRequestHandler):
+    def __init__(self, *args):
+        super().__init__(*args, directory=SITE)
+
+    def do_GET(self):
+        if self.path.startswith("/?"):
+            tag = b'<script type="module" src="/listen.js"></script>'
+            self.answer("text/html", PAGE.replace(b"<script", tag + b"<script", 1))
+        elif self.path == "/listen.js":
+            self.answer("text/javascript", pathlib.Path(__file__).with_suffix(".js").read_bytes())
+        else:
+            super().do_GET()
+
+    def do_POST(self):
+        posted[self.path] = self.rfile.read(int(self.headers["Content-Length"]))
+        self.answer("text/plain", b"")
+        if self.path == "/report":
+            has_reported.set()
+
+    def answer(self, content_type, body):
+        self.send_response(200)
+        self.send_header("Content-Type", content_type)
+        self.end_headers()
+        self.wfile.write(body)
+
+    def log_message(self, *_):
+        pass
+
+
+def chromium_command():
+    names = [os.environ.get("CHROME_PATH"), "chrome-headless-shell", "chromium", "google-chrome"]
+    found = next((name for name in names if name and shutil.which(name)), None)
+    if found is None:
+        sys.exit("Chromium isn't on the PATH.")
+    # Root can't have Chromium's sandbox. All that it loads here is this project's own page.
+    return [found, "--headless"] + (["--no-sandbox"] if os.geteuid() == 0 else [])
+
+
+def record():
+    server = http.server.ThreadingHTTPServer(("127.0.0.1", 0), Handler)
+    threading.Thread(target=server.serve_forever, daemon=True).start()
+    line = urllib.parse.quote(json.dumps({"pitches": PITCHES, "stepMillis": STEP_MILLIS}))
+    address = f"http://127.0.0.1:{server.server_port}/?line={line}"
+    with tempfile.TemporaryDirectory(ignore_cleanup_errors=True) as profile:
+        options = [f"--user-data-dir={profile}", "--disable-background-networking", address]
+        browser = subprocess.Popen(
+            chromium_command() + options, stderr=subprocess.DEVNULL, start_new_session=True
+        )
+        try:
+            if not has_reported.wait(300):
+                sys.exit("The page never reported.")
+        finally:
+            os.killpg(browser.pid, signal.SIGKILL)
+            browser.wait()
+
+    report = json.loads(posted["/report"])
+    if "error" in report:
+        sys.exit(report["error"])
+    channels = [array.array("f", posted[side]) for side in ("/left", "/right")]
+    return Recording(channels, report["sampleRate"]), report["times"]
+
+
+class Recording:
+    def __init__(self, channels, rate):
+        self.channels = channels
+        self.rate = rate
+
+    def clip(self, start, seconds):
+        first = round(start * self.rate)
+        return [channel[first : first + round(seconds * self.rate)] for channel in self.channels]
+
+    def peak(self, start, seconds):
+        return max(max(map(abs, channel)) for channel in self.clip(start, seconds))
+
+    def hertz_at(self, time):
+        """Finds the shortest delay after which the wave repeats, for notes of 80 to 1000 Hz."""
+        wave = [left + right for left, right in zip(*self.clip(time - 0.02, 0.05))]
+        window = wave[: round(0.03 * self.rate)]
+
+        def likeness(delay):
+            later = wave[delay : delay + len(window)]
+            scale = math.hypot(*window) * math.hypot(*later)
+            return sum(a * b for a, b in zip(window, later)) / scale if scale > 0 else 0
+
+        scores = [likeness(delay) for delay in range(self.rate // 80)]
+        delays = range(self.rate // 1000, len(scores) - 1)
+        crests = [delay for delay in delays if scores[delay - 1] < scores[delay] >= scores[delay + 1]]
+        if not crests:
+            return math.nan
+        best = max(scores[delay] for delay in crests)
+        return self.rate / min(delay for delay in crests if scores[delay] >= best - 0.05)
+
+    def steady_hertz_at(self, time):
+        """The mute bends the wave as it opens and shuts, so this listens all through a syllable."""
+        return statistics.median(self.hertz_at(time + millis / 1000) for millis in range(-80, 81, 20))
+
+    def steps_from(self, start, bottom_hertz):
+        """The pitch in the middle of each step of the line, in semitones above the bottom note."""
+        middles = [start + (i + 0.5) * STEP_MILLIS / 1000 for i in range(len(PITCHES))]
+        ratios = [self.steady_hertz_at(time) / bottom_hertz for time in middles]
+        return [round(12 * math.log2(ratio), 2) for ratio in ratios]
+
+
+def main():
+    sound, times = record()
+    outcomes = []
+
+    def expect(what, measured, is_right):
+        outcomes.append(is_right(measured))
+        print(f"{'ok' if outcomes[-1] else 'FAILED'}: {what}: {measured}")
+
+    def raised_by(semitones):
+        return lambda heard: all(abs(a - b - semitones) < 0.3 for a, b in zip(heard, PITCHES))
+
+    expect("the trumpet follows the pen", sound.steps_from(times["drawn"], 196), raised_by(0))
+    expect(
+        "he throws back the same intervals, two semitones up since he's cross",
+        sound.steps_from(times["thrown_back"], 98),
+        raised_by(2),
+    )
+    expect("the trumpet is audible", sound.peak(times["drawn"] + 1, 1), lambda peak: peak > 0.1)
+    expect("the trombone is audible", sound.peak(times["left"] - 0.1, 0.1), lambda peak: peak > 0.1)
+    expect("the door is audible", sound.peak(times["slammed"], 0.2), lambda peak: peak > 0.1)
+    expect("leaving cuts him off", sound.peak(times["left"] + 0.9, 0.4), lambda peak: peak < 0.001)
+    expect("muted, it's silent", sound.peak(times["muted"], 3), lambda peak: peak < 0.001)
+    expect("nothing clips", sound.peak(0, times["muted"]), lambda peak: peak < 1)
+    return 0 if all(outcomes) else 1
+
+
+sys.exit(main())
