@@ -19,12 +19,48 @@ test "each shape that the page describes is heard as it says, with the reason" {
 }
 
 test "tracing his line is mockery or sympathy, by his mood" {
+  set_time_limit(120s)
   angry = open_quarrel("The Dishes")
   draw(angry, [7, 18, 7, 19], 2s)
   expect angry.texts(css(".verdict strong")) == ["Imitation, as mockery"]
+  expect verdict(angry).ends_with("because it follows his rises and falls while he's angry.")
   glum = open_quarrel("The Solo")
   draw(glum, [19, 9, 17, 4], 2s)
   expect glum.texts(css(".verdict strong")) == ["Imitation, as sympathy"]
+  expect verdict(glum).ends_with("because it follows his rises and falls while he isn't angry.")
+}
+
+test "the reading that shows as a line is drawn is the one that he hears, and that's recorded" {
+  set_time_limit(120s)
+  tab = open_quarrel("The Plunger")
+  sketch(tab, [1, 9, 1, 9, 1], 3200ms)
+  expect verdict(tab) == "So far A plea because it's a long, wavering wail."
+  tab.pointer_up()
+  expect verdict(tab) == "He heard A plea because it's a long, wavering wail."
+  expect tab.texts(css("#record b")) == ["1. A plea"]
+}
+
+test "a line that cuts in is read against the mood and the phrase that it interrupts" {
+  set_time_limit(120s)
+  tab = open_quarrel("The Dishes")
+  tab.click("Question")
+  wait(2200ms)
+  expect tab.texts(css("#mood h2")) == ["Trombone is glum"]
+  sketch(tab, [16, 8, 15, 4], 800ms)
+  expect tab.texts(css(".verdict strong")) == ["Imitation, as sympathy"]
+  tab.pointer_up()
+  expect tab.texts(css("#record b")) == ["2. Imitation, as sympathy", "1. A question"]
+  expect tab.texts(css("#record li small"))[0] == "temper +1, hurt −2, warmth +2, you cut in"
+}
+
+test "a button that's pressed in the middle of a line can't change that line's context" {
+  set_time_limit(120s)
+  tab = open_quarrel("The Dishes")
+  sketch(tab, [7, 18, 7, 19], 1s)
+  tab.press_in("Question", "enter")
+  wait(2500ms)
+  tab.pointer_up()
+  expect tab.texts(css("#record b")) == ["1. Imitation, as mockery"]
 }
 
 test "the reading shows while the line is drawn, and changes as time passes" {

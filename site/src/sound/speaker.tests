@@ -1,4 +1,4 @@
-import test_tabs { css }
+import test_tabs { css, wait }
 import ../helpers { draw, open_quarrel, reply, sketch }
 
 data Silence {}
@@ -21,6 +21,23 @@ test "a drawn line sounds as it's drawn, and the trombone later plays its interv
   parts = Speaker.play.calls.flat_map(call => call.args.scene.parts)
   expect parts.map(one => one.player) == [:trombone, :trombone, :trumpet, :trombone]
   expect parts[3].shape.swings() == [-12] and parts[3].shape.notes[0] == 17
+}
+
+test "the replay plays every phrase again, the drawn one too, and then the ending" {
+  set_time_limit(120s)
+  tab = open_quarrel("The Solo")
+  draw(tab, [10, 21, 7], 400ms)
+  reply(tab, ["Question", "Joke"])
+  first_time = Speaker.play.calls.map(call => call.args.scene.parts)
+  tab.click("Replay with subtitles")
+  wait(50s)
+  var again = Speaker.play.calls[first_time.size..].map(call => call.args.scene.parts)
+  expect again.size == 8
+  expect again[1][0].player == :trumpet and again[1][0].shape.swings() == [11, -14]
+  expect again[4][0].player == :trombone
+  expect again[4][0].shape.intervals() == again[1][0].shape.intervals()
+  again.remove(1)
+  expect again == first_time
 }
 
 test "the trumpet falls silent when a line is dropped, and both do when the quarrel is left" {

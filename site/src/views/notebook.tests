@@ -1,4 +1,4 @@
-import test_tabs { BrowserTab, css }
+import test_tabs { BrowserTab, becomes_true, css }
 import ../helpers { draw, open_quarrel, reply }
 
 with test_tabs
@@ -38,7 +38,21 @@ test "a drawn protest becomes a sore subject, comes back with its intervals, and
   reply(tab, ["Question"])
   expect tab.texts(css("#record i")) == ["He threw back no. 1 (+11 −14)"]
   expect tab.texts(css(".raised")) == ["no. 1"]
+  expect tab.is_visible("That was your own no. 1, thrown back at you.")
+  drawn = tab.attribute(css("#record li:last-child polyline"), "points")
+  expect drawn is not none and tab.attribute(css("#sores polyline"), "points") == drawn
   draw(tab, [18, 6], 1500ms)
   expect tab.count(css("#sores li")) == 0
   expect tab.texts(css("#record li small"))[0] == "hurt −1, warmth +2, mended no. 1"
+}
+
+test "a protest that cuts in on a sore subject leaves it sore, and adds another" {
+  set_time_limit(120s)
+  tab = open_quarrel("The Dishes")
+  reply(tab, ["Joke"])
+  tab.click("Plea")
+  expect becomes_true(5s, () => tab.count(css("#stave .thrown")) == 1)
+  reply(tab, ["Protest"])
+  expect tab.texts(css("#record li small"))[0] == "temper +3, you cut in"
+  expect tab.texts(css("#sores li")) == ["no. 1", "no. 3"]
 }
