@@ -7,6 +7,7 @@ It's written in Stet, whose pages are experimental. It has been tried only in Ch
     stet run --watch    # serves the page, with Node 22.15 or later
     stet prove          # proves the claims
     stet test           # runs the tests, many of them in Chromium
+    stet test --scripts # also listens to the built page, with Python 3.10 or later
     stet release        # writes the site to site/dist
 
 ## How to play
@@ -31,24 +32,31 @@ Afterward you can replay it with subtitles, read the script, or copy a link that
 
 ## The rules that it keeps
 
-These are **proved**, for every phrase and every quarrel:
+These are **proved**, for every phrase and every quarrel. A phrase is 25 whole semitones and the time that they take.
 
-- **The same curve in the same context is read the same way.** A curve is its pitches and how long it took. Its context is his mood and his last phrase, and nothing else. Playing it higher or lower changes nothing, and an exact copy of his phrase is always an imitation. Each turn records that reading, and no later turn alters it.
-- **Imitation is mockery when no feeling is stronger than his temper, and sympathy otherwise.** Nothing else is ever taken as either.
-- **A phrase that's thrown back is an earlier one of yours, with every interval unchanged,** even at the edge of his range.
-- What stings becomes a sore subject, and stays one until it's mended. There's never a duet while one remains.
-- A plea or sympathy that doesn't cut in never adds to his temper or hurt, or lessens his warmth.
-- A quarrel ends within twelve replies, and nothing changes it after that.
+| What's proved | Where the proof stops, and tests take over |
+|-|-|
+| **The same phrase in the same context is read the same way.** Its context is his mood and his last phrase, and nothing else. Moving it up or down changes nothing in how he hears it, and an exact copy of his phrase is always an imitation. Each turn records that reading, and no later turn alters it. | Turning a drawn line into a phrase, and showing the reading. A line is rounded to semitones, so one on the edge between two readings can be heard differently if it's drawn a fraction of a semitone higher. |
+| A phrase is heard as the first of the five kinds above that fits, with the sizes and times given there. | Finding its rises and falls, which is compared with a plain search. |
+| **Imitation is mockery when no feeling is stronger than his temper, and sympathy otherwise.** Nothing else is ever taken as either. A question, protest, plea or joke is taken as just that, in any mood. | The words that the page has for each. |
+| **A phrase that's thrown back is an earlier one of yours, with every interval unchanged,** even at the edge of his range. Any other reply is one of his lines for the mood that you left him in. | How far up or down he moves it, and its shape on the screen. |
+| The scenes hold each phrase unchanged, in order, for whoever said it. The synthesizer samples a phrase's pitch evenly from start to end, and passes that on to be played in the phrase's own time. | The pitch and frequency at each instant, which round the corners between notes and add up to 0.55 of a semitone of vibrato. Also that the page plays each scene, and the calls to Web Audio. |
+| Protests, mockery and jokes that come before he has warmed become sore subjects. Nothing else does, except your first reply, which he dredges up if nothing has stung before your fourth. While the quarrel goes on, he throws one back in every second reply, if he has one from an earlier turn. | Which one he picks, when he has several. |
+| A sore subject stays one until it's mended. A plea or sympathy mends the one that he has just thrown back, whether or not it cuts in, and nothing else mends anything. One that's mended never comes back. | The page's list of them. |
+| A plea or sympathy that doesn't cut in never adds to his temper or hurt, or lessens his warmth. What stings never does the opposite. | How far each reply moves him, which is compared with a plain model. |
+| A quarrel ends as soon as one of these holds, and the first that does decides how: full temper, full hurt, full warmth with no sore subjects, or twelve replies. So there's never a duet while a subject is sore. Nothing changes a quarrel that has ended. | That every topic can reach all three endings, and how they're staged. |
 
-These are **only tested**:
+The proofs are about calls that return, so it's only tested that nothing panics.
 
-- turning a drawn line into a phrase, and which shapes and speeds get which reading;
-- which remarks sting or mend, how far each moves him, when he throws a phrase back, and which ending comes. Every topic can reach all three;
-- that the page shows the reading, his feelings and the sore subjects, and that a thrown-back phrase keeps its shape on the screen and on its way to the synthesizer;
-- the duet's harmony, the subtitles, the replay and the links;
-- interrupted lines, double clicks, a second finger and a phone's screen.
+These are **only tested** too:
 
-No test listens to what comes out of Web Audio. Its pitch lines and levels were checked by hand on a spectrogram, and not by ear.
+- that the page shows his feelings and the record, and that the reading shown while you draw is the one that's recorded;
+- that each button's reply is heard as its label says, whatever he has just played;
+- the duet's bars and harmony, the subtitles, the replay and the links;
+- interrupted lines, double clicks, a second finger and a phone's screen;
+- the sound itself. test/listen.py plays one quarrel on the built page, renders its Web Audio offline, and measures the pitches of a drawn line and of the same line thrown back. It also checks that the door is heard, that nothing clips, and that leaving or muting brings silence. It doesn't hear the duet or the sulk, and nobody has judged the timbre by ear.
+
+These are **checked**: the compiler refuses code that uses storage, cookies or requests (package.stet). A phrase's pitches, length and number of notes are checked at run time, wherever the compiler can't show that they're in range.
 
 ## The code
 

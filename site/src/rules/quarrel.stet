@@ -63,7 +63,7 @@ pub type Quarrel {
       @sores.has(i) or any later in @turns { later.mends == i }
     }
   }
-  // Until the fourth reply, he holds nothing against the trumpet that didn't sting.
+  // He only minds what stung, except that from the fourth reply on he may mind the first.
   claim every sore in @sores { @turns[sore].stings() or (sore == 0 and @turns.size >= 4) }
   claim every i, turn in @turns {
     if turn.recalls is some(sore) { @turns[sore].stings() or (sore == 0 and i >= 3) }
