@@ -46,7 +46,7 @@ These are **proved**, for every phrase and every quarrel. A phrase is 25 whole s
 | A plea or sympathy that doesn't cut in never adds to his temper or hurt, or lessens his warmth. What stings never does the opposite. | How far each reply moves him, which is compared with a plain model. |
 | A quarrel ends as soon as one of these holds, and the first that does decides how: full temper, full hurt, full warmth with no sore subjects, or twelve replies. So there's never a duet while a subject is sore. Nothing changes a quarrel that has ended. | That every topic can reach all three endings, and how they're staged. |
 
-The proofs are about calls that return, so it's only tested that nothing panics.
+The proofs are about calls that return, so it's only tested that nothing panics. The synthesizer's proof also assumes that a page runs as Stet's model of one says.
 
 These are **only tested** too:
 
