@@ -49,3 +49,11 @@ test "a wiggle is a joke, from four strokes up to two dozen" {
   zigzag = line(List.filled_by(legs + 1, i => (F64(i) / 30.0, F64(8 + i % 2 * 8))))
   expect feature_of(zigzag.as_phrase(1500.0), topics.grievance(:dishes)).reading == :joke
 }
+
+test "a slight rise is read the same way when it's drawn a little higher" {
+  his = topics.grievance(:dishes)
+  low = line([(0.2, 8.0), (0.8, 10.4)]).as_phrase(500.0)
+  high = line([(0.2, 8.2), (0.8, 10.6)]).as_phrase(500.0)
+  expect feature_of(low, his).reading == :protest
+  expect feature_of(high, his).reading == :protest
+}
