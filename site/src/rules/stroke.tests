@@ -57,3 +57,22 @@ test "a slight rise is read the same way when it's drawn a little higher" {
   expect feature_of(low, his).reading == :protest
   expect feature_of(high, his).reading == :protest
 }
+
+type Pixel = Int where 0 <= it <= 120
+
+// A pointer moves by whole pixels, so it often lands exactly between two semitones.
+fn line_in_pixels(points: [(Pixel, Pixel)], right: Int = 0, up: Int = 0) -> Stroke {
+  line(points.map(((x, y)) => (F64(x + right) / 300.0, F64(y + up) / 10.0)))
+}
+
+test "any line has the same intervals, wherever on the stave it's drawn" (
+  points: [(Pixel, Pixel); 8],
+  right: Pixel,
+  up: Pixel,
+) {
+  for size in 1..=8 {
+    here = line_in_pixels(points[..size]).as_phrase(700.0)
+    there = line_in_pixels(points[..size], right: right, up: up).as_phrase(700.0)
+    expect here.intervals() == there.intervals()
+  }
+}
