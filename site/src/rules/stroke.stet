@@ -1,8 +1,14 @@
 // Turns the line that someone draws into a phrase.
-import ./phrase { Phrase, breath_millis, nearest_pitch, note_count, shortest_millis, top_pitch }
+import ./phrase {
+  Phrase, Pitch, breath_millis, nearest_pitch, note_count, shortest_millis, top_pitch,
+}
 
 // Going up or down counts for a little of a line's length, so that a vertical line has a shape too.
 const weight_of_a_semitone = 0.001
+
+// A pointer often lands halfway between two semitones. This settles the tie, which would otherwise
+// be left to a float's last digit.
+const tie_breaker = 0.000000001
 
 // `across` runs from 0 at the left of the stave to 1 at its right.
 pub data Dot { across: F64, pitch: F64 }
@@ -28,17 +34,23 @@ fn on_the_stave(dot: Dot) -> Dot {
 }
 
 // The notes are spaced along the line and not by the clock. So a phrase looks like what was drawn,
-// and a hand that hesitates changes only how long it is.
+// and a hand that hesitates changes only how long it is. They're rounded from the line's lowest
+// point, so that its height on the stave can't change an interval.
 pub fn Stroke.as_phrase(self, millis: F64) -> Phrase {
   distances = @distances()
   length = distances[distances.size - 1]
-  Phrase {
+  bottom = @dots.map(dot => dot.pitch).min() else panic("a line has a dot")
+  shape = Phrase {
     notes: List.filled_by(note_count, i => {
-      nearest_pitch(@pitch_at(length * F64(i) / F64(note_count - 1), distances))
+      semitones_above(bottom, @pitch_at(length * F64(i) / F64(note_count - 1), distances))
     }),
     millis: millis.round().to_int_clamped(shortest_millis, breath_millis),
   }
+
+  shape.transposed(nearest_pitch(bottom))
 }
+
+fn semitones_above(bottom: F64, pitch: F64) -> Pitch { nearest_pitch(pitch - bottom + tie_breaker) }
 
 // How far along the line each dot is.
 fn Stroke.distances(self) -> List<F64> {
