@@ -76,3 +76,18 @@ test "any line has the same intervals, wherever on the stave it's drawn" (
     expect here.intervals() == there.intervals()
   }
 }
+
+test "a wiggle is recorded at the size that it was drawn" {
+  zigzag = line(List.filled_by(8, i => (F64(i) / 10.0, F64(6 + i % 2 * 12))))
+  expect zigzag.as_phrase(1500.0).swings() == [12, -12, 12, -12, 12, -12, 12]
+}
+
+test "a tight wiggle is a joke, even if a long tail follows it" {
+  tailed = line([(0.05, 14.0), (0.06, 6.0), (0.07, 14.0), (0.08, 6.0), (0.09, 14.0), (0.9, 14.0)])
+  expect feature_of(tailed.as_phrase(800.0), topics.grievance(:dishes)).reading == :joke
+}
+
+test "a long line that ends in a tick is a question" {
+  ticked = line([(0.1, 14.0), (0.87, 14.0), (0.88, 8.0), (0.89, 14.0)])
+  expect feature_of(ticked.as_phrase(800.0), topics.grievance(:dishes)).reading == :question
+}
