@@ -23,3 +23,30 @@ pub fn Move.remark_in(self, so_far: Quarrel) -> Remark {
 
   Remark { phrase: said, cuts_in: @cuts_in }
 }
+
+// Finds the outline another way: from each corner, it looks ahead for the farthest note that the
+// line reaches before it comes back by three semitones.
+pub fn plain_swings(notes: [Pitch]) -> List<Int> {
+  var next = 1
+  while next < notes.size and notes[..next].all(note => (notes[next] - note).abs() < 3) {
+    next += 1
+  }
+
+  if next == notes.size { return [] }
+  var corner = notes[..next].max_by(note => (notes[next] - note).abs()) else panic("no notes")
+  var direction = if notes[next] > corner { 1 } else { -1 }
+  var found = List<Int>()
+  while next < notes.size {
+    var farthest = notes[next]
+    while next < notes.size and (farthest - notes[next]) * direction < 3 {
+      if (notes[next] - farthest) * direction > 0 { farthest = notes[next] }
+      next += 1
+    }
+
+    found.push(farthest - corner)
+    corner = farthest
+    direction = -direction
+  }
+
+  found
+}

@@ -1,3 +1,5 @@
+import ./helpers { plain_swings }
+
 // Makes a phrase of any shape from a test's generated pitches.
 fn any_phrase(pitches: [Pitch], millis: Millis) -> Phrase {
   through(if pitches.size < 2 { [12, 12] } else { pitches }, millis)
@@ -25,33 +27,6 @@ test "swings go up and down by turns" (pitches: List<Pitch>) {
   swings = any_phrase(pitches, 500).swings()
   expect swings.all(swing => 3 <= swing.abs() <= 24)
   for i in 1..swings.size { expect swings[i - 1] * swings[i] < 0 }
-}
-
-// Finds the outline another way: from each corner, it looks ahead for the farthest note that the
-// line reaches before it comes back by three semitones.
-fn plain_swings(notes: [Pitch]) -> List<Int> {
-  var next = 1
-  while next < notes.size and notes[..next].all(note => (notes[next] - note).abs() < 3) {
-    next += 1
-  }
-
-  if next == notes.size { return [] }
-  var corner = notes[..next].max_by(note => (notes[next] - note).abs()) else panic("no notes")
-  var direction = if notes[next] > corner { 1 } else { -1 }
-  var found = List<Int>()
-  while next < notes.size {
-    var farthest = notes[next]
-    while next < notes.size and (farthest - notes[next]) * direction < 3 {
-      if (notes[next] - farthest) * direction > 0 { farthest = notes[next] }
-      next += 1
-    }
-
-    found.push(farthest - corner)
-    corner = farthest
-    direction = -direction
-  }
-
-  found
 }
 
 test "a leaping line has the swings that a plain search finds" (notes: [Pitch; 25]) {

@@ -1,4 +1,5 @@
 import ./feelings { Mood }
+import ./helpers { plain_swings }
 import ./phrase { through }
 import ./reading { feature_of }
 import ./repertoire
@@ -90,4 +91,31 @@ test "a tight wiggle is a joke, even if a long tail follows it" {
 test "a long line that ends in a tick is a question" {
   ticked = line([(0.1, 14.0), (0.87, 14.0), (0.88, 8.0), (0.89, 14.0)])
   expect feature_of(ticked.as_phrase(800.0), topics.grievance(:dishes)).reading == :question
+}
+
+test "a phrase has every rise and fall of its line, at full size" (points: [(Pixel, Pixel); 25]) {
+  for size in 1..=25 {
+    lowest = points[..size].map(point => point.1).min() else panic("no points")
+    sounded: List<Pitch> = points[..size].map(point => Pitch((point.1 - lowest + 5) / 10))
+    expect line_in_pixels(points[..size]).as_phrase(700.0).swings() == plain_swings(sounded)
+  }
+}
+
+test "it does when the line has many more dots than a phrase has notes" (
+  points: [(Pixel, Pitch); 12],
+) {
+  for size in 2..=12 {
+    dense = line(List.filled_by(20 * (size - 1) + 1, i => {
+      (from, to, share) = (points[i / 20], points[i.ceil_div(20)], F64(i % 20) / 20.0)
+      ((F64(from.0) + F64(to.0 - from.0) * share) / 120.0, F64(from.1) + F64(to.1 - from.1) * share)
+    }))
+
+    expect dense.as_phrase(700.0).swings() == plain_swings(points[..size].map(point => point.1))
+  }
+}
+
+test "a scribble with more turns than a phrase has notes is still a joke" {
+  legs = each(25..=100)
+  zigzag = line(List.filled_by(legs + 1, i => (F64(i) / 100.0, F64(8 + i % 2 * 8))))
+  expect feature_of(zigzag.as_phrase(2500.0), topics.grievance(:dishes)).reading == :joke
 }
