@@ -37,7 +37,7 @@ These are **proved**, for every phrase and every quarrel. A phrase is 25 whole s
 | What's proved | Where the proof stops, and tests take over |
 |-|-|
 | **The same phrase in the same context is read the same way.** Its context is his mood and his last phrase, and nothing else. Moving it up or down changes nothing in how he hears it, and an exact copy of his phrase is always an imitation. Each turn records that reading, and no later turn alters it. | That a drawn line makes the same intervals wherever it is on the stave, and that its reading is shown. |
-| A phrase is heard as the first of the five kinds above that fits, with the sizes and times given there. | Finding its rises and falls, which is compared with a plain search. |
+| A phrase is heard as the first of the five kinds above that fits, with the sizes and times given there. | Finding its rises and falls, and that they're those of the line that was drawn. Both are compared with a plain search. A line with more than 22 can lose its last ones. |
 | **Imitation is mockery when no feeling is stronger than his temper, and sympathy otherwise.** Nothing else is ever taken as either. A question, protest, plea or joke is taken as just that, in any mood. | The words that the page has for each. |
 | **A phrase that's thrown back is an earlier one of yours, with every interval unchanged,** even at the edge of his range. Any other reply is one of his lines for the mood that you left him in. | How far up or down he moves it, and its shape on the screen. |
 | The scenes hold each phrase unchanged, in order, for whoever said it. The synthesizer samples a phrase's pitch evenly from start to end, and passes that on to be played in the phrase's own time. | The pitch and frequency at each instant, which round the corners between notes and add up to 0.55 of a semitone of vibrato. Also that the page plays each scene, and the calls to Web Audio. |

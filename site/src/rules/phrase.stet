@@ -74,26 +74,41 @@ pub fn Phrase.transposed(self, semitones: Int) -> Phrase {
 pub fn Phrase.swings(self) -> List<Int> { swings_of(@intervals()) }
 
 fn swings_of(intervals: [Int]) -> List<Int> {
+  corners = corners_of(intervals)
   var swings = List<Int>()
+  for i in 1..corners.size { swings.push(corners[i].pitch - corners[i - 1].pitch) }
+  swings
+}
 
-  // All three are measured from where the latest swing ended.
-  var pitch = 0, lowest = 0, highest = 0
-  for interval in intervals {
-    pitch += interval
-    lowest = min(lowest, pitch)
-    highest = max(highest, pitch)
-    if swings.last() is some(latest) and latest * pitch > 0 {
-      swings[swings.size - 1] += pitch
-    } else if pitch - lowest >= least_swing {
-      swings.push(pitch - lowest)
-    } else if highest - pitch >= least_swing {
-      swings.push(pitch - highest)
+// A point of a line, after `index` intervals that add up to `pitch`.
+pub data Point { index: Int = 0, pitch: Int = 0 }
+
+// The points where the first swing begins, and where each one ends.
+pub fn corners_of(intervals: [Int]) -> List<Point> {
+  var corners = List<Point>(), here = Point {}, is_rising = false
+
+  // These are the extremes since the latest corner.
+  var lowest = here, highest = here
+  for i, interval in intervals {
+    here = Point { index: i + 1, pitch: here.pitch + interval }
+    if here.pitch < lowest.pitch { lowest = here }
+    if here.pitch > highest.pitch { highest = here }
+    farthest = if is_rising { highest } else { lowest }
+    if not corners.is_empty() and here.pitch == farthest.pitch {
+      corners[corners.size - 1] = here
+    } else if highest.pitch - lowest.pitch >= least_swing {
+      is_rising = here == highest
+      if corners.is_empty() {
+        corners.push(if is_rising { lowest } else { highest })
+      }
+
+      corners.push(here)
     } else {
       continue
     }
 
-    (pitch, lowest, highest) = (0, 0, 0)
+    (lowest, highest) = (here, here)
   }
 
-  swings
+  corners
 }

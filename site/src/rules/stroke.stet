@@ -1,13 +1,13 @@
 // Turns the line that someone draws into a phrase.
 import ./phrase {
-  Phrase, Pitch, breath_millis, nearest_pitch, note_count, shortest_millis, top_pitch,
+  Phrase, Pitch, breath_millis, corners_of, nearest_pitch, note_count, shortest_millis, top_pitch,
 }
 
 // Going up or down counts for a little of a line's length, so that a vertical line has a shape too.
 const weight_of_a_semitone = 0.001
 
-// A pointer often lands halfway between two semitones. This settles the tie, which would otherwise
-// be left to a float's last digit.
+// A pointer often lands halfway between two semitones, or two notes. This settles the tie, which
+// would otherwise be left to a float's last digit.
 const tie_breaker = 0.000000001
 
 // `across` runs from 0 at the left of the stave to 1 at its right.
@@ -38,12 +38,11 @@ fn on_the_stave(dot: Dot) -> Dot {
 // point, so that its height on the stave can't change an interval.
 pub fn Stroke.as_phrase(self, millis: F64) -> Phrase {
   distances = @distances()
-  length = distances[distances.size - 1]
   bottom = @dots.map(dot => dot.pitch).min() else panic("a line has a dot")
+  corners = @corners(bottom).map(index => distances[index])
+  places = places_for_notes(corners, distances[distances.size - 1])
   shape = Phrase {
-    notes: List.filled_by(note_count, i => {
-      semitones_above(bottom, @pitch_at(length * F64(i) / F64(note_count - 1), distances))
-    }),
+    notes: places.map(place => semitones_above(bottom, @pitch_at(place, distances))),
     millis: millis.round().to_int_clamped(shortest_millis, breath_millis),
   }
 
@@ -51,6 +50,39 @@ pub fn Stroke.as_phrase(self, millis: F64) -> Phrase {
 }
 
 fn semitones_above(bottom: F64, pitch: F64) -> Pitch { nearest_pitch(pitch - bottom + tie_breaker) }
+
+// Which dots, apart from its two ends, are the line's corners. A phrase has only so many notes, so
+// a long scribble loses its last ones.
+fn Stroke.corners(self, bottom: F64) -> List<Int> {
+  heights = @dots.map(dot => semitones_above(bottom, dot.pitch))
+  intervals: List<Int> = List.filled_by(heights.size - 1, i => heights[i + 1] - heights[i])
+  var inner = corners_of(intervals).map(corner => corner.index)
+  inner.retain(index => 0 < index < intervals.size)
+  inner.truncate(note_count - 2)
+  inner
+}
+
+// How far along the line each note is. They're as evenly spaced as they can be with one on every
+// corner, since a corner that fell between two notes would be cut off.
+fn places_for_notes(corners: [F64], length: F64) -> List<F64> {
+  last_note = note_count - 1
+  var places: List<F64> = [0.0]
+  for i, corner in corners {
+    nearest = (corner / length * F64(last_note) + tie_breaker).round()
+    note = nearest.to_int_clamped(places.size, last_note - (corners.size - i))
+    spread_to(edit places, note, corner)
+  }
+
+  spread_to(edit places, last_note, length)
+  places
+}
+
+// Adds evenly spaced places, so that this note comes at `end`.
+fn spread_to(edit places: List<F64>, note: Int, end: F64) {
+  latest = places.size - 1
+  (start, steps) = (places[latest], note - latest)
+  for step in 1..=steps { places.push(start + (end - start) * F64(step) / F64(steps)) }
+}
 
 // How far along the line each dot is.
 fn Stroke.distances(self) -> List<F64> {
