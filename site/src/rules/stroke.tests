@@ -119,3 +119,14 @@ test "a scribble with more turns than a phrase has notes is still a joke" {
   zigzag = line(List.filled_by(legs + 1, i => (F64(i) / 100.0, F64(8 + i % 2 * 8))))
   expect feature_of(zigzag.as_phrase(2500.0), topics.grievance(:dishes)).reading == :joke
 }
+
+// The stave shows a phrase by its `pitch_at`, at 73 points.
+fn tracing_of(his: Phrase) -> Phrase {
+  shares = List.filled_by(73, i => F64(i) / 72.0)
+  line(shares.map(share => (0.2 + 0.6 * share, his.pitch_at(share)))).as_phrase(F64(his.millis))
+}
+
+test "tracing a small, quick wiggle that he has thrown back is an imitation" {
+  his = through([8, 11, 8, 11, 8, 11, 8, 11, 8, 11, 8, 11, 8], 1500)
+  expect feature_of(tracing_of(his), his).reading == :imitation
+}

@@ -27,3 +27,9 @@ test "each note sounds in its turn, rounded toward its neighbors, give or take t
     expect (12.0 * (sounded / bottom).log2()).is_near(rounded, leeway)
   }
 }
+
+test "a wiggle of octaves sounds as octaves" {
+  shape = through([4, 16, 4, 16, 4, 16, 4, 16, 4], 1500)
+  whole = Part { player: :trombone, start: 0, shape, manner: :snapping }
+  expect (whole.breath_at(0.125).pitch - whole.breath_at(0.25).pitch).is_near(12.0, 0.001)
+}
