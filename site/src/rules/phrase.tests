@@ -45,3 +45,13 @@ test "so has every line of five small steps, wherever in the phrase they come" {
     expect Phrase { notes, millis: 500 }.swings() == plain_swings(notes)
   }
 }
+
+test "a slide goes steadily from each note to the next, and no farther" (notes: [Pitch; 25]) {
+  said = through(notes, 500)
+  for i, interval in said.intervals() {
+    pitches = List.filled_by(11, tenth => said.pitch_at(F64(10 * i + tenth) / 240.0))
+    steps = List.filled_by(10, tenth => (pitches[tenth + 1] - pitches[tenth]).abs())
+    size = F64(interval.abs())
+    expect steps.sum().is_near(size, 0.001) and steps.all(step => step <= size / 4.0 + 0.001)
+  }
+}

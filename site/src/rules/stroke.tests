@@ -1,6 +1,6 @@
 import ./feelings { Mood }
 import ./helpers { plain_swings }
-import ./phrase { through }
+import ./phrase { Millis, through }
 import ./reading { feature_of }
 import ./repertoire
 import ./topics { Topic }
@@ -129,4 +129,12 @@ fn tracing_of(his: Phrase) -> Phrase {
 test "tracing a small, quick wiggle that he has thrown back is an imitation" {
   his = through([8, 11, 8, 11, 8, 11, 8, 11, 8, 11, 8, 11, 8], 1500)
   expect feature_of(tracing_of(his), his).reading == :imitation
+}
+
+test "so is tracing any phrase at all" (notes: [Pitch; 25], millis: Millis) {
+  for size in 2..=25 {
+    his = through(notes[..size], millis)
+    expect tracing_of(his).swings() == his.swings()
+    expect feature_of(tracing_of(his), his).reading == :imitation
+  }
 }

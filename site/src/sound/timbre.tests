@@ -12,7 +12,7 @@ test "the trombone sounds an octave below the trumpet, so intervals carry over" 
   expect (hertz(:trombone, pitch + 7) / hertz(:trombone, pitch)).is_near(1.4983, 0.0001)
 }
 
-test "each note sounds in its turn, rounded toward its neighbors, give or take the vibrato" (
+test "each note sounds in its turn, give or take the vibrato" (
   notes: [Pitch; 25],
   millis: Millis,
   player: Player,
@@ -22,9 +22,8 @@ test "each note sounds in its turn, rounded toward its neighbors, give or take t
   bottom = if player == :trumpet { 196.0 } else { 98.0 }
   leeway = if manner == :snapping { 0.001 } else if manner == :sobbing { 0.56 } else { 0.21 }
   for i, note in notes {
-    rounded = F64(notes[max(i - 1, 0)] + 4 * note + notes[min(i + 1, 24)]) / 6.0
     sounded = setting_for(player, manner, whole.breath_at(F64(i) / 24.0)).hertz
-    expect (12.0 * (sounded / bottom).log2()).is_near(rounded, leeway)
+    expect (12.0 * (sounded / bottom).log2()).is_near(F64(note), leeway)
   }
 }
 
