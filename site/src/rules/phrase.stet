@@ -31,18 +31,23 @@ pub fn through(pitches: [Pitch], millis: Millis) -> Phrase {
 
 pub fn nearest_pitch(pitch: F64) -> Pitch { pitch.round().to_int_clamped(0, top_pitch) }
 
-// The pitch at a share of the way through, from 0 to 1. It rounds off the corners between notes, as
-// a player's lips would, with a cubic B-spline.
+// The pitch at a share of the way through, from 0 to 1. It slides smoothly, as a player's lips
+// would, along a cubic that passes through every note and never overshoots one.
 pub fn Phrase.pitch_at(self, share: F64) -> F64 {
   place = share.clamp(0.0, 1.0) * F64(note_count - 1)
   index = place.floor().to_int_clamped(0, note_count - 1)
   past = place - F64(index)
   left = 1.0 - past
-  weighted = @note_near(index - 1) * left.powi(3)
-    + @note_near(index) * (4.0 - 6.0 * past.powi(2) + 3.0 * past.powi(3))
-    + @note_near(index + 1) * (4.0 - 6.0 * left.powi(2) + 3.0 * left.powi(3))
-    + @note_near(index + 2) * past.powi(3)
-  weighted / 6.0
+  leaving = @note_near(index) * (1.0 + 2.0 * past) + @slope_at(index) * past
+  arriving = @note_near(index + 1) * (1.0 + 2.0 * left) - @slope_at(index + 1) * left
+  leaving * left.powi(2) + arriving * past.powi(2)
+}
+
+// The slide is level where it turns, and otherwise favors the smaller interval beside the note.
+fn Phrase.slope_at(self, index: Int) -> F64 {
+  before = @note_near(index) - @note_near(index - 1)
+  after = @note_near(index + 1) - @note_near(index)
+  if before * after > 0.0 { 2.0 * before * after / (before + after) } else { 0.0 }
 }
 
 fn Phrase.note_near(self, index: Int) -> F64 { F64(@notes[index.clamp(0, note_count - 1)]) }

@@ -20,10 +20,10 @@ test "a phrase that's thrown back is drawn in the shape that it had, only lower"
   expect mine.size == 73 and his.size == 73
   for i, height in his { expect (height - mine[i]).is_near(5.0 * 68.0 / 24.0, 0.11) }
 
-  // On the stave, that's 5, 16 and 2, at ten units a semitone, with the corners rounded.
+  // On the stave, that's 5, 16 and 2, at ten units a semitone.
   traced = heights(tab, "#stave .his")
-  expect traced[0].is_near(210.0, 4.0) and traced[36].is_near(100.0, 4.0)
-  expect traced[72].is_near(240.0, 4.0)
+  expect traced[0].is_near(210.0, 0.1) and traced[36].is_near(100.0, 0.1)
+  expect traced[72].is_near(240.0, 0.1)
 }
 
 test "the clock gains five minutes with each reply, and the picture says how he looks" {
