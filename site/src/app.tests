@@ -143,6 +143,14 @@ test "on a phone the page fits, the stage is in view, and the stave holds still"
   expect not tab.overflows_horizontally(css("html, .examples button"))
 }
 
+test "the stave holds still in a window that's half of a desktop's width" {
+  tab = open_quarrel("The Solo")
+  tab.resize(960, 1000)
+  place = tab.bounding_box(stave)
+  sketch(tab, [19, 9, 17, 4], 1s)
+  expect tab.is_visible("Imitation, as sympathy") and tab.bounding_box(stave) == place
+}
+
 test "clicking about at random breaks nothing" {
   set_time_limit(120s)
   tab = open_quarrel("The Plunger")
