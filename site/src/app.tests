@@ -1,4 +1,4 @@
-import test_tabs { css, open_tab, wait }
+import test_tabs { BrowserTab, css, open_tab, wait }
 import ./helpers { draw, open_quarrel, reply, sketch, stave, verdict }
 
 with test_tabs
@@ -149,6 +149,31 @@ test "the stave holds still in a window that's half of a desktop's width" {
   place = tab.bounding_box(stave)
   sketch(tab, [19, 9, 17, 4], 1s)
   expect tab.is_visible("Imitation, as sympathy") and tab.bounding_box(stave) == place
+}
+
+// Where the stave's top is, in windows from a phone's to a desktop's.
+fn stave_tops(tab: BrowserTab) -> List<F64> {
+  var tops = List<F64>()
+  for width in [320, 480, 719, 720, 959, 960, 1100, 1366, 1920] {
+    for height in [600, 1000] {
+      tab.resize(width, height)
+      paper = tab.bounding_box(stave)
+      tops.push(paper.y - tab.bounding_box(css("#stage")).y)
+      expect tab.bounding_boxes(css(".verdict *")).all(words => not words.overlaps(paper))
+    }
+  }
+
+  tops
+}
+
+test "in any window, neither a short reading nor the longest moves the stave" {
+  set_time_limit(120s)
+  tab = open_quarrel("The Solo")
+  tops = stave_tops(tab)
+  for kind in ["Joke", "Imitation"] {
+    reply(tab, [kind])
+    expect stave_tops(tab) == tops
+  }
 }
 
 test "clicking about at random breaks nothing" {
