@@ -1,6 +1,11 @@
 .desk { display: grid; gap: 0.6rem; container-type: inline-size }
 
-.verdict { align-content: center; min-height: 2rem; text-align: center; color: var(--muted-foreground) }
+/* The verdict's height doesn't follow its words, so that the stave never moves under the pointer. */
+.verdict { align-content: center; height: 2rem; text-align: center; color: var(--muted-foreground) }
+
+@container (width < 700px) {
+  .verdict { height: 3rem; line-height: 1.3 }
+}
 
 .verdict strong {
   display: inline-block;
@@ -37,8 +42,7 @@ small { color: var(--muted-foreground) }
 }
 
 @media (width < 720px) {
-  /* The verdict keeps room for two lines, so that the stave never moves under a finger. */
-  .verdict { height: 3rem; font-size: 0.85rem; line-height: 1.3 }
+  .verdict { font-size: 0.85rem }
   .examples { gap: 0.25rem; font-size: min(0.8rem, 3.3vw) }
   button { padding-inline: 0; font-size: inherit }
   small { font-size: 0.7rem }
