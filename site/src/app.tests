@@ -102,6 +102,14 @@ test "a second finger doesn't disturb the line, and an interrupted touch says no
   expect verdict(tab) == nothing_said
 }
 
+test "a palm that the screen rejects doesn't drop the line" {
+  tab = open_quarrel("The Dishes")
+  sketch(tab, [6, 18], 300ms)
+  tab.finger_down(stave, 600.0, 60.0)
+  tab.cancel_touch()
+  expect verdict(tab) == "So far A question because it ends on the way up."
+}
+
 test "a ready-made reply is heard like a drawn one, and a new quarrel forgets it" {
   tab = open_quarrel("The Dishes")
   reply(tab, ["Joke"])
