@@ -110,6 +110,29 @@ test "a palm that the screen rejects doesn't drop the line" {
   expect verdict(tab) == "So far A question because it ends on the way up."
 }
 
+type Touch = press | slide | lift | cancel
+
+test "nothing that another pointer does changes the line, or ends it" {
+  set_time_limit(120s)
+  tab = open_quarrel("The Dishes")
+  sketch(tab, [6, 18], 300ms)
+  ink = tab.attribute(css(".ink"), "points")
+  touches: List<Touch> = [:press, :lift, :press, :slide, :lift, :press, :slide, :cancel]
+  for touch in touches {
+    match touch {
+      :press => tab.finger_down(stave, 600.0, 60.0)
+      :slide => tab.finger_move(stave, 800.0, 220.0)
+      :lift => tab.finger_up()
+      :cancel => tab.cancel_touch()
+    }
+
+    expect tab.count(css(".ink")) == 1 and tab.attribute(css(".ink"), "points") == ink
+  }
+
+  tab.pointer_up()
+  expect tab.texts(css("#record b")) == ["1. A question"]
+}
+
 test "a ready-made reply is heard like a drawn one, and a new quarrel forgets it" {
   tab = open_quarrel("The Dishes")
   reply(tab, ["Joke"])
