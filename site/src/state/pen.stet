@@ -40,6 +40,10 @@ pub fn lift(pointer: Int) {
   drop()
 }
 
+pub fn cancel(pointer: Int) {
+  if @sketch?.pointer == pointer { drop() }
+}
+
 pub fn drop() {
   @sketch = none
   Speaker.release()

@@ -46,7 +46,7 @@ pub view Stave() {
       }
       on.pointermove={pen.move(event.id, dot_under(event))}
       on.pointerup={pen.lift(event.id)}
-      on.pointercancel={pen.drop()}
+      on.pointercancel={pen.cancel(event.id)}
     >
       <path class="rules" d="M0 60H1000M0 100H1000M0 140H1000M0 180H1000M0 220H1000"/>
       if game.his_share > 0.0 {
