@@ -44,6 +44,14 @@ test "the replay can be paused, stepped through and stopped" {
   expect tab.is_visible("A slammed door") and tab.count(css(".slam")) == 1
 }
 
+test "pausing the ending doesn't leave the replay" {
+  tab = after_a_slam()
+  tab.click("Replay with subtitles")
+  for _ in 0..5 { tab.click("Next line") }
+  tab.click("Pause")
+  expect subtitle(tab) == lines[5] and tab.is_visible("Play")
+}
+
 test "leaving during a replay starts afresh" {
   tab = after_a_slam()
   tab.click("Replay with subtitles")
