@@ -52,6 +52,25 @@ test "pausing the ending doesn't leave the replay" {
   expect subtitle(tab) == lines[5] and tab.is_visible("Play")
 }
 
+test "on any line, Pause holds the picture as it is, and Play goes on from that line" {
+  set_time_limit(120s)
+  tab = after_a_slam()
+  tab.click("Replay with subtitles")
+  for line in lines {
+    expect becomes_true(8s, () => subtitle(tab) == line)
+    wait(800ms)
+    picture = tab.bounding_boxes(css("#stage :is(polyline, text)"))
+    tab.click("Pause")
+    wait(10s)
+    expect subtitle(tab) == line
+    expect tab.bounding_boxes(css("#stage :is(polyline, text)")) == picture
+    tab.click("Play")
+    expect subtitle(tab) == line
+  }
+
+  expect becomes_true(8s, () => tab.is_visible("A slammed door"))
+}
+
 test "leaving during a replay starts afresh" {
   tab = after_a_slam()
   tab.click("Replay with subtitles")
