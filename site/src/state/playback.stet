@@ -7,6 +7,7 @@ pub var scene: Scene? = none
 pub var millis = 0.0
 
 pub live is_running = perform.running
+pub live is_over = @scene is some(current) and @millis >= F64(current.millis)
 
 // How much of the phrase in this scene has been played, from 0 to 1.
 pub live share_played = if @scene is some(current) and current.parts.first() is some(first) {
@@ -33,10 +34,12 @@ pub action perform(queue: List<Scene>) {
 
 // Stops performing, and leaves the stage as it is at the end of this scene, or bare.
 pub fn rest_on(last: Scene?) {
-  perform.stop()
-  Speaker.hush()
+  pause()
   @scene = last
   @millis = F64(last?.millis else 0)
 }
 
-pub fn pause() { rest_on(@scene) }
+pub fn pause() {
+  perform.stop()
+  Speaker.hush()
+}

@@ -21,6 +21,6 @@ fn time_to_read(scene: Scene, line: Subtitle) -> Int {
 task return_to_the_ending {
   run while game.screen == :replaying
 
-  await until game.ending is not none and not playback.is_running
+  await until game.ending is not none and playback.is_over
   game.show_ending()
 }

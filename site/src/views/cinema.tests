@@ -55,15 +55,17 @@ test "pausing the ending doesn't leave the replay" {
 test "on any line, Pause holds the picture as it is, and Play goes on from that line" {
   set_time_limit(120s)
   tab = after_a_slam()
+  tab.set_reduced_motion(true)
+  curves_and_cast = css("#stage :is(polyline, g[opacity])")
   tab.click("Replay with subtitles")
   for line in lines {
     expect becomes_true(8s, () => subtitle(tab) == line)
     wait(800ms)
-    picture = tab.bounding_boxes(css("#stage :is(polyline, text)"))
+    picture = tab.bounding_boxes(curves_and_cast)
     tab.click("Pause")
     wait(10s)
     expect subtitle(tab) == line
-    expect tab.bounding_boxes(css("#stage :is(polyline, text)")) == picture
+    expect tab.bounding_boxes(curves_and_cast) == picture
     tab.click("Play")
     expect subtitle(tab) == line
   }
