@@ -161,6 +161,16 @@ test "nothing more can be said until he has begun to answer" {
   expect tab.texts(css("#record b")) == ["1. A plea"]
 }
 
+test "the Imitation button doesn't show his answer before he plays it" {
+  tab = open_quarrel("The Dishes")
+  curve = css("[aria-label=Imitation] polyline")
+  tab.click("Plea")
+  wait(1s)
+  expect tab.count(curve) == 0
+  wait(8s)
+  expect tab.count(curve) == 1
+}
+
 test "on a phone the page fits, the stage is in view, and the stave holds still" {
   tab = open_tab("/")
   tab.set_frame_rate(10)
