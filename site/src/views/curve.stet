@@ -22,8 +22,12 @@ pub view Curve(shape: Phrase, frame: Frame, played: F64 = 1.0) {
   <polyline class="curve" points={@points.join(" ")}/>
 }
 
-pub view Thumbnail(shape: Phrase) {
+const in_a_thumbnail = Frame { x: 3.0, y: 3.0, width: 50.0, height: 24.0 }
+
+pub view Thumbnail(shape: Phrase, played: F64 = 1.0) {
   <svg class="thumbnail" viewBox="0 0 56 30" aria-hidden="true">
-    <Curve shape={shape} frame={Frame { x: 3.0, y: 3.0, width: 50.0, height: 24.0 }}/>
+    if played > 0.0 {
+      <Curve shape={shape} frame={in_a_thumbnail} played={played}/>
+    }
   </svg>
 }

@@ -43,6 +43,8 @@ view Verdict() {
 
 // A button that waits is only `aria-disabled`, so that it keeps the keyboard's focus.
 view Example(kind: Reading) {
+  live played = if kind == :imitation { game.his_share } else { 1.0 }
+
   (title, how) = recipe(kind)
 
   <button
@@ -53,7 +55,7 @@ view Example(kind: Reading) {
     aria-disabled={not game.can_reply}
     on.click={if pen.sketch is none { game.say_example(kind) }}
   >
-    <Thumbnail shape={example_of(kind, game.so_far)}/>
+    <Thumbnail shape={example_of(kind, game.so_far)} played={@played}/>
     <span><b>{title}</b><small>{how}</small></span>
   </button>
 }
