@@ -54,7 +54,7 @@ These are **only tested** too:
 - that each button's reply is heard as its label says, whatever he has just played;
 - the duet's bars and harmony, the subtitles, the replay and the links;
 - interrupted lines, double clicks, a second finger and a phone's screen;
-- the sound itself. test/listen.py plays one quarrel on the built page, renders its Web Audio offline, and measures the pitches of a drawn line and of the same line thrown back. It also checks that the door is heard, that nothing clips, and that leaving or muting brings silence. It doesn't hear the duet or the sulk, and nobody has judged the timbre by ear.
+- the sound itself. test/listen.py plays to each ending on the built page, renders its Web Audio offline, and measures the pitches of a drawn line, of the same line thrown back, of the sulk and of the duet's last chord. It also checks that the door and each beat of the duet are heard, that nothing clips, and that leaving or muting brings silence. Nobody has judged the timbre by ear.
 
 These are **checked**: the compiler refuses code that uses storage, cookies or requests (package.stet). A phrase's pitches, length and number of notes are checked at run time, wherever the compiler can't show that they're in range.
 

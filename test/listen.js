@@ -1,8 +1,8 @@
-// listen.py puts this in the built page, ahead of the page's own script. It plays one quarrel, and
+// listen.py puts this in the built page, ahead of the page's own script. It plays to each ending, and
 // posts back the sound and the times at which things happened. The clock is its own and the sound is
 // rendered offline, so a slow machine hears just what a fast one does.
 const sampleRate = 32000;
-const longestSeconds = 60;
+const longestSeconds = 110;
 const frameMillis = 20;
 
 let now = 0;
@@ -71,6 +71,13 @@ async function drawSteps(pitches, stepMillis) {
   await wait(frameMillis);
 }
 
+async function reply(labels) {
+  for (const label of labels) {
+    await untilHeFinishes();
+    await click(label);
+  }
+}
+
 async function quarrel({ pitches, stepMillis }) {
   const times = {};
   const mark = name => { times[name] = now / 1000; };
@@ -80,14 +87,10 @@ async function quarrel({ pitches, stepMillis }) {
   await untilHeFinishes();
   mark("drawn");
   await drawSteps(pitches, stepMillis);
-  await untilHeFinishes();
-  await click("Plea");
+  await reply(["Plea"]);
   await until(() => find("#trombone-balloon.thrown"));
   mark("thrown_back");
-  for (let i = 0; i < 4; i++) {
-    await untilHeFinishes();
-    await click("Protest");
-  }
+  await reply(["Protest", "Protest", "Protest", "Protest"]);
   await until(() => find(".slam"));
   mark("slammed");
   await wait(2000);
@@ -98,6 +101,19 @@ async function quarrel({ pitches, stepMillis }) {
   mark("left");
   await click("New quarrel");
   await wait(2000);
+
+  await click("The Solo");
+  await reply(["Joke", "Joke"]);
+  await until(() => find(".curtain"));
+  mark("sulk");
+  await wait(6000);
+
+  await click("Try it again");
+  await reply(["Imitation", "Plea", "Imitation", "Joke", "Plea", "Joke"]);
+  await until(() => find(".curtain"));
+  mark("duet");
+  await wait(14000);
+  await click("New quarrel");
 
   await click("Sound");
   mark("muted");

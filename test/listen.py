@@ -1,9 +1,10 @@
 #!/usr/bin/env python3
-"""Plays a quarrel on the built page in Chromium, and measures the sound that Web Audio makes.
+"""Plays three quarrels on the built page in Chromium, and measures the sound that Web Audio makes.
 
 A page test can't hear past the Speaker port. listen.js does the playing and the recording.
 """
 import array
+import cmath
 import http.server
 import json
 import math
@@ -124,11 +125,24 @@ class Recording:
         """The mute bends the wave as it opens and shuts, so this listens all through a syllable."""
         return statistics.median(self.hertz_at(time + millis / 1000) for millis in range(-80, 81, 20))
 
+    def pitch_at(self, time, bottom_hertz):
+        """This is in semitones above the bottom note."""
+        return round(12 * math.log2(self.steady_hertz_at(time) / bottom_hertz), 2)
+
     def steps_from(self, start, bottom_hertz):
-        """The pitch in the middle of each step of the line, in semitones above the bottom note."""
+        """The pitch in the middle of each step of the line."""
         middles = [start + (i + 0.5) * STEP_MILLIS / 1000 for i in range(len(PITCHES))]
-        ratios = [self.steady_hertz_at(time) / bottom_hertz for time in middles]
-        return [round(12 * math.log2(ratio), 2) for ratio in ratios]
+        return [self.pitch_at(time, bottom_hertz) for time in middles]
+
+    def has_note(self, start, hertz):
+        """Picks a note out of a chord, by how far it stands above the semitones beside it."""
+        wave = [left + right for left, right in zip(*self.clip(start, 0.5))]
+
+        def strength(semitones):
+            step = math.tau * hertz * 2 ** (semitones / 12) / self.rate
+            return abs(sum(cmath.rect(sample, step * i) for i, sample in enumerate(wave)))
+
+        return strength(0) > 5 * max(strength(-1), strength(1))
 
 
 def main():
@@ -151,6 +165,17 @@ def main():
     expect("the trumpet is audible", sound.peak(times["drawn"] + 1, 1), lambda peak: peak > 0.1)
     expect("the trombone is audible", sound.peak(times["left"] - 0.1, 0.1), lambda peak: peak > 0.1)
     expect("the door is audible", sound.peak(times["slammed"], 0.2), lambda peak: peak > 0.1)
+    expect(
+        "the sulk sinks by semitones",
+        [round(sound.pitch_at(times["sulk"] + delay, 98)) for delay in (1.55, 2.17, 2.79, 4)],
+        lambda heard: heard == [10, 9, 8, 7],
+    )
+    expect(
+        "every beat of the duet is audible",
+        min(sound.peak(times["duet"] + 1.3 + 0.51 * beat, 0.2) for beat in range(18)),
+        lambda peak: peak > 0.1,
+    )
+    expect("it closes on G and B", [sound.has_note(times["duet"] + 10.8, hz) for hz in (392, 247)], all)
     expect("leaving cuts him off", sound.peak(times["left"] + 0.9, 0.4), lambda peak: peak < 0.001)
     expect("muted, it's silent", sound.peak(times["muted"], 3), lambda peak: peak < 0.001)
     expect("nothing clips", sound.peak(0, times["muted"]), lambda peak: peak < 1)
