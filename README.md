@@ -40,7 +40,7 @@ These are **proved**, for every phrase and every quarrel. A phrase is 25 whole s
 | A phrase is heard as the first of the five kinds above that fits, with the sizes and times given there. | Finding its rises and falls, and that they're those of the line that was drawn. Both are compared with a plain search. A line with more than 22 can lose its last ones. |
 | **Imitation is mockery when no feeling is stronger than his temper, and sympathy otherwise.** Nothing else is ever taken as either. A question, protest, plea or joke is taken as just that, in any mood. | The words that the page has for each. |
 | **A phrase that's thrown back is an earlier one of yours, with every interval unchanged,** even at the edge of his range. Any other reply is one of his lines for the mood that you left him in. | How far up or down he moves it, and its shape on the screen. |
-| The scenes hold each phrase unchanged, in order, for whoever said it. The synthesizer samples a phrase's pitch evenly from start to end, and passes that on to be played in the phrase's own time. | The pitch and frequency at each instant, which slide through every note, with up to 0.55 of a semitone of vibrato. Also that the page plays each scene, and the calls to Web Audio. |
+| The scenes hold each phrase unchanged, in order, for whoever said it, and each lasts until its phrase is over. The synthesizer samples a phrase's pitch evenly from start to end, and passes that on to be played in the phrase's own time. | The pitch and frequency at each instant, which slide through every note, with up to 0.55 of a semitone of vibrato. Also that the page plays each scene, and the calls to Web Audio. |
 | Protests, mockery and jokes that come before he has warmed become sore subjects. Nothing else does, except your first reply, which he dredges up if nothing has stung before your fourth. While the quarrel goes on, he throws one back in every second reply, if he has one from an earlier turn. | Which one he picks, when he has several. |
 | A sore subject stays one until it's mended. A plea or sympathy mends the one that he has just thrown back, whether or not it cuts in, and nothing else mends anything. One that's mended never comes back. | The page's list of them. |
 | A plea or sympathy that doesn't cut in never adds to his temper or hurt, or lessens his warmth. What stings never does the opposite. | How far each reply moves him, which is compared with a plain model. |

@@ -23,7 +23,7 @@ const his_pause_millis = 550
 const trumpet_pause_millis = 60
 
 pub fn scenes_of(whole: Quarrel) -> List<Scene> {
-  // Each phrase is performed just as it's recorded, by whoever said it, and in order.
+  // Each phrase is performed in full, just as it's recorded, by whoever said it, and in order.
   claim result.size == 2 * whole.turns.size + (if whole.ending is none { 1 } else { 2 })
   claim is_solo(result[0], :trombone, topics.grievance(whole.topic))
   claim every i, turn in whole.turns {
@@ -47,7 +47,10 @@ pub fn scenes_of(whole: Quarrel) -> List<Scene> {
 }
 
 spec fn is_solo(scene: Scene, player: Player, said: Phrase) -> Bool {
-  scene.parts.size == 1 and scene.parts[0].player == player and scene.parts[0].shape == said
+  scene.parts.size == 1
+    and scene.parts[0].player == player
+    and scene.parts[0].shape == said
+    and 0 <= scene.parts[0].start <= scene.millis - said.millis
 }
 
 fn last_scene(ending: Ending, turns: [Turn]) -> Scene {
