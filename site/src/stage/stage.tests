@@ -1,5 +1,5 @@
 import test_tabs { BrowserTab, css }
-import ../helpers { draw, open_quarrel, reply }
+import ../helpers { draw, let_him_finish, open_quarrel, reply, sketch }
 
 with test_tabs
 
@@ -24,6 +24,21 @@ test "a phrase that's thrown back is drawn in the shape that it had, only lower"
   traced = heights(tab, "#stave .his")
   expect traced[0].is_near(210.0, 0.1) and traced[36].is_near(100.0, 0.1)
   expect traced[72].is_near(240.0, 0.1)
+}
+
+test "at every turn, tracing the curve on the stave shows as an imitation, and is recorded so" {
+  set_time_limit(120s)
+  tab = open_quarrel("The Solo")
+  reply(tab, ["Joke"])
+  for number in 2..=6 {
+    curve = heights(tab, "#stave .his")
+    notes = List.filled_by(25, i => ((260.0 - curve[3 * i]) / 10.0).round().to_int_clamped(0, 24))
+    sketch(tab, notes, 1500ms)
+    expect tab.texts(css(".verdict strong")) == ["Imitation, as sympathy"]
+    tab.pointer_up()
+    expect tab.texts(css("#record b"))[0] == "{number}. Imitation, as sympathy"
+    let_him_finish()
+  }
 }
 
 test "the clock gains five minutes with each reply, and the picture says how he looks" {
