@@ -41,3 +41,13 @@ test "every scene has a subtitle, for whoever is playing" (topic: Topic, kinds: 
     expect not script[i].text.is_blank() and not script[i].text.contains("““")
   }
 }
+
+test "he quotes the very reply that he throws back" (topic: Topic, kinds: [Reading; 12]) {
+  whole = played(topic, kinds)
+  script = subtitles_of(whole)
+  for i, turn in whole.turns {
+    sore = turn.recalls else continue
+    quotation = script[2 * i + 2].text.cut_text("”").0.strip_prefix("“")
+    expect quotation is some(words) and script[2 * sore + 1].text.contains(words)
+  }
+}
