@@ -10,11 +10,20 @@ It's written in Stet, whose pages are experimental. It has been tried only in Ch
     stet test --scripts # also listens to the built page, with Python 3.10 or later
     stet release        # writes the site to site/dist
 
+## Open questions
+
+The spec doesn't settle these.
+
+- **Should a quarrel be harder to lose?** A reload, "New quarrel", "Try it again" or opening a link in the same tab discards it without asking. The page could ask first, or keep it in the browser.
+- **Should a plea outrank an imitation?** When he throws back a plea, the same plea again is a copy of it. If he's angry that's mockery, though the page says to answer with a plea. It shows as you draw, and the Plea button avoids it.
+- **Should the keyboard draw too?** It can give every kind of reply and reach every ending, but only with ready-made phrases.
+- **Should links outlive a change to the rules?** A link holds only the topic and the trumpet's phrases, so new rules can change or break it. It could carry a version.
+
 ## How to play
 
 Choose what it's about, let him finish, and draw a line on the stave. The page says how the line will be heard, and why, while you're still drawing it. Escape drops the line, and after four seconds you're out of breath. The five buttons play ready-made replies, so a keyboard is enough too.
 
-A line is heard as the first of these that fits. A rise or fall of under three semitones doesn't count.
+A line is heard as the first of these that fits. It's rounded to whole semitones, and then a rise or fall of under three doesn't count. It's timed from the press to the last frame before you let go.
 
 1. **An imitation** has the rises and falls of his last phrase, each from half to twice the size. A copy of a winding line has to take at least a third as long as his did. A copy of one with under three rises and falls has to be quick if his was, and slow if his was.
 2. **A joke** has four or more rises and falls. After 2.5 seconds it becomes a wail, which is a plea.
@@ -22,7 +31,7 @@ A line is heard as the first of these that fits. A rise or fall of under three s
 4. **A protest** is anything else that's quick, which means 0.9 seconds or less.
 5. **A plea** is anything else that's slow.
 
-He has temper, hurt and warmth, and the strongest sets his mood. In a tie he thinks the worst. He minds if you cut in, and the same tone twice running warms him half as much.
+He has temper, hurt and warmth, and the strongest sets his mood. In a tie he thinks the worst. He minds if you cut in, and the same tone twice running warms him half as much, rounded down.
 
 Protests, mockery and jokes that come before he has warmed become **sore subjects**, and he throws one back in every second reply. If nothing has stung before your fourth reply, he dredges up your first. Answer a sore subject with a plea or sympathy to mend it.
 
@@ -52,8 +61,9 @@ These are **only tested** too:
 
 - that the page shows his feelings and the record, and that the reading shown while you draw is the one that's recorded;
 - that each button's reply is heard as its label says, whatever he has just played;
+- that tracing his curve on the stave, in his time, is an imitation;
 - the duet's bars and harmony, the subtitles, the replay and the links;
-- interrupted lines, double clicks, a second finger and a phone's screen;
+- interrupted lines, double clicks, a second finger, a phone's screen, and that the stave holds still;
 - the sound itself. test/listen.py plays to each ending on the built page, renders its Web Audio offline, and measures the pitches of a drawn line, of the same line thrown back, of the sulk and of the duet's last chord. It also checks that the door and each beat of the duet are heard, that nothing clips, and that leaving or muting brings silence. Nobody has judged the timbre by ear.
 
 These are **checked**: the compiler refuses code that uses storage, cookies or requests (package.stet). A phrase's pitches, length and number of notes are checked at run time, wherever the compiler can't show that they're in range.
@@ -69,6 +79,6 @@ These are **checked**: the compiler refuses code that uses storage, cookies or r
 | sound/ | The synthesizer, behind a port |
 | stage/, views/ | The picture, and the rest of the page |
 
-The first three have no vars or views. A link holds only the topic and the trumpet's phrases, so changing the rules can change or break old links.
+The first three have no vars or views.
 
 The page uses Stet's look, icons, dialog and toasts. It leaves out extra/data_table, since the record of replies is a short story in order, with nothing to sort or filter; widgets/shortcuts, since its only key is Escape; and widgets/tooltips, since its hints are always in view, on a phone too.
