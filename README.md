@@ -10,20 +10,11 @@ It's written in Stet, whose pages are experimental. It has been tried only in Ch
     stet test --scripts # also listens to the built page, with Python 3.10 or later
     stet release        # writes the site to site/dist
 
-## Open questions
-
-The spec doesn't settle these.
-
-- **Should a quarrel be harder to lose?** A reload, "New quarrel", "Try it again" or opening a link in the same tab discards it without asking. The page could ask first, or keep it in the browser.
-- **Should a plea outrank an imitation?** When he throws back a plea, the same plea again is a copy of it. If he's angry that's mockery, though the page says to answer with a plea. It shows as you draw, and the Plea button avoids it.
-- **Should the keyboard draw too?** It can give every kind of reply and reach every ending, but only with ready-made phrases.
-- **Should links outlive a change to the rules?** A link holds only the topic and the trumpet's phrases, so new rules can change or break it. It could carry a version.
-
 ## How to play
 
-Choose what it's about, let him finish, and draw a line on the stave. The page says how the line will be heard, and why, while you're still drawing it. Escape drops the line, and after four seconds you're out of breath. The five buttons play ready-made replies, so a keyboard is enough too.
+Choose what it's about, let him finish, and draw a line on the stave. The page says how the line will be heard, and why, while you're still drawing it. Escape drops the line, and after four seconds you're out of breath. The five buttons play ready-made replies. A keyboard can't draw, but with those it can give every kind of reply and reach every ending.
 
-A line is heard as the first of these that fits. It's rounded to whole semitones, and then a rise or fall of under three doesn't count. It's timed from the press to the last frame before you let go.
+A line is heard as the first of these that fits, so an imitation outranks a plea. It's rounded to whole semitones, and then a rise or fall of under three doesn't count. It's timed from the press to the last frame before you let go.
 
 1. **An imitation** has the rises and falls of his last phrase, each from half to twice the size. A copy of a winding line has to take at least a third as long as his did. A copy of one with under three rises and falls has to be quick if his was, and slow if his was.
 2. **A joke** has four or more rises and falls. After 2.5 seconds it becomes a wail, which is a plea.
@@ -37,7 +28,17 @@ Protests, mockery and jokes that come before he has warmed become **sore subject
 
 A full temper ends in **a slammed door**, and full hurt in **a sulk**. So does midnight, which is twelve replies away. Full warmth with no sore subjects ends in **a duet**, whose bars are the last turns of your quarrel, bent to fit its chords.
 
-Afterward you can replay it with subtitles, read the script, or copy a link that holds the whole quarrel. Nothing is saved or sent anywhere, so a reload ends a quarrel that's under way.
+Afterward you can replay it with subtitles, read the script, or copy a link that holds the whole quarrel.
+
+## Leaving a quarrel
+
+**Nothing on the page discards a quarrel under way without your saying so.** It's under way from your first reply until its ending is shown. In that time "New quarrel" asks first, and so does opening a good link in the same tab. Keeping the quarrel is the default, and Escape chooses it. You then go on from the same place, and can open that link again later. A damaged link only gets a message.
+
+Nothing asks before your first reply, or once the ending has been shown. Nor does leaving a quarrel that someone sent, since its link still holds it. Nothing is saved or sent anywhere, so a reload ends a quarrel that's under way.
+
+## Links
+
+**A link that's made today always plays the same phrases, readings, feelings, throwbacks and ending.** It holds only the topic and the trumpet's phrases, and has no version. So neither the way that it's written nor the rules that play it may change, unless new links get a version and those without one keep today's rules.
 
 ## The rules that it keeps
 
