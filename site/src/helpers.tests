@@ -41,3 +41,9 @@ pub fn reply(tab: BrowserTab, kinds: [Str]) {
 }
 
 pub fn verdict(tab: BrowserTab) -> Text { tab.texts(css(".verdict")).join("") }
+
+// How far down each point of a curve is drawn.
+pub fn heights(tab: BrowserTab, within: Str) -> List<F64> {
+  points = tab.attribute(css("{within} polyline"), "points") else ""
+  points.split(' ').list().filter_map(point => (try point.cut(',').1).to_float())
+}

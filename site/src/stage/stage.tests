@@ -1,13 +1,7 @@
-import test_tabs { BrowserTab, css }
-import ../helpers { draw, let_him_finish, open_quarrel, reply, sketch }
+import test_tabs { css }
+import ../helpers { draw, heights, let_him_finish, open_quarrel, reply, sketch }
 
 with test_tabs
-
-// How far down each point of a curve is drawn.
-fn heights(tab: BrowserTab, within: Str) -> List<F64> {
-  points = tab.attribute(css("{within} polyline"), "points") else ""
-  points.split(' ').list().filter_map(point => (try point.cut(',').1).to_float())
-}
 
 test "a phrase that's thrown back is drawn in the shape that it had, only lower" {
   tab = open_quarrel("The Solo")

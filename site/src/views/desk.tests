@@ -1,5 +1,5 @@
-import test_tabs { BrowserTab, css }
-import ../helpers { draw, open_quarrel, reply }
+import test_tabs { BrowserTab, css, wait }
+import ../helpers { draw, heights, open_quarrel, reply, sketch }
 
 with test_tabs
 
@@ -30,4 +30,81 @@ test "when he angrily throws back a slow fall, the page names another plea, whic
   expect advice(tab) == "{warning} a slow rise, then a fall."
   draw(tab, [10, 19, 8], 1500ms)
   expect_mended_by(tab, "5. A plea")
+}
+
+// There's a first reply of each kind here, and a plea with each outline that one can have.
+const first_replies: List<(List<Int>, Duration)> = [
+  ([12, 12], 1500ms),
+  ([14, 10], 1500ms),
+  ([20, 4], 1500ms),
+  ([10, 14, 10], 1500ms),
+  ([10, 19, 8], 1500ms),
+  ([18, 8, 16, 6], 1500ms),
+  ([8, 16, 8, 16, 8, 16], 3s),
+  ([18, 6], 500ms),
+  ([6, 18], 1500ms),
+  ([8, 16, 8, 16, 8], 1s),
+  ([5, 21, 10, 22], 1500ms),
+]
+
+fn line_called(words: Str, size: Int) -> List<Int> {
+  match words {
+    "a slow fall" => [2 + size, 2]
+    "a slow rise, then a fall" => [2, 2 + size, 2]
+    else => panic("nobody could draw {words}")
+  }
+}
+
+test "whatever he throws back in anger, the plea that the page names mends it, at any size" {
+  set_time_limit(120s)
+  (first, time) = first_replies[each(0..first_replies.size)]
+  tab = open_quarrel("The Plunger")
+  draw(tab, first, time)
+  while tab.count(css(".raised")) == 0 { reply(tab, ["Plea"]) }
+  named = advice(tab).replace(".", "").cut_text("so try ").1 else caption(tab, "Plea")
+  for size in [4, 20] {
+    sketch(tab, line_called(named, size), 1500ms)
+    expect tab.texts(css(".verdict strong")) == ["A plea"]
+    tab.press("escape")
+    tab.pointer_up()
+  }
+
+  draw(tab, line_called(named, 10), 1500ms)
+  expect tab.count(css("#sores li")) == 0
+}
+
+test "at every turn, a Plea or a Protest plays what its caption said" {
+  set_time_limit(120s)
+  (button, pace) = each(("Plea", "slow"), ("Protest", "quick"))
+  tab = open_quarrel("The Dishes")
+  for _ in 0..4 {
+    promised = caption(tab, button)
+    reply(tab, [button])
+    curve = heights(tab, "#record li:first-child")
+    rises = curve.any(depth => depth < curve[0])
+    expect promised == if rises { "a {pace} rise, then a fall" } else { "a {pace} fall" }
+  }
+}
+
+// All that the desk says and draws, from the fourth reply until he begins to throw back the first.
+fn desk_before_throwing_back(first: [Int]) -> List<(List<Text>, List<F64>)> {
+  tab = open_quarrel("The Plunger")
+  draw(tab, first, 1500ms)
+  reply(tab, ["Plea", "Plea"])
+  tab.click("Plea")
+  var glimpses = List<(List<Text>, List<F64>)>()
+  while tab.is_visible("Listen…") {
+    expect advice(tab) == ""
+    glimpses.push((tab.texts(css(".desk")), heights(tab, "[aria-label=Plea]")))
+    wait(200ms)
+  }
+
+  glimpses
+}
+
+test "until he plays, no advice, caption or thumbnail depends on what he'll throw back" {
+  set_time_limit(120s)
+  before_a_fall = desk_before_throwing_back([18, 6])
+  expect before_a_fall.size > 10
+  expect before_a_fall == desk_before_throwing_back([10, 19, 8])
 }
