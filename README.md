@@ -24,7 +24,13 @@ A line is heard as the first of these that fits, so an imitation outranks a plea
 
 He has temper, hurt and warmth, and the strongest sets his mood. In a tie he thinks the worst. He minds if you cut in, and the same tone twice running warms him half as much, rounded down.
 
-Protests, mockery and jokes that come before he has warmed become **sore subjects**, and he throws one back in every second reply. If nothing has stung before your fourth reply, he dredges up your first. Answer a sore subject with a plea or sympathy to mend it.
+Protests, mockery and jokes that come before he has warmed become **sore subjects**, and he throws one back in every second reply. If nothing has stung before your fourth reply, he dredges up your first. A plea or sympathy in answer mends it. From when he begins a throwback until you answer, the stave says what would do that now:
+
+- If he isn't angry, plead, or copy him.
+- If he's angry, plead, and don't copy him.
+- If he's angry and his phrase is itself a plea, it adds that the same plea again is mockery, and names a shape that works at any size. That's a slow rise and then a fall if his is a plain fall, and otherwise a slow fall.
+
+The Plea and Protest buttons' captions describe the phrase that each would play now. No advice, caption or thumbnail gives away an answer that he hasn't begun, or moves the stave.
 
 A full temper ends in **a slammed door**, and full hurt in **a sulk**. So does midnight, which is twelve replies away. Full warmth with no sore subjects ends in **a duet**, whose bars are the last turns of your quarrel, bent to fit its chords.
 
@@ -53,6 +59,7 @@ These are **proved**, for every phrase and every quarrel. A phrase is 25 whole s
 | The scenes hold each phrase unchanged, in order, for whoever said it, and each lasts until its phrase is over. The synthesizer samples a phrase's pitch evenly from start to end, and passes that on to be played in the phrase's own time. | The pitch and frequency at each instant, which slide through every note, with up to 0.55 of a semitone of vibrato. Also that the page plays each scene, and the calls to Web Audio. |
 | Protests, mockery and jokes that come before he has warmed become sore subjects. Nothing else does, except your first reply, which he dredges up if nothing has stung before your fourth. While the quarrel goes on, he throws one back in every second reply, if he has one from an earlier turn. | Which one he picks, when he has several. |
 | A sore subject stays one until it's mended. A plea or sympathy mends the one that he has just thrown back, whether or not it cuts in, and nothing else mends anything. One that's mended never comes back. | The page's list of them. |
+| **A reply that follows the advice on a throwback mends it,** and doesn't sting. Every throwback gets the advice that's listed above. Any slow line of the shape that it names will do. If it names none, so will any slow fall, with or without a rise first. | The words for each piece of advice and each shape, and when the page shows them. A shape is a phrase's rises and falls, and finding those is only tested. |
 | A plea or sympathy that doesn't cut in never adds to his temper or hurt, or lessens his warmth. What stings never does the opposite. | How far each reply moves him, which is compared with a plain model. |
 | A quarrel ends as soon as one of these holds, and the first that does decides how: full temper, full hurt, full warmth with no sore subjects, or twelve replies. So there's never a duet while a subject is sore. Nothing changes a quarrel that has ended. | That every topic can reach all three endings, and how they're staged. |
 
@@ -61,7 +68,7 @@ The proofs are about calls that return, so it's only tested that nothing panics.
 These are **only tested** too:
 
 - that the page shows his feelings and the record, and that the reading shown while you draw is the one that's recorded;
-- that each button's reply is heard as its label says, whatever he has just played;
+- that each button's reply is heard as its label says, whatever he has just played, and that Plea and Protest play what their captions say;
 - that tracing his curve on the stave, in his time, is an imitation;
 - the duet's bars and harmony, the subtitles, the replay and the links;
 - interrupted lines, double clicks, a second finger, a phone's screen, and that the stave holds still;

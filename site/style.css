@@ -28,7 +28,7 @@ h2, h3 { font-family: var(--font-heading) }
 
 .house {
   /* A short window gets a narrower stage, so that the stave still fits below it. */
-  max-width: clamp(960px, 190vh - 190px, 1600px);
+  max-width: clamp(960px, 190vh - 235px, 1600px);
   margin-inline: auto;
   padding: 0 clamp(0.6rem, 2vw, 1.5rem) 1rem;
   background: none;
@@ -53,4 +53,4 @@ main { display: grid; grid-template-columns: minmax(0, 1fr); gap: 0.9rem }
 }
 
 .curve { fill: none; stroke: currentColor; stroke-linecap: round; stroke-linejoin: round }
-.thumbnail { flex: none; width: 56px; height: 30px; stroke-width: 2.5 }
+.thumbnail { flex: none; width: 56px; max-width: 100%; height: 30px; stroke-width: 2.5 }

@@ -43,6 +43,12 @@ pub fn feature_of(said: Phrase, answering: Phrase) -> Feature {
     return :copies
   }
 
+  feature_alone(said)
+}
+
+// How a phrase would be heard if it weren't a copy.
+pub fn feature_alone(said: Phrase) -> Feature {
+  swings = said.swings()
   if swings.size >= least_swings_in_a_wiggle {
     return if said.millis <= longest_wiggle_millis { :wiggles } else { :wails }
   }

@@ -36,6 +36,14 @@ pub live trumpet_line = @latest_turn.map(turn => {
 // How much of his latest phrase the trombone has played, from 0 to 1.
 pub live his_share = if @is_remarking or @ending is not none { 0.0 } else { playback.share_played }
 
+// The quarrel up to the latest phrase that he has begun. Anything that depends on his phrase would
+// give the next one away, if it read `so_far` or `shown`.
+pub live begun = if @his_share > 0.0 {
+  @so_far
+} else {
+  @so_far.rewound(max(@so_far.turns.size - 1, 0))
+}
+
 // The trumpet can cut in, but can't answer a phrase that he hasn't begun.
 pub live can_reply = @screen == :quarreling and @so_far.ending is none and @his_share > 0.0
 pub live would_cut_in = @his_share < 1.0

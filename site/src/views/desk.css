@@ -20,7 +20,6 @@
 
 button {
   display: flex;
-  flex-wrap: wrap;
   align-items: center;
   justify-content: center;
   gap: 0 0.5rem;
@@ -34,11 +33,14 @@ button {
 
 button:hover, button.lit { border-color: var(--tone) }
 button[aria-disabled=true] { opacity: 0.5 }
-button span { display: grid; line-height: 1.25 }
-small { color: var(--muted-foreground) }
+
+/* There's room for the longest caption, so that the buttons hold still as their captions change. */
+button span { display: grid; align-content: center; min-height: 3.7rem; line-height: 1.25 }
+small { color: var(--muted-foreground); text-wrap: balance }
 
 @container (width < 880px) {
   button { flex-flow: column; justify-content: start; text-align: center }
+  button span { align-content: start }
 }
 
 @media (width < 720px) {

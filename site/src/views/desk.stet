@@ -1,5 +1,7 @@
 // Where the player speaks for the trumpet, and is told how it came across.
+import ../rules/advice { contour_of }
 import ../rules/examples { example_of }
+import ../rules/phrase { Phrase }
 import ../rules/reading { Reading }
 import ../state/game
 import ../state/pen
@@ -7,12 +9,18 @@ import ./curve { Thumbnail }
 import ./stave { Stave }
 import ./words
 
-table recipe(kind: Reading) -> (Str, Str) {
-  :question  => ("Question", "end going up")
-  :protest   => ("Protest", "a quick fall")
-  :plea      => ("Plea", "a slow fall")
-  :joke      => ("Joke", "a quick wiggle")
-  :imitation => ("Imitation", "trace his line")
+fn recipe(kind: Reading, example: Phrase) -> (Text, Text) {
+  match kind {
+    :question => ("Question", "end going up")
+    :protest => ("Protest", "a quick {plain_shape(example)}")
+    :plea => ("Plea", "a slow {plain_shape(example)}")
+    :joke => ("Joke", "a quick wiggle")
+    :imitation => ("Imitation", "trace his line")
+  }
+}
+
+fn plain_shape(example: Phrase) -> Text {
+  words.shape_of(contour_of(example) else panic("a ready-made plea or protest has a plain shape"))
 }
 
 pub view Desk() {
@@ -43,9 +51,10 @@ view Verdict() {
 
 // A button that waits is only `aria-disabled`, so that it keeps the keyboard's focus.
 view Example(kind: Reading) {
+  live example = example_of(kind, game.begun)
   live played = if kind == :imitation { game.his_share } else { 1.0 }
 
-  (title, how) = recipe(kind)
+  (title, how) = recipe(kind, @example)
 
   <button
     class="plain"
@@ -55,7 +64,7 @@ view Example(kind: Reading) {
     aria-disabled={not game.can_reply}
     on.click={if pen.sketch is none { game.say_example(kind) }}
   >
-    <Thumbnail shape={example_of(kind, game.so_far)} played={@played}/>
+    <Thumbnail shape={@example} played={@played}/>
     <span><b>{title}</b><small>{how}</small></span>
   </button>
 }

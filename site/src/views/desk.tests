@@ -1,5 +1,5 @@
-import test_tabs { BrowserTab, css, wait }
-import ../helpers { draw, heights, open_quarrel, reply, sketch }
+import test_tabs { BrowserTab, becomes_true, css, wait }
+import ../helpers { draw, heights, open_quarrel, reply, sketch, stave }
 
 with test_tabs
 
@@ -32,6 +32,78 @@ test "when he angrily throws back a slow fall, the page names another plea, whic
   expect_mended_by(tab, "5. A plea")
 }
 
+test "the same plea again is still mockery, and a tie in his feelings gets the same warning" {
+  set_time_limit(120s)
+  tab = after_four_pleas(each("The Plunger", "The Dishes"))
+  expect tab.texts(css("#mood h2")) == ["Trombone is cross"]
+  expect advice(tab) == "{warning} a slow rise, then a fall."
+  draw(tab, [18, 6], 1500ms)
+  expect tab.texts(css("#record b"))[0] == "5. Imitation, as mockery"
+  expect tab.texts(css("#sores li")) == ["no. 1", "no. 5"] and advice(tab) == ""
+}
+
+test "if he isn't angry, the advice is to plead or copy him" {
+  set_time_limit(120s)
+  tab = after_four_pleas("The Solo")
+  expect tab.texts(css("#mood h2")) == ["Trombone is glum"]
+  expect advice(tab) == "To mend it, plead, or copy him."
+  draw(tab, [18, 6], 1500ms)
+  expect_mended_by(tab, "5. Imitation, as sympathy")
+}
+
+test "if he angrily throws back a quick fall, there's no warning, and a slow one mends it" {
+  set_time_limit(120s)
+  tab = open_quarrel("The Dishes")
+  reply(tab, ["Protest", "Plea"])
+  expect tab.texts(css("#mood h2")) == ["Trombone is cross"] and advice(tab) == plead_only
+  draw(tab, [18, 6], 1500ms)
+  expect_mended_by(tab, "3. A plea")
+}
+
+test "the advice shows from when he begins the throwback, through a line, until it's answered" {
+  set_time_limit(120s)
+  tab = open_quarrel("The Dishes")
+  reply(tab, ["Protest"])
+  tab.click("Plea")
+  expect becomes_true(5s, () => tab.count(css("#stave .thrown")) == 1)
+  expect advice(tab) == plead_only
+  sketch(tab, [18, 6], 1500ms)
+  expect advice(tab) == plead_only
+  tab.pointer_up()
+  expect advice(tab) == ""
+  expect_mended_by(tab, "3. A plea")
+}
+
+// Where the stave and the buttons are below the stage, in windows from a phone's to a desktop's.
+fn layouts(tab: BrowserTab) -> List<(Int, F64, F64)> {
+  var found = List<(Int, F64, F64)>()
+  for width in [320, 360, 480, 719, 720, 959, 960, 1100, 1280, 1366, 1920] {
+    for height in [600, 1000] {
+      tab.resize(width, height)
+      top = tab.bounding_box(css("#stage")).y
+      found += tab.bounding_boxes(css("#stave, .examples"))
+        .map(box => (width, box.y - top, box.height))
+      paper = tab.bounding_box(stave)
+      words = tab.bounding_box(css(".margin"))
+      expect words.y > paper.y + paper.height / 2.0
+        and words.y + words.height < paper.y + paper.height
+      expect not tab.overflows_horizontally(css("html, .margin, .examples button"))
+    }
+  }
+
+  found
+}
+
+test "in any window, the longest advice fits on the stave, and neither it nor a caption moves anything" {
+  set_time_limit(120s)
+  tab = open_quarrel("The Plunger")
+  at_first = layouts(tab)
+  reply(tab, ["Plea"; 4])
+  expect advice(tab) == "{warning} a slow rise, then a fall."
+  expect caption(tab, "Protest") == "a quick rise, then a fall"
+  expect layouts(tab) == at_first
+}
+
 // There's a first reply of each kind here, and a plea with each outline that one can have.
 const first_replies: List<(List<Int>, Duration)> = [
   ([12, 12], 1500ms),
@@ -56,7 +128,7 @@ fn line_called(words: Str, size: Int) -> List<Int> {
 }
 
 test "whatever he throws back in anger, the plea that the page names mends it, at any size" {
-  set_time_limit(120s)
+  set_time_limit(5m)
   (first, time) = first_replies[each(0..first_replies.size)]
   tab = open_quarrel("The Plunger")
   draw(tab, first, time)

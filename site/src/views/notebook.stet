@@ -58,7 +58,7 @@ view Sores(so_far: Quarrel) {
         }
       </ul>
       <p class="hint">
-        "No duet until these are mended. When he throws one back, answer with a plea or sympathy."
+        "No duet until these are mended. When he throws one back, the stave says how."
       </p>
     }
   </section>

@@ -1,9 +1,11 @@
 // The sheet of music paper that the player draws on.
+import ../rules/advice { advice_on }
 import ../rules/phrase { breath_millis, top_pitch }
 import ../rules/stroke { Dot }
 import ../state/game
 import ../state/pen { Sketch }
 import ./curve { Curve, Frame }
+import ./words
 
 const width = 1000.0
 const height = 280.0
@@ -58,9 +60,13 @@ pub view Stave() {
     </svg>
     if pen.sketch is some(sketch) {
       <div class="breath" style.width="{100.0 - 100.0 * sketch.millis / F64(breath_millis)}%"></div>
-    } else {
-      <p class="prompt">{prompt()}</p>
     }
+    <div class="margin">
+      if pen.sketch is none { <p class="prompt">{prompt()}</p> }
+      <p class="advice" role="status">
+        if game.can_reply and advice_on(game.so_far) is some(advice) { {words.how_to_mend(advice)} }
+      </p>
+    </div>
   </div>
 }
 

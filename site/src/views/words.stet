@@ -1,4 +1,5 @@
 // The words with which the page describes a quarrel.
+import ../rules/advice { Advice, Contour }
 import ../rules/feelings { Feeling, Sense }
 import ../rules/phrase { Phrase }
 import ../rules/quarrel { Hearing, Turn }
@@ -24,6 +25,22 @@ pub table hint_for(strongest: Feeling) -> Str {
   :temper => "He wants to be asked what's wrong. Copy him now, and it's mockery."
   :hurt   => "He wants company, and no jokes. Copy him now, and it's sympathy."
   :warmth => "He might even laugh. Copy him now, and it's sympathy."
+}
+
+pub fn how_to_mend(advice: Advice) -> Text {
+  plead = "To mend it, plead, and don't copy him."
+  match advice {
+    :plead_or_copy => "To mend it, plead, or copy him."
+    :plead_without_copying => plead
+    :plead_with_another(contour) => {
+      "{plead} The same plea again is mockery, so try a slow {shape_of(contour)}."
+    }
+  }
+}
+
+pub table shape_of(contour: Contour) -> Str {
+  :fall           => "fall"
+  :rise_then_fall => "rise, then a fall"
 }
 
 // What a turn did to him, and anything about it that he took specially.
