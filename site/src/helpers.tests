@@ -47,3 +47,11 @@ pub fn heights(tab: BrowserTab, within: Str) -> List<F64> {
   points = tab.attribute(css("{within} polyline"), "points") else ""
   points.split(' ').list().filter_map(point => (try point.cut(',').1).to_float())
 }
+
+pub fn gauges(tab: BrowserTab) -> Text {
+  levels = ["temper", "hurt", "warmth"].filter_map(name => {
+    tab.attribute(css("[role=meter][aria-label={name}]"), "aria-valuenow")
+  })
+
+  levels.join(" ")
+}

@@ -1,5 +1,5 @@
-import test_tabs { css }
-import ../helpers { open_quarrel, reply, stave }
+import test_tabs { BrowserTab, css }
+import ../helpers { gauges, open_quarrel, reply, stave }
 
 with test_tabs
 
@@ -31,4 +31,19 @@ test "a sulk is put down to midnight, if time ran out" {
   tab = open_quarrel("The Plunger")
   reply(tab, ["Plea"; 12])
   expect tab.is_visible("A sulk") and tab.has_text(css(".curtain"), "Midnight came")
+}
+
+fn mood(tab: BrowserTab) -> Text { tab.texts(css("#mood h2")).join("") }
+
+fn story(tab: BrowserTab) -> Text { tab.texts(css(".curtain p")).join("") }
+
+test "if all was mended by midnight, he's sulking for want of warmth" {
+  set_time_limit(120s)
+  tab = open_quarrel("The Dishes")
+  reply(tab, ["Plea"; 12])
+  expect mood(tab) == "Trombone is sulking" and gauges(tab) == "0 0 9"
+  expect story(tab)
+    == "Midnight came, and his warmth was 3 short of a duet. He says that it's fine."
+  tab.click("Read the script")
+  expect tab.texts(css(".script small")).last()?.lower_ascii() == "trombone (sulking)"
 }

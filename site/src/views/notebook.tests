@@ -1,15 +1,7 @@
-import test_tabs { BrowserTab, becomes_true, css }
-import ../helpers { draw, open_quarrel, reply }
+import test_tabs { becomes_true, css }
+import ../helpers { draw, gauges, open_quarrel, reply }
 
 with test_tabs
-
-fn gauges(tab: BrowserTab) -> Text {
-  levels = ["temper", "hurt", "warmth"].filter_map(name => {
-    tab.attribute(css("[role=meter][aria-label={name}]"), "aria-valuenow")
-  })
-
-  levels.join(" ")
-}
 
 test "the gauges and the record follow each reply" {
   tab = open_quarrel("The Dishes")
