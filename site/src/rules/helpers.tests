@@ -11,6 +11,17 @@ pub fn played(topic: Topic, readings: [Reading]) -> Quarrel {
   so_far
 }
 
+// The same, but a reply that would end it before midnight is swapped for one that doesn't, if any.
+pub fn dragged_out(topic: Topic, readings: [Reading; 12]) -> Quarrel {
+  var kept = List<Reading>()
+  for wanted in readings {
+    choices: List<Reading> = [wanted, :plea, :question, :imitation]
+    kept.push(choices.first_where(kind => played(topic, kept + [kind]).ending is none) else wanted)
+  }
+
+  played(topic, kept)
+}
+
 // Lines drawn at random seldom imitate him or last long, so a game mixes in ready-made ones.
 pub type Line = ready_made(Reading) | drawn([Pitch; 6], Millis)
 pub data Move { line: Line, cuts_in: Bool }

@@ -1,4 +1,4 @@
-import ../rules/helpers { played }
+import ../rules/helpers { dragged_out, played }
 import ../rules/phrase { through }
 import ../rules/quarrel { Remark }
 import ../rules/reading { Reading }
@@ -49,5 +49,17 @@ test "he quotes the very reply that he throws back" (topic: Topic, kinds: [Readi
     sore = turn.recalls else continue
     quotation = script[2 * i + 2].text.cut_text("”").0.strip_prefix("“")
     expect quotation is some(words) and script[2 * sore + 1].text.contains(words)
+  }
+}
+
+test "his last line before any sulk is said sulking, and no other is" (
+  topic: Topic,
+  kinds: [Reading; 12],
+) {
+  for whole in [played(topic, kinds), dragged_out(topic, kinds)] {
+    script = subtitles_of(whole)
+    for i, line in script {
+      expect (line.direction == "sulking") == (whole.ending == :sulk and i == script.size - 2)
+    }
   }
 }

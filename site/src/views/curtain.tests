@@ -1,5 +1,10 @@
-import test_tabs { BrowserTab, css }
+import test_tabs { BrowserTab, css, open_tab }
 import ../helpers { gauges, open_quarrel, reply, stave }
+import ../rules/helpers as quarrels { dragged_out, played }
+import ../rules/link
+import ../rules/quarrel { Quarrel }
+import ../rules/reading { Reading }
+import ../rules/topics { Topic }
 
 with test_tabs
 
@@ -46,4 +51,56 @@ test "if all was mended by midnight, he's sulking for want of warmth" {
     == "Midnight came, and his warmth was 3 short of a duet. He says that it's fine."
   tab.click("Read the script")
   expect tab.texts(css(".script small")).last()?.lower_ascii() == "trombone (sulking)"
+}
+
+test "if he had warmed fully by midnight, only the sore subject is blamed" {
+  set_time_limit(120s)
+  tab = open_quarrel("The Solo")
+  reply(tab, ["Imitation", "Plea", "Imitation"])
+  reply(tab, ["Joke"; 9])
+  expect mood(tab) == "Trombone is sulking" and gauges(tab).ends_with(" 12")
+  expect story(tab) == "Midnight came, and no. 1 was still sore. He says that it's fine."
+}
+
+fn at_the_ending_of(whole: Quarrel) -> BrowserTab {
+  tab = open_tab("/#{link.encode(whole)}")
+  tab.click("Watch with subtitles")
+  tab.click("Stop")
+  tab
+}
+
+test "midnight can blame both warmth and several sore subjects" {
+  kinds: List<Reading> = [:protest, :protest, :question, :question, :protest, :plea]
+  stalling: List<Reading> = [:question, :plea, :question, :plea, :question, :plea]
+  expect story(at_the_ending_of(played(:dishes, kinds + stalling)))
+    .contains("his warmth was 8 short of a duet, and no. 1, no. 2 and no. 5 were still sore.")
+}
+
+test "full hurt on the twelfth reply is put down to hurt, and not to midnight" {
+  pleas: List<Reading> = [:plea, :plea, :plea]
+  tab = at_the_ending_of(played(:solo, pleas + [Reading.question; 7] + [Reading.plea, :joke]))
+  expect tab.count(css("#record li")) == 12 and mood(tab) == "Trombone is sulking"
+  expect story(tab) == "That hurt too much. He'll be facing the wall until further notice."
+}
+
+test "any late ending's words agree with its title, the gauges and the sore subjects" (
+  topic: Topic,
+  kinds: [Reading; 12],
+) {
+  set_time_limit(120s)
+  whole = dragged_out(topic, kinds)
+  tab = at_the_ending_of(whole)
+  is_sulk = tab.is_visible("A sulk")
+  is_midnight = is_sulk and whole.feelings().hurt < 12
+  shortfall = 12 - whole.feelings().warmth
+  told = story(tab).replace(",", "")
+  sores = tab.texts(css("#sores li"))
+  for number in 1..=12 {
+    expect told.contains("no. {number} ") == (is_midnight and sores.has("no. {number}"))
+  }
+
+  expect told.contains("warmth") == (is_midnight and shortfall > 0)
+  expect told.contains("warmth") == told.contains("warmth was {shortfall} short")
+  expect told.starts_with("That hurt too much.") == (is_sulk and not is_midnight)
+  expect (mood(tab) == "Trombone is sulking") == is_sulk
 }
