@@ -34,6 +34,8 @@ The Plea and Protest buttons' captions describe the phrase that each would play 
 
 A full temper ends in **a slammed door**, and full hurt in **a sulk**. So does midnight, which is twelve replies away. Full warmth with no sore subjects ends in **a duet**, whose bars are the last turns of your quarrel, bent to fit its chords.
 
+From when a sulk is shown, the page calls him "sulking", whatever the gauges say. So does the direction on his last line, and in a replay the page does from that line on. A sulk at midnight says what was missing for a duet: how much warmth, which sore subjects, or both. Full hurt is blamed instead if he has it, even on the twelfth reply.
+
 Afterward you can replay it with subtitles, read the script, or copy a link that holds the whole quarrel.
 
 ## Leaving a quarrel
@@ -70,6 +72,7 @@ These are **only tested** too:
 - that the page shows his feelings and the record, and that the reading shown while you draw is the one that's recorded;
 - that each button's reply is heard as its label says, whatever he has just played, and that Plea and Protest play what their captions say;
 - that tracing his curve on the stave, in his time, is an imitation;
+- what he's called in a sulk, and what it's put down to;
 - the duet's bars and harmony, the subtitles, the replay and the links;
 - interrupted lines, double clicks, a second finger, a phone's screen, and that the stave holds still;
 - the sound itself. test/listen.py plays to each ending on the built page, renders its Web Audio offline, and measures the pitches of a drawn line, of the same line thrown back, of the sulk and of the duet's last chord. It also checks that the door and each beat of the duet are heard, that nothing clips, and that leaving or muting brings silence. Nobody has judged the timbre by ear.

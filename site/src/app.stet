@@ -30,7 +30,7 @@ view Page() {
           }
         }
       </div>
-      if game.screen is :choosing | :invited { <Program/> } else { <Notebook so_far={game.shown}/> }
+      if game.screen is :choosing | :invited { <Program/> } else { <Notebook so_far={game.shown} is_sulking={game.is_sulking}/> }
     </main>
     <toasts.ToastList/>
   </div>

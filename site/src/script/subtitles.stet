@@ -56,8 +56,9 @@ fn remark(whole: Quarrel, index: Size, his_gist: Str) -> Subtitle {
 
 fn answer(whole: Quarrel, index: Size) -> Subtitle {
   turn = whole.turns[index]
-  direction = turn.after.mood().name
-  if whole.ending is some(ending) and index == whole.turns.size - 1 {
+  is_last = index == whole.turns.size - 1
+  direction = if is_last and whole.ending == :sulk { "sulking" } else { turn.after.mood().name }
+  if is_last and whole.ending is some(ending) {
     text = trombone_lines.last_word(ending, whole.topic)
     return Subtitle { speaker: :trombone, direction, text, gist: text }
   }

@@ -54,6 +54,7 @@ pub view Stage() {
 
 fn description() -> Text {
   match game.ending {
+    none if game.is_sulking => "Trumpet and Trombone in their flat. Trombone is sulking."
     none => "Trumpet and Trombone in their flat. Trombone looks {@mood.name}."
     some(:duet) => "Trumpet and Trombone dance as they play."
     some(:slam) => "Trombone storms out, and Trumpet is left alone."

@@ -18,6 +18,9 @@ live replies_shown: Size = playback.scene?.replies else 0
 // This is none until the last scene begins.
 pub live ending: Ending? = if playback.scene?.event is some(:ending(how)) { how } else { none }
 
+// A replay shows a sulk one scene early, in the direction on his last line.
+pub live is_sulking = (if @screen == :replaying { @shown.ending } else { @ending }) == :sulk
+
 // The trumpet's latest turn counts from when he begins to play it.
 live latest_turn: Turn? = if @is_remarking {
   @so_far.turns.get(@replies_shown)

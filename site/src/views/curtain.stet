@@ -1,23 +1,44 @@
 // What takes the stave's place once the quarrel is over.
 import icons { Icon }
 import ../rules/feelings { full }
-import ../rules/quarrel { Ending }
+import ../rules/quarrel { Ending, Quarrel }
 import ../state/game
 import ../state/replay
 import ../state/sharing
 import ./cinema { Script }
 
-table summary(ending: Ending, is_heartbroken: Bool) -> (Str, Str) {
-  :duet | _     => ("A duet", "They've made up, and the tune is made of what you said to each other.")
-  :slam | _     => ("A slammed door", "His temper boiled over. He's staying with the tuba tonight.")
-  :sulk | true  => ("A sulk", "That hurt too much. He'll be facing the wall until further notice.")
-  :sulk | false => ("A sulk", "Midnight came with nothing settled. He says that it's fine.")
+fn summary(ending: Ending, whole: Quarrel) -> (Text, Text) {
+  match ending {
+    :duet => ("A duet", "They've made up, and the tune is made of what you said to each other.")
+    :slam => ("A slammed door", "His temper boiled over. He's staying with the tuba tonight.")
+    :sulk => ("A sulk", why_he_sulks(whole))
+  }
+}
+
+fn why_he_sulks(whole: Quarrel) -> Text {
+  felt = whole.feelings()
+  if felt.hurt == full {
+    return "That hurt too much. He'll be facing the wall until further notice."
+  }
+
+  var missing = List<Text>()
+  if felt.warmth < full {
+    missing.push("his warmth was {full - felt.warmth} short of a duet")
+  }
+
+  var sores = whole.sores.sorted().map(sore => "no. {sore + 1}")
+  if sores.pop() is some(last) {
+    subject = if sores.is_empty() { "{last} was" } else { "{sores.join(", ")} and {last} were" }
+    missing.push("{subject} still sore")
+  }
+
+  "Midnight came, and {missing.join(", and ")}. He says that it's fine."
 }
 
 pub view Curtain(ending: Ending) {
   var is_reading = false
 
-  (title, story) = summary(ending, game.so_far.feelings().hurt == full)
+  (title, story) = summary(ending, game.so_far)
 
   <section class="curtain">
     <div role="status">

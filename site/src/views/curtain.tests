@@ -1,4 +1,4 @@
-import test_tabs { BrowserTab, css, open_tab }
+import test_tabs { BrowserTab, becomes_true, css, open_tab }
 import ../helpers { gauges, open_quarrel, reply, stave }
 import ../rules/helpers as quarrels { dragged_out, played }
 import ../rules/link
@@ -9,18 +9,20 @@ import ../rules/topics { Topic }
 with test_tabs
 
 test "listening and apologizing ends in a duet" {
+  set_time_limit(120s)
   tab = open_quarrel("The Solo")
   reply(tab, ["Imitation", "Plea", "Imitation", "Joke", "Plea", "Joke"])
   expect tab.texts(css(".curtain :is(small, h2)")).map(text => text.lower_ascii())
     == ["after 6 replies, it ends in", "a duet"]
   expect tab.name_of(css("#stage")) == "Trumpet and Trombone dance as they play."
+  expect mood(tab) == "Trombone is fond"
 }
 
 test "a slammed door takes the stave away, until the quarrel is tried again" {
   tab = open_quarrel("The Plunger")
   reply(tab, ["Protest", "Imitation"])
   expect tab.is_visible("A slammed door") and tab.count(css(".slam")) == 1
-  expect tab.count(stave) == 0
+  expect tab.count(stave) == 0 and mood(tab) == "Trombone is furious"
   tab.click("Try it again")
   expect tab.count(stave) == 1 and tab.count(css(".slam, #record li, #sores li")) == 0
 }
@@ -83,24 +85,43 @@ test "full hurt on the twelfth reply is put down to hurt, and not to midnight" {
   expect story(tab) == "That hurt too much. He'll be facing the wall until further notice."
 }
 
-test "any late ending's words agree with its title, the gauges and the sore subjects" (
+test "any late ending's words agree with the gauges and the sore subjects" (
   topic: Topic,
   kinds: [Reading; 12],
 ) {
-  set_time_limit(120s)
   whole = dragged_out(topic, kinds)
-  tab = at_the_ending_of(whole)
-  is_sulk = tab.is_visible("A sulk")
-  is_midnight = is_sulk and whole.feelings().hurt < 12
+  ending = whole.ending else panic("it's over by midnight")
+  is_midnight = ending == :sulk and whole.feelings().hurt < 12
   shortfall = 12 - whole.feelings().warmth
-  told = story(tab).replace(",", "")
-  sores = tab.texts(css("#sores li"))
-  for number in 1..=12 {
-    expect told.contains("no. {number} ") == (is_midnight and sores.has("no. {number}"))
+  told = summary(ending, whole).1.replace(",", "")
+  for i in 0..12 {
+    expect told.contains("no. {i + 1} ") == (is_midnight and whole.sores.has(i))
   }
 
   expect told.contains("warmth") == (is_midnight and shortfall > 0)
   expect told.contains("warmth") == told.contains("warmth was {shortfall} short")
-  expect told.starts_with("That hurt too much.") == (is_sulk and not is_midnight)
-  expect (mood(tab) == "Trombone is sulking") == is_sulk
+  expect (told.contains("warmth") or told.contains("still sore")) == is_midnight
+  expect told.starts_with("That hurt too much.") == (ending == :sulk and not is_midnight)
+}
+
+test "he isn't called sulking until the sulk is shown, by the ending or by a subtitle" {
+  set_time_limit(120s)
+  tab = open_quarrel("The Solo")
+  reply(tab, ["Joke"])
+  tab.click("Joke")
+  expect becomes_true(5s, () => tab.count(css("#record li")) == 2)
+  expect mood(tab) == "Trombone is wounded"
+  expect becomes_true(5s, () => tab.is_visible("A sulk"))
+  expect mood(tab) == "Trombone is sulking"
+
+  tab.click("Replay with subtitles")
+  for _ in 0..3 { tab.click("Next line") }
+  expect mood(tab) == "Trombone is wounded"
+  tab.click("Next line")
+  expect tab.has_text(css(".subtitle small"), "(sulking)") and mood(tab) == "Trombone is sulking"
+  expect tab.name_of(css("#stage")).ends_with("Trombone is sulking.")
+
+  tab.click("Stop")
+  tab.click("Try it again")
+  expect mood(tab) == "Trombone is glum"
 }

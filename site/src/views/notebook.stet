@@ -4,9 +4,9 @@ import ../rules/quarrel { Quarrel, Turn, most_turns }
 import ./curve { Thumbnail }
 import ./words
 
-pub view Notebook(so_far: Quarrel) {
+pub view Notebook(so_far: Quarrel, is_sulking: Bool) {
   <aside class="notebook" class.over={so_far.ending is not none}>
-    <Temperament felt={so_far.feelings()}/>
+    <Temperament felt={so_far.feelings()} is_sulking={is_sulking}/>
     <Sores so_far={so_far}/>
     <Record turns={so_far.turns}/>
   </aside>
@@ -18,11 +18,18 @@ table leads_to(feeling: Feeling) -> Str {
   :warmth => "duet"
 }
 
-view Temperament(felt: Feelings) {
+view Temperament(felt: Feelings, is_sulking: Bool) {
   live mood = felt.mood()
 
   <section id="mood">
-    <h2>"Trombone is " <em data-tone={@mood.feeling.name}>{@mood.name}</em></h2>
+    <h2>
+      "Trombone is "
+      if is_sulking {
+        <em data-tone="hurt">"sulking"</em>
+      } else {
+        <em data-tone={@mood.feeling.name}>{@mood.name}</em>
+      }
+    </h2>
     <p class="hint">{words.hint_for(@mood.feeling)}</p>
     for feeling in Feeling.all {
       <div class="gauge" data-tone={feeling.name}>
