@@ -41,11 +41,8 @@ pub live his_share = if @is_remarking or @ending is not none { 0.0 } else { play
 
 // The quarrel up to the latest phrase that he has begun. Anything that depends on his phrase would
 // give the next one away, if it read `so_far` or `shown`.
-pub live begun = if @his_share > 0.0 {
-  @so_far
-} else {
-  @so_far.rewound(max(@so_far.turns.size - 1, 0))
-}
+pub live begun = @so_far.rewound(@replies_answered)
+live replies_answered: Size = max(@so_far.turns.size - (if @his_share > 0.0 { 0 } else { 1 }), 0)
 
 // The trumpet can cut in, but can't answer a phrase that he hasn't begun.
 pub live can_reply = @screen == :quarreling and @so_far.ending is none and @his_share > 0.0
