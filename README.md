@@ -40,7 +40,7 @@ Afterward you can replay it with subtitles, read the script, or copy a link that
 
 ## Leaving a quarrel
 
-**Nothing on the page discards a quarrel under way without your saying so.** It's under way from your first reply until its ending is shown. In that time "New quarrel" asks first, and so does opening a good link in the same tab. Keeping the quarrel is the default, and Escape chooses it. You then go on from the same place, and can open that link again later. A damaged link only gets a message.
+**Nothing on the page discards a quarrel under way without your saying so.** It's under way from your first reply until its ending is shown. In that time "New quarrel" asks first, and so does opening a good link in the same tab. Keeping the quarrel is the default, and Escape chooses it. You then go on from the same place, and can open that link again later. The question drops a line that you're drawing, and he finishes his answer behind it. A damaged link only gets a message.
 
 Nothing asks before your first reply, or once the ending has been shown. Nor does leaving a quarrel that someone sent, since its link still holds it. Nothing is saved or sent anywhere, so a reload ends a quarrel that's under way.
 
@@ -64,8 +64,9 @@ These are **proved**, for every phrase and every quarrel. A phrase is 25 whole s
 | **A reply that follows the advice on a throwback mends it,** and doesn't sting. Every throwback gets the advice that's listed above. Any slow line of the shape that it names will do. If it names none, so will any slow fall, with or without a rise first. | The words for each piece of advice and each shape, and when the page shows them. A shape is a phrase's rises and falls, and finding those is only tested. |
 | A plea or sympathy that doesn't cut in never adds to his temper or hurt, or lessens his warmth. What stings never does the opposite. | How far each reply moves him, which is compared with a plain model. |
 | A quarrel ends as soon as one of these holds, and the first that does decides how: full temper, full hurt, full warmth with no sore subjects, or twelve replies. So there's never a duet while a subject is sore. Nothing changes a quarrel that has ended. | That every topic can reach all three endings, and how they're staged. |
+| **"New quarrel" and a link discard a quarrel under way only after you've agreed in a dialog.** | When a quarrel counts as under way, what the dialog says, and that keeping changes nothing. That beginning a topic never replaces one is checked on every call. |
 
-The proofs are about calls that return, so it's only tested that nothing panics. The synthesizer's proof also assumes that a page runs as Stet's model of one says.
+The proofs are about calls that return, so it's only tested that nothing panics. The proofs about the synthesizer and about leaving also assume that a page runs as Stet's model of one says.
 
 These are **only tested** too:
 

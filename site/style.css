@@ -40,6 +40,9 @@ button:not(.plain, .primary):hover { background: #ffffff29 }
 
 dialog, .toast { background: var(--panel) }
 
+/* A question's default answer is marked even when a pointer asked it. */
+[role=alertdialog] button:focus { outline: 2px solid var(--brass) }
+
 .masthead { display: flex; align-items: center; gap: 0.5rem; min-height: 3.75rem }
 .masthead h1 { flex: 1; font-size: clamp(1.1rem, 3.5vw, 1.8rem); line-height: 1.1 }
 .masthead em { color: var(--brass); white-space: nowrap }

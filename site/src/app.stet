@@ -1,9 +1,11 @@
 // Two brass roommates have a quarrel, and the player draws the trumpet's side of it.
 import icons { Icon }
+import widgets/dialog
 import widgets/toasts
 import ./sound/speaker { Speaker, WebAudio }
 import ./stage/stage { Stage }
 import ./state/game
+import ./state/leaving
 import ./state/pen
 import ./views/cinema { Cinema }
 import ./views/curtain { Curtain, Invitation }
@@ -12,6 +14,10 @@ import ./views/menu { Menu, Program }
 import ./views/notebook { Notebook }
 
 with Speaker = WebAudio {}
+
+// A quarrel that's under way is never left, or replaced by a link's, unless the player agreed.
+claim before game.leave() { not game.is_under_way or dialog.confirm returned true }
+claim before game.invite_to(_) { not game.is_under_way or dialog.confirm returned true }
 
 view Page() {
   <div class="house dark" on.keydown.escape={pen.drop()}>
@@ -30,22 +36,22 @@ view Page() {
           }
         }
       </div>
-      if game.screen is :choosing | :invited { <Program/> } else { <Notebook so_far={game.shown} is_sulking={game.is_sulking}/> }
+      if game.screen is :choosing | :invited {
+        <Program/>
+      } else {
+        <Notebook so_far={game.shown} is_sulking={game.is_sulking}/>
+      }
     </main>
+    <dialog.ConfirmDialog/>
     <toasts.ToastList/>
   </div>
 }
 
 view Masthead() {
-  fn leave() {
-    pen.drop()
-    game.leave()
-  }
-
   <header id="top" class="masthead">
     <h1>"Trumpet and Trombone " <em>"Make Up"</em></h1>
     if game.screen != :choosing {
-      <button class="ghost" on.click={leave()}>"New quarrel"</button>
+      <button class="ghost" on.click={leaving.start_afresh()}>"New quarrel"</button>
     }
     <SoundSwitch/>
   </header>

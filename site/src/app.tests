@@ -138,6 +138,7 @@ test "a ready-made reply is heard like a drawn one, and a new quarrel forgets it
   reply(tab, ["Joke"])
   expect verdict(tab) == "He heard A joke because it's a quick wiggle."
   tab.click("New quarrel")
+  tab.click("Start a new one")
   tab.click("The Solo")
   expect verdict(tab) == nothing_said
 }

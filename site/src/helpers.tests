@@ -2,6 +2,10 @@ import test_tabs { BrowserTab, css, open_tab, wait }
 
 pub const stave = css("#stave")
 
+pub const solo_link = "/#solo-2100_trpnmkkkjjklnpqqponlkihfe-2000~kmoqsttttttsrqponmlkkjjii"
+  + "-1900_gijlmoponnmlkjihgfefgijkl-1100_kmoqsqomkmoqsqomkmoqsqomk"
+  + "-2000_kmoqsttttttsrqponmlkkjjii-1000_gikmonlkilnqsqpnlortwusqo"
+
 pub fn open_quarrel(topic: Str) -> BrowserTab {
   tab = open_tab("/")
   tab.set_frame_rate(10)

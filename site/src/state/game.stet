@@ -48,7 +48,12 @@ live replies_answered: Size = max(@so_far.turns.size - (if @his_share > 0.0 { 0 
 pub live can_reply = @screen == :quarreling and @so_far.ending is none and @his_share > 0.0
 pub live would_cut_in = @his_share < 1.0
 
+// The last reply settles the ending, but the player has yet to see it. A replay has been seen or
+// was sent, so there's nothing in it to lose.
+pub live is_under_way = @screen == :quarreling and not @so_far.turns.is_empty() and @ending is none
+
 pub fn begin(topic: Topic) {
+  if @is_under_way { panic("a quarrel that's under way has to be left first") }
   @so_far = Quarrel(topic)
   @screen = :quarreling
   playback.perform(scenes_of(@so_far))

@@ -4,6 +4,7 @@ import router
 import widgets/toasts
 import ../rules/link
 import ./game
+import ./leaving
 
 pub action copy_link() {
   skip if running
@@ -26,9 +27,13 @@ task open_link {
     return
   }
 
-  if sent != game.so_far { game.invite_to(sent) }
+  // If "New quarrel" is still asking, this change of address would decline both questions.
+  leaving.start_afresh.stop()
+  if await leaving.may_leave("Open the link") {
+    if sent != game.so_far { game.invite_to(sent) }
+    await until game.so_far.ending is none
+  }
 
-  // Once they've moved on, a reload shouldn't bring it back.
-  await until game.so_far.ending is none
+  // They've declined or moved on, so a reload shouldn't bring it back. Opening it again should.
   router.replace("#")
 }
