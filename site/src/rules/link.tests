@@ -1,3 +1,5 @@
+import crc
+import ../show/scenes { scenes_of }
 import ./phrase { through }
 
 const fall = "400_yxwvutsrqponmlkjihgfedcba"
@@ -27,4 +29,59 @@ test "any quarrel comes back from its link" (
   }
 
   expect decode(encode(whole)) == whole
+}
+
+// These links have been sent, each with what it played. If one stops playing that, mend the code,
+// and never this file.
+const sent_links: [u8] = embed "sent_links.txt"
+
+// All that a quarrel plays, with a line for each turn.
+fn transcript(whole: Quarrel) -> List<Text> {
+  start = whole.rewound(0)
+  var lines: List<Text> = ["{whole.topic.title} | {his_side(start)}"]
+  for i, turn in whole.turns {
+    var line = "{spelled(turn.remark.phrase)} {turn.heard.feature.name} {turn.heard.sense.name}"
+    if turn.remark.cuts_in { line.add(", cuts in") }
+    if turn.is_stale { line.add(", stale") }
+    if turn.mends is some(sore) { line.add(", mends {sore + 1}") }
+    lines.push("{line} | {his_side(whole.rewound(i + 1))}")
+  }
+
+  if whole.ending is some(ending) { lines.push(ending.name) }
+  lines
+}
+
+fn his_side(so_far: Quarrel) -> Text {
+  felt = so_far.feelings()
+  var line =
+    "{felt.temper} {felt.hurt} {felt.warmth} {felt.mood().name} {spelled(so_far.his_phrase())}"
+  if so_far.raised_sore() is some(sore) { line.add(", throws back {sore + 1}") }
+  "{line}, sore [{so_far.sores.sorted().map(sore => "{sore + 1}").join(" ")}]"
+}
+
+fn spelled(said: Phrase) -> Text {
+  "{said.millis}:{said.notes.map(note => "{Char(u8('a' + note))}").join("")}"
+}
+
+// A duet has up to fifty notes, so a checksum stands for an ending's.
+fn closing_music(whole: Quarrel) -> Text {
+  scenes = scenes_of(whole)
+  parts =
+    scenes[scenes.size - 1].parts.map(one => "{one.player.name} {one.start} {spelled(one.shape)}")
+  "music {crc.crc32(0, parts.join(" "))}"
+}
+
+test "each link that has been sent plays what it did, and is written the same way again" {
+  var outcomes = Set<Text>()
+  for recording in sent_links.utf8_lossy().trim().split_text("\n\n") {
+    lines = recording.lines()
+    whole = decode(lines[0]) else panic("{lines[0]} no longer opens")
+    expect transcript(whole).join("\n") == lines[1..lines.size - 1].join("\n")
+    expect closing_music(whole) == lines[lines.size - 1]
+    expect encode(whole) == lines[0]
+    outcomes.add("{whole.topic.name} {lines[lines.size - 2]} {whole.feelings().hurt == 12}")
+  }
+
+  // Every topic has a duet, a slam, a sulk from hurt and a sulk at midnight.
+  expect outcomes.size == 4 * Topic.all.size
 }
