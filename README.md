@@ -48,6 +48,13 @@ Nothing asks before your first reply, or once the ending has been shown. Nor doe
 
 **A link that's made today always plays the same phrases, readings, feelings, throwbacks and ending.** It holds only the topic and the trumpet's phrases, and has no version. So neither the way that it's written nor the rules that play it may change, unless new links get a version and those without one keep today's rules.
 
+That's tested against two files in site/src/rules/, and not proved. **Never edit either to make a test pass.**
+
+- sent_links.txt has a link for every topic and ending, with all that it plays, down to the notes of the closing music.
+- frozen.tests is a second statement of today's rules and format, which shares no code with the page. The two have to agree on 4,000 generated links, many of them at the edge between two readings.
+
+The subtitles' words, the picture and the timbre may still change.
+
 ## The rules that it keeps
 
 These are **proved**, for every phrase and every quarrel. A phrase is 25 whole semitones and the time that they take.

@@ -1,5 +1,7 @@
 import crc
+import random { Rng }
 import ../show/scenes { scenes_of }
+import ./frozen { Model, Opening, Tune }
 import ./phrase { through }
 
 const fall = "400_yxwvutsrqponmlkjihgfedcba"
@@ -84,4 +86,52 @@ test "each link that has been sent plays what it did, and is written the same wa
 
   // Every topic has a duet, a slam, a sulk from hurt and a sulk at midnight.
   expect outcomes.size == 4 * Topic.all.size
+}
+
+test "thousands of links play as they did under the frozen rules, for every topic and ending" {
+  set_time_limit(120s)
+  opening = each(Opening.all)
+  var rng = random.new(Int(opening)), outcomes = Set<(Text?, Bool)>()
+  for _ in 0..1000 {
+    model = random_quarrel(opening, edit rng)
+    whole = decode(model.link) else panic("{model.link} no longer opens")
+    expect transcript(whole).join("\n") == model.transcript.join("\n")
+    expect encode(whole) == model.link
+    outcomes.add((model.ending(), model.replies.size == 12))
+  }
+
+  // Each ending came both before midnight and on the stroke of it.
+  expect outcomes.size == 6
+}
+
+// Each quarrel favors some tones, since an even mix seldom gets as far as a duet.
+fn random_quarrel(opening: Opening, edit rng: Rng) -> Model {
+  senses = ["question", "protest", "plea", "joke", "sympathy", "mockery"]
+  favored = rng.sample(senses, Size(rng.between(1, 6)))
+  rudeness = rng.float().powi(3)
+  var model = Model(opening)
+  while model.ending() is none {
+    said = random_tune(model.his, edit rng)
+    if favored.has(model.hear(said).1) or rng.chance(0.05) { model.say(said, rng.chance(rudeness)) }
+  }
+
+  model
+}
+
+// Its sizes and its time lean toward the edges between one reading and another.
+fn random_tune(his: Tune, edit rng: Rng) -> Tune {
+  edges = [100, 900, 2500, 4000, his.millis, his.millis / 3, rng.between(100, 4000)]
+  millis = (edges[rng.below(edges.size)] + rng.between(-1, 1)).clamp(100, 4000)
+  steps: List<Int> = match rng.below(5) {
+    0 => return Tune { notes: his.notes, millis }
+    1 => his.swings()
+      .map(swing => [swing / 2, swing, swing, swing * 2][rng.below(4)] + rng.between(-1, 1))
+    2 => List.filled_by(rng.between(0, 24), _ => rng.between(-3, 3))
+    else => List.filled_by(rng.between(0, 7), _ => rng.between(-16, 16))
+  }
+
+  var notes: List<Int> = List.filled(rng.between(1, 25 - steps.size), rng.between(0, 24))
+  for step in steps { notes.push((notes[notes.size - 1] + step).clamp(0, 24)) }
+  notes.grow_by(25 - notes.size, notes[notes.size - 1])
+  Tune { notes, millis }
 }
