@@ -18,41 +18,41 @@ pub data Model {
   thrown: Int? = none,
 }
 
-pub table Opening | title: Str | temper: Int | hurt: Int | millis: Int | letters: Str {
-  dishes | "The Dishes" | 4 | 2 | 1600 | "hjmoqsssrrqomkihhiiikmort"
-  solo | "The Solo" | 1 | 7 | 2100 | "trpnmkkkjjklnpqqponlkihfe"
-  plunger | "The Plunger" | 8 | 1 | 1300 | "fiknqsvtrqomkkkkkkkmoqsuw"
-  saxophone | "The Saxophone" | 7 | 7 | 1800 | "qomkiggghhiloqtuutttrpnlj"
+pub table Opening | title: Str      | temper: Int | hurt: Int | millis: Int | letters: Str {
+  dishes          | "The Dishes"    | 4           | 2         | 1600        | "hjmoqsssrrqomkihhiiikmort"
+  solo            | "The Solo"      | 1           | 7         | 2100        | "trpnmkkkjjklnpqqponlkihfe"
+  plunger         | "The Plunger"   | 8           | 1         | 1300        | "fiknqsvtrqomkkkkkkkmoqsuw"
+  saxophone       | "The Saxophone" | 7           | 7         | 1800        | "qomkiggghhiloqtuutttrpnlj"
 }
 
 table Mood | lift: Int {
-  furious | 5
-  cross | 2
-  wounded | -5
-  glum | -3
-  thawing | -1
-  fond | -1
+  furious  | 5
+  cross    | 2
+  wounded  | -5
+  glum     | -3
+  thawing  | -1
+  fond     | -1
 }
 
 table answer(mood: Mood, choice: Int) -> Tune {
   :furious | 0 => tune(950, "ywusqomoqstvxxxxwwwtroljg")
   :furious | 1 => tune(1150, "mortvxvsqooqtvxyyxxxurokh")
   :furious | _ => tune(1000, "wwwwvvvtrpnljlortwywuspnl")
-  :cross | 0 => tune(1300, "srponlkmnpqsttttsssqonljh")
-  :cross | 1 => tune(1250, "jlmoqrttttsssqpnlkijlmnpq")
-  :cross | _ => tune(1400, "ttttsssrpomljkmnoqrpnljhf")
+  :cross   | 0 => tune(1300, "srponlkmnpqsttttsssqonljh")
+  :cross   | 1 => tune(1250, "jlmoqrttttsssqpnlkijlmnpq")
+  :cross   | _ => tune(1400, "ttttsssrpomljkmnoqrpnljhf")
   :wounded | 0 => tune(2400, "pnljigijklmkjihgfedcccbbb")
   :wounded | 1 => tune(2300, "lllkkkjhgffghikjhgeccbbaa")
   :wounded | _ => tune(2200, "egikmonlkjhgfedcccccdefgh")
-  :glum | 0 => tune(2000, "qpnmljijkmnoponmlkjihhgfe")
-  :glum | 1 => tune(1900, "gijlmoponnmlkjihgfefgijkl")
-  :glum | _ => tune(2100, "ooonnnlkihhiklmmlkjihgfed")
+  :glum    | 0 => tune(2000, "qpnmljijkmnoponmlkjihhgfe")
+  :glum    | 1 => tune(1900, "gijlmoponnmlkjihgfefgijkl")
+  :glum    | _ => tune(2100, "ooonnnlkihhiklmmlkjihgfed")
   :thawing | 0 => tune(1600, "ijlmnpqponlkjjjkkkklmopqr")
   :thawing | 1 => tune(1700, "ponmkjijlmnpqqqrrrrqpomlk")
   :thawing | _ => tune(1600, "hijlmnooopppponmkjijkmnop")
-  :fond | 0 => tune(1500, "kmnpqstsrqonmnoppqrsstuuv")
-  :fond | 1 => tune(1400, "utrqonpqrssrpnmmnoqrqonlk")
-  :fond | _ => tune(1600, "rqpomlkmnpqsttuuuvvusrqon")
+  :fond    | 0 => tune(1500, "kmnpqstsrqonmnoppqrsstuuv")
+  :fond    | 1 => tune(1400, "utrqonpqrssrpnmmnoqrqonlk")
+  :fond    | _ => tune(1600, "rqpomlkmnpqsttuuuvvusrqon")
 }
 
 // His temper, hurt and warmth change by these when he's angry, when he's hurt, and when he's warm.
@@ -100,8 +100,14 @@ pub fn Model.new(opening: Opening) -> Model {
 }
 
 fn Model.mood(self) -> Mood {
-  if @warmth > max(@temper, @hurt) { return if @warmth < 8 { :thawing } else { :fond } }
-  if @hurt > @temper { return if @hurt < 8 { :glum } else { :wounded } }
+  if @warmth > max(@temper, @hurt) {
+    return if @warmth < 8 { :thawing } else { :fond }
+  }
+
+  if @hurt > @temper {
+    return if @hurt < 8 { :glum } else { :wounded }
+  }
+
   if @temper < 8 { :cross } else { :furious }
 }
 
@@ -114,25 +120,37 @@ pub fn Model.ending(self) -> Text? {
 // Gives what he notices, and what he takes it to mean.
 pub fn Model.hear(self, said: Tune) -> (Text, Text) {
   (mine, his) = (said.swings(), @his.swings())
-  var copies = mine.size == his.size and if mine.size < 3 {
-    (said.millis > 900) == (@his.millis > 900)
-  } else {
-    3 * said.millis >= @his.millis
-  }
+  var copies = mine.size == his.size
+    and if mine.size < 3 {
+      (said.millis > 900) == (@his.millis > 900)
+    } else {
+      3 * said.millis >= @his.millis
+    }
 
   for i, swing in mine {
     copies = copies and swing * his[i] > 0 and his[i].abs() <= 2 * swing.abs() <= 4 * his[i].abs()
   }
 
-  if copies { return ("copies", if @mood() is :cross | :furious { "mockery" } else { "sympathy" }) }
-  if mine.size > 3 { return if said.millis > 2500 { ("wails", "plea") } else { ("wiggles", "joke") } }
+  if copies {
+    return ("copies", if @mood() is :cross | :furious { "mockery" } else { "sympathy" })
+  }
+
+  if mine.size > 3 {
+    return if said.millis > 2500 { ("wails", "plea") } else { ("wiggles", "joke") }
+  }
+
   if mine.last() is some(last) and last > 0 { return ("rises", "question") }
   if said.millis > 900 { ("lingers", "plea") } else { ("snaps", "protest") }
 }
 
 pub fn Model.say(edit self, said: Tune, cuts_in: Bool) {
   (feature, sense) = @hear(said)
-  column = match @mood() { :cross | :furious => 0; :glum | :wounded => 1; else => 2 }
+  column = match @mood() {
+    :cross | :furious => 0
+    :glum | :wounded => 1
+    else => 2
+  }
+
   var change = effects(sense)[column]
   var line = "{said.millis}:{said.letters()} {feature} {sense}"
   if cuts_in {
