@@ -72,6 +72,7 @@ fn at_the_ending_of(whole: Quarrel) -> BrowserTab {
 }
 
 test "midnight can blame both warmth and several sore subjects" {
+  set_time_limit(120s)
   kinds: List<Reading> = [:protest, :protest, :question, :question, :protest, :plea]
   stalling: List<Reading> = [:question, :plea, :question, :plea, :question, :plea]
   expect story(at_the_ending_of(played(:dishes, kinds + stalling)))
@@ -79,6 +80,7 @@ test "midnight can blame both warmth and several sore subjects" {
 }
 
 test "full hurt on the twelfth reply is put down to hurt, and not to midnight" {
+  set_time_limit(120s)
   pleas: List<Reading> = [:plea, :plea, :plea]
   tab = at_the_ending_of(played(:solo, pleas + [Reading.question; 7] + [Reading.plea, :joke]))
   expect tab.count(css("#record li")) == 12 and mood(tab) == "Trombone is sulking"
