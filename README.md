@@ -68,7 +68,7 @@ These are **proved**, for every phrase and every quarrel. A phrase is 25 whole s
 | The scenes hold each phrase unchanged, in order, for whoever said it, and each lasts until its phrase is over. The synthesizer samples a phrase's pitch evenly from start to end, and passes that on to be played in the phrase's own time. | The pitch and frequency at each instant, which slide through every note, with up to 0.55 of a semitone of vibrato. Also that the page plays each scene, and the calls to Web Audio. |
 | Protests, mockery and jokes that come before he has warmed become sore subjects. Nothing else does, except your first reply, which he dredges up if nothing has stung before your fourth. While the quarrel goes on, he throws one back in every second reply, if he has one from an earlier turn. | Which one he picks, when he has several. |
 | A sore subject stays one until it's mended. A plea or sympathy mends the one that he has just thrown back, whether or not it cuts in, and nothing else mends anything. One that's mended never comes back. | The page's list of them. |
-| **A reply that follows the advice on a throwback mends it,** and doesn't sting. Every throwback gets the advice that's listed above. Any slow line of the shape that it names will do. If it names none, so will any slow fall, with or without a rise first. | The words for each piece of advice and each shape, and when the page shows them. A shape is a phrase's rises and falls, and finding those is only tested. |
+| **A reply that follows the advice on a throwback mends it,** and doesn't sting. Every throwback gets the right one of the three kinds of advice above. Any slow line of the shape that it names will do. If it names none, so will any slow fall, with or without a rise first. | Which shape is named when both would do, the words for the advice and the shapes, and when the page shows them. A shape is a phrase's rises and falls, and finding those is only tested. |
 | A plea or sympathy that doesn't cut in never adds to his temper or hurt, or lessens his warmth. What stings never does the opposite. | How far each reply moves him, which is compared with a plain model. |
 | A quarrel ends as soon as one of these holds, and the first that does decides how: full temper, full hurt, full warmth with no sore subjects, or twelve replies. So there's never a duet while a subject is sore. Nothing changes a quarrel that has ended. | That every topic can reach all three endings, and how they're staged. |
 | **"New quarrel" and a link discard a quarrel under way only after you've agreed in a dialog.** | When a quarrel counts as under way, what the dialog says, and that keeping changes nothing. That beginning a topic never replaces one is checked on every call. |
