@@ -38,11 +38,38 @@ From when a sulk is shown, the page calls him "sulking", whatever the gauges say
 
 Afterward you can replay it with subtitles, read the script, or copy a link that holds the whole quarrel.
 
+## A week in the flat
+
+The first screen also offers a week: Tuesday (The Dishes), Wednesday (The Solo), Thursday (The Plunger) and Friday (The Saxophone). Each night is a quarrel by the rules above, except for what he brings to it. An ending offers "Next night", and says what that will be.
+
+- **Feelings.** He starts with the topic's own, plus 2 warmth after a duet, 2 temper after a slam, or 2 hurt after a sulk.
+- **Grudges.** Of the subjects still sore when a night ends, he keeps the two that were said earliest in the week. They're sore from the start of the next night, and come first, oldest first, in his round of throwbacks. They're mended like any other, and block a duet until then. On a night that begins with one, he doesn't dredge up your first reply. A grudge is named like "Tuesday's no. 2", and its subtitle quotes what you said that night.
+- **Worn tones.** After a duet, one of question, plea, joke and sympathy wears out: of those not yet worn, the one that he heard most that night, or in a tie the one heard latest. Only two can be worn, so a third frees the oldest. A worn tone adds no warmth, except the 1 for mending. It's read as before, and has all its other effects. It's marked on its button, while you draw and in the record, no hint promises warmth from it, and in the subtitles he says that he's heard it before.
+
+After Friday he renews the lease if there were three duets or more, and otherwise moves in with the tuba. That's told with Friday's ending, and its picture takes the stage once Friday's music is over.
+
+From Tuesday's ending on, a diary lists each night whose ending has been shown, to replay or read. After a replay you're back where you were in your week.
+
+These must always hold:
+
+- **A grudge is a reply of yours from an earlier night, still unmended, with every interval unchanged.**
+- **Every night starts with a duet within reach of the buttons alone.**
+- **A week plays the same whether it's played straight through, reloaded at any point or opened from its link.**
+
+### Saving
+
+The page keeps one week in the browser's storage, and sends nothing anywhere. It's saved when it's started, as each reply is given and at "Next night". "Continue the week" plays his last phrase again, or shows the ending that you'd reached.
+
+- Leaving a saved week asks nothing. Starting another over an unfinished one with a reply asks first, and keeping is the default.
+- A second tab that has the week open catches up, and never undoes a reply. Catching up drops a line that's being drawn there. If it finds that it's behind only as you reply, it catches up in place of saying that reply, which answered an older phrase.
+- If the browser won't save, the page says so and plays on, and tries again at each reply. Until that works, leaving a week that has a reply asks first. If another tab takes the week a different way meanwhile, each tab keeps its own replies, and this one stays unsaved.
+- A save that can't be read gets a message on the first screen, and a new week replaces it.
+
 ## Leaving a quarrel
 
-**Nothing on the page discards a quarrel under way without your saying so.** It's under way from your first reply until its ending is shown. In that time "New quarrel" asks first, and so does opening a good link in the same tab. Keeping the quarrel is the default, and Escape chooses it. You then go on from the same place, and can open that link again later. The question drops a line that you're drawing, and he finishes his answer behind it. A damaged link only gets a message.
+This is about single quarrels. **Nothing on the page discards a quarrel under way without your saying so.** It's under way from your first reply until its ending is shown. In that time "New quarrel" asks first, and so does opening a good link in the same tab. Keeping the quarrel is the default, and Escape chooses it. You then go on from the same place, and can open that link again later. The question drops a line that you're drawing, and he finishes his answer behind it. A damaged link only gets a message.
 
-Nothing asks before your first reply, or once the ending has been shown. Nor does leaving a quarrel that someone sent, since its link still holds it. Nothing is saved or sent anywhere, so a reload ends a quarrel that's under way.
+Nothing asks before your first reply, or once the ending has been shown. Nor does leaving a quarrel that someone sent, since its link still holds it. A single quarrel isn't saved or sent anywhere, so a reload ends one that's under way.
 
 ## Links
 
@@ -52,6 +79,8 @@ That's tested against two files in site/src/rules/, and not proved. **Never edit
 
 - sent_links.txt has a link for every topic and ending, with all that it plays, down to the notes of the closing music.
 - frozen.tests is a second statement of today's rules and format, which shares no code with the page. The two have to agree on 4,000 generated links, many of them at the edge between two readings.
+
+In a week, "Copy a link" holds all the finished nights, and **it too always plays the same.** Whoever opens it watches them in order, and isn't told an ending before it's shown. Their own saved week is untouched.
 
 The subtitles' words, the picture and the timbre may still change.
 
