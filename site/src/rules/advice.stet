@@ -1,6 +1,6 @@
 // What would mend the sore subject that he has just thrown back.
 import ./phrase { Phrase }
-import ./quarrel { Quarrel, Remark }
+import ./quarrel { Quarrel, Remark, Sore }
 import ./reading { feature_alone, feature_of }
 
 // The two plain shapes that a plea or a protest can have. Neither is ever a copy of the other.
@@ -44,7 +44,7 @@ spec fn follows(advice: Advice, said: Phrase, his: Phrase) -> Bool {
   }
 }
 
-pub proof fn following_the_advice_mends(so_far: Quarrel, remark: Remark, sore: Size) {
+pub proof fn following_the_advice_mends(so_far: Quarrel, remark: Remark, sore: Sore) {
   require so_far.ending is none and so_far.raised_sore() == sore
   require advice_on(so_far) is some(advice) and follows(advice, remark.phrase, so_far.his_phrase())
 

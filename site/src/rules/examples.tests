@@ -16,7 +16,7 @@ fn expect_examples_after_throwing_back(said: Phrase) {
     if so_far.raised_sore() is none { so_far.say(Remark { phrase: example_of(:plea, so_far) }) }
   }
 
-  expect so_far.raised_sore() == 0
+  expect so_far.raised_sore() == :turn(0)
   for kind in Reading.all {
     expect so_far.hear(example_of(kind, so_far)).feature.reading == kind
   }

@@ -1,3 +1,4 @@
+import ./baggage { Baggage }
 import ./examples { example_of }
 import ./phrase { Millis, Pitch, through }
 import ./quarrel { Quarrel, Remark }
@@ -5,8 +6,8 @@ import ./reading { Reading }
 import ./topics { Topic }
 
 // Plays a ready-made phrase of each of these kinds in turn.
-pub fn played(topic: Topic, readings: [Reading]) -> Quarrel {
-  var so_far = Quarrel(topic)
+pub fn played(topic: Topic, readings: [Reading], baggage: Baggage = Baggage {}) -> Quarrel {
+  var so_far = Quarrel(topic, baggage: baggage)
   for wanted in readings { so_far.say(Remark { phrase: example_of(wanted, so_far) }) }
   so_far
 }

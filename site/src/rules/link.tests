@@ -3,6 +3,7 @@ import random { Rng }
 import ../show/scenes { scenes_of }
 import ./frozen { Model, Opening, Tune }
 import ./phrase { through }
+import ./quarrel { Sore }
 
 const fall = "400_yxwvutsrqponmlkjihgfedcba"
 const wiggle = "900~aeiaeiaeiaeiaeiaeiaeiaeia"
@@ -45,7 +46,7 @@ fn transcript(whole: Quarrel) -> List<Text> {
     var line = "{spelled(turn.remark.phrase)} {turn.heard.feature.name} {turn.heard.sense.name}"
     if turn.remark.cuts_in { line.add(", cuts in") }
     if turn.is_stale { line.add(", stale") }
-    if turn.mends is some(sore) { line.add(", mends {sore + 1}") }
+    if turn.mends is some(sore) { line.add(", mends {number(sore)}") }
     lines.push("{line} | {his_side(whole.rewound(i + 1))}")
   }
 
@@ -57,9 +58,11 @@ fn his_side(so_far: Quarrel) -> Text {
   felt = so_far.feelings()
   var line =
     "{felt.temper} {felt.hurt} {felt.warmth} {felt.mood().name} {spelled(so_far.his_phrase())}"
-  if so_far.raised_sore() is some(sore) { line.add(", throws back {sore + 1}") }
-  "{line}, sore [{so_far.sores.sorted().map(sore => "{sore + 1}").join(" ")}]"
+  if so_far.raised_sore() is some(sore) { line.add(", throws back {number(sore)}") }
+  "{line}, sore [{so_far.oldest_sores_first().map(number).join(" ")}]"
 }
+
+fn number(sore: Sore) -> Text { sore.title().replace("no. ", "") }
 
 fn spelled(said: Phrase) -> Text {
   "{said.millis}:{said.notes.map(note => "{Char(u8('a' + note))}").join("")}"

@@ -1,9 +1,10 @@
 // A quarrel, from the first complaint to its ending. Nothing in it is left to chance.
+import ./baggage { Baggage, Grudge }
 import ./feelings { Feelings, Sense, Shift, effect_of, full, sense_of }
 import ./phrase { Phrase, same_intervals }
 import ./reading { Feature, feature_of }
 import ./repertoire
-import ./topics { Topic }
+import ./topics { Night, Topic }
 
 // The clock strikes midnight after this many replies.
 pub const most_turns = 12
@@ -18,7 +19,10 @@ pub data Remark { phrase: Phrase, cuts_in: Bool = false }
 
 pub data Hearing { feature: Feature, sense: Sense }
 
-// One remark of the trumpet's, and all that came of it. `mends` is the earlier turn that it made
+// A sore subject is a grudge from an earlier night, or one of this quarrel's turns.
+pub type Sore = grudge(Grudge) | turn(Size)
+
+// One remark of the trumpet's, and all that came of it. `mends` is the sore subject that it made
 // up for, and `recalls` is the one whose phrase he throws back as his reply.
 pub data Turn {
   remark: Remark,
@@ -26,27 +30,37 @@ pub data Turn {
   is_stale: Bool,
   before: Feelings,
   after: Feelings,
-  mends: Size?,
-  recalls: Size?,
+  mends: Sore?,
+  recalls: Sore?,
   reply: Phrase,
 }
 
 pub type Quarrel {
   pub readonly topic: Topic,
+  pub readonly baggage: Baggage,
   pub readonly turns: List<Turn> = [],
-  // The turns that he's still sore about, in the order that he'll bring them up.
-  pub readonly sores: List<Size> = [],
+  // What he's still sore about, in the order that he'll bring them up.
+  pub readonly sores: List<Sore>,
   pub readonly ending: Ending? = none,
 }
   // Every quarrel is over by midnight.
   claim @turns.size < 12 or (@turns.size == 12 and @ending is not none)
   // He's only sore about things that were said, and he never plays a duet while he's sore.
-  claim every sore in @sores { sore < @turns.size }
+  claim every sore in @sores {
+    match sore {
+      :grudge(grudge) => @baggage.grudges.has(grudge)
+      :turn(index) => index < @turns.size
+    }
+  }
   claim if @ending == :duet { @sores.is_empty() }
   // A phrase that he throws back is an earlier one of the trumpet's, with the same intervals.
   claim every i, turn in @turns {
-    if turn.recalls is some(earlier) {
-      earlier < i and same_intervals(turn.reply, @turns[earlier].remark.phrase)
+    match turn.recalls {
+      some(:grudge(grudge)) =>
+        @baggage.grudges.has(grudge) and same_intervals(turn.reply, grudge.phrase)
+      some(:turn(earlier)) =>
+        earlier < i and same_intervals(turn.reply, @turns[earlier].remark.phrase)
+      none => true
     }
   }
   // A plea or sympathy mends the sore subject that he has just thrown back, and nothing else mends.
@@ -57,16 +71,26 @@ pub type Quarrel {
       turn.mends is none
     }
   }
-  // Whatever stung is still sore, unless a later turn mended it.
+  // Each grudge, and whatever stung, is still sore unless a later turn mended it.
+  claim every grudge in @baggage.grudges {
+    @sores.has(:grudge(grudge)) or any later in @turns { later.mends == :grudge(grudge) }
+  }
   claim every i, turn in @turns {
     if turn.stings() {
-      @sores.has(i) or any later in @turns { later.mends == i }
+      @sores.has(:turn(i)) or any later in @turns { later.mends == :turn(i) }
     }
   }
-  // He only minds what stung, except that from the fourth reply on he may mind the first.
-  claim every sore in @sores { @turns[sore].stings() or (sore == 0 and @turns.size >= 4) }
+  // He only minds a turn that stung, except that from the fourth reply on he may mind the first,
+  // if he came without a grudge.
+  claim every sore in @sores {
+    if sore is :turn(index) {
+      @turns[index].stings() or (index == 0 and @turns.size >= 4 and @baggage.grudges.is_empty())
+    }
+  }
   claim every i, turn in @turns {
-    if turn.recalls is some(sore) { @turns[sore].stings() or (sore == 0 and i >= 3) }
+    if turn.recalls is some(:turn(index)) {
+      @turns[index].stings() or (index == 0 and i >= 3 and @baggage.grudges.is_empty())
+    }
   }
   // What he has forgiven is never held against the trumpet again.
   claim every i, turn in @turns {
@@ -75,7 +99,9 @@ pub type Quarrel {
     }
   }
 
-pub fn Quarrel.new(topic: Topic) -> Quarrel { Quarrel { topic } }
+pub fn Quarrel.new(topic: Topic, baggage: Baggage = Baggage {}) -> Quarrel {
+  Quarrel { topic, baggage, sores: baggage.grudges.map(grudge => Sore.grudge(grudge)) }
+}
 
 pub fn Quarrel.feelings(self) -> Feelings {
   claim if @turns.is_empty() { result == topics.first_feelings(@topic) }
@@ -95,7 +121,7 @@ pub fn Quarrel.his_phrase(self) -> Phrase {
 
 // The quarrel as it stood after its first few replies.
 pub fn Quarrel.rewound(self, replies: Size) -> Quarrel {
-  var earlier = Quarrel(@topic)
+  var earlier = Quarrel(@topic, baggage: @baggage)
   for turn in @turns[..min(replies, @turns.size)] { earlier.say(turn.remark) }
   earlier
 }
@@ -139,6 +165,9 @@ pub proof fn he_knows_his_own_phrase(so_far: Quarrel, said: Phrase) {
 
 pub fn Quarrel.say(edit self, remark: Remark) {
   spec next = old @turns.size
+  spec may_dredge = next == 3
+    and (old @baggage).grudges.is_empty()
+    and every turn in old @turns { not turn.stings() }
   claim if old @ending is not none { identical(self, old self) }
   claim if old @ending is none {
     @turns.size == next + 1
@@ -147,7 +176,7 @@ pub fn Quarrel.say(edit self, remark: Remark) {
   }
 
   claim every i in 0..next { @turns[i] == (old @turns)[i] }
-  claim @topic == old @topic
+  claim @topic == old @topic and @baggage == old @baggage
 
   // His feelings carry over from turn to turn, and he answers from the mood that he's left in.
   claim if old @ending is none { @turns[next].before == (old self).feelings() }
@@ -159,26 +188,24 @@ pub fn Quarrel.say(edit self, remark: Remark) {
   claim if old @ending is none { has_earned_its_ending(self) }
 
   // He doesn't forget. What stings becomes a sore subject, and stays one until it's mended.
-  claim if old @ending is none and @turns[next].stings() { @sores.has(next) }
+  claim if old @ending is none and @turns[next].stings() { @sores.has(:turn(next)) }
   claim every sore in old @sores { @sores.has(sore) or @turns[next].mends == sore }
 
   // Nothing else becomes one, unless he dredges up the first reply in answer to the fourth.
   claim every sore in @sores {
     (old @sores).has(sore)
-      or (sore == next and @turns[next].stings())
-      or (sore == 0 and next == 3 and every turn in old @turns { not turn.stings() })
+      or (sore == :turn(next) and @turns[next].stings())
+      or (sore == :turn(0) and may_dredge)
   }
 
   // While the quarrel goes on, he throws one back in every second reply, if he has one to throw.
   claim if old @ending is none {
     (@turns[next].recalls is not none)
-      == (@ending is none and next % 2 == 1 and any sore in @sores { sore < next })
+      == (@ending is none and next % 2 == 1 and any sore in @sores { sore != :turn(next) })
   }
 
   claim if old @ending is none and @turns[next].recalls is some(sore) { @sores.has(sore) }
-  claim if @ending is none and next == 3 and every turn in old @turns { not turn.stings() } {
-    @turns[next].recalls == 0
-  }
+  claim if @ending is none and may_dredge { @turns[next].recalls == :turn(0) }
 
   // Someone who waits their turn, and pleads or sympathizes, never makes things worse.
   claim if old @ending is none
@@ -198,12 +225,12 @@ pub fn Quarrel.say(edit self, remark: Remark) {
   ending = ending_for(turn.after, @turns.size + 1, turn.stings() or not @sores.is_empty())
   if ending is none and sore_to_recall(@turns, @sores) is some(sore) {
     turn.recalls = sore
-    turn.reply = @turns[sore].remark.phrase.transposed(repertoire.lift(turn.after.mood()))
+    turn.reply = what_was_said(sore, @turns).0.transposed(repertoire.lift(turn.after.mood()))
     @sores.retain(other => other != sore)
     @sores.push(sore)
   }
 
-  if turn.stings() { @sores.push(@turns.size) }
+  if turn.stings() { @sores.push(:turn(@turns.size)) }
   @turns.push(turn)
   @ending = ending
 }
@@ -244,14 +271,39 @@ fn Quarrel.take_in(self, remark: Remark) -> Turn {
 }
 
 // The sore subject that he has just thrown back, if any.
-pub fn Quarrel.raised_sore(self) -> Size? { (try @turns.last()).recalls }
+pub fn Quarrel.raised_sore(self) -> Sore? { (try @turns.last()).recalls }
 
-// He brings up a sore subject in every second reply.
-fn sore_to_recall(turns: [Turn], sores: [Size]) -> Size? {
+// What the page and the subtitles call it.
+pub fn Sore.title(self) -> Text {
+  match self {
+    :grudge(grudge) => "{grudge.night.title}'s no. {grudge.turn + 1}"
+    :turn(index) => "no. {index + 1}"
+  }
+}
+
+// The sore subjects, in the order that they were said.
+pub fn Quarrel.oldest_sores_first(self) -> List<Sore> {
+  @sores.sorted_by(sore => match sore {
+    :grudge(grudge) => (Int(grudge.night), grudge.turn)
+    :turn(index) => (Night.all.size, index)
+  })
+}
+
+// The phrase that he's sore about, and how he took it.
+pub fn what_was_said(sore: Sore, turns: [Turn]) -> (Phrase, Hearing) {
+  match sore {
+    :grudge(grudge) => (grudge.phrase, grudge.heard)
+    :turn(index) => (turns[index].remark.phrase, turns[index].heard)
+  }
+}
+
+// He brings up a sore subject in every second reply. If he came with a grudge, he has thrown it
+// back before the turn for dredging.
+fn sore_to_recall(turns: [Turn], sores: [Sore]) -> Sore? {
   number = turns.size + 1
   if number % 2 == 1 { return none }
   if sores.first() is some(sore) { return sore }
-  if number == dredging_turn and turns.all(turn => turn.recalls is none) { 0 } else { none }
+  if number == dredging_turn and turns.all(turn => turn.recalls is none) { :turn(0) } else { none }
 }
 
 pub fn Turn.stings(self) -> Bool {

@@ -1,3 +1,4 @@
+import ./baggage { Grudge }
 import ./examples { example_of }
 import ./helpers { Move, played }
 import ./phrase
@@ -57,8 +58,8 @@ test "a quarrel that's still going at midnight ends in a sulk" {
 
 test "what stung comes back in every second reply, each sore subject in its turn" {
   so_far = played(:dishes, [:protest, :question, :joke, :question, :question, :question])
-  expect so_far.turns.map(turn => turn.recalls) == [none, 0, none, 0, none, 2]
-  expect so_far.sores == [0, 2]
+  expect so_far.turns.map(turn => turn.recalls) == [none, :turn(0), none, :turn(0), none, :turn(2)]
+  expect so_far.sores == [:turn(0), :turn(2)]
 }
 
 test "his mood moves a phrase that he throws back, and leaves its shape alone" {
@@ -69,25 +70,54 @@ test "his mood moves a phrase that he throws back, and leaves its shape alone" {
 }
 
 test "a plea or sympathy mends a sore subject, but only when he has just raised it" {
-  expect played(:solo, [:protest, :plea]).sores == [0]
-  expect played(:solo, [:protest, :plea, :question]).sores == [0]
+  expect played(:solo, [:protest, :plea]).sores == [:turn(0)]
+  expect played(:solo, [:protest, :plea, :question]).sores == [:turn(0)]
   mended = played(:solo, [:protest, :plea, each(Reading.plea, Reading.imitation)])
-  expect mended.sores == [] and mended.turns[2].mends == 0
+  expect mended.sores == [] and mended.turns[2].mends == :turn(0)
 }
 
 test "cutting in makes no difference to what mends a sore subject" {
   kind = each(Reading.question, Reading.protest, Reading.plea, Reading.joke, Reading.imitation)
   var so_far = played(:solo, [:protest, :plea])
   so_far.say(Remark { phrase: example_of(kind, so_far), cuts_in: each(false, true) })
-  expect so_far.sores.has(0) == (kind is :question | :protest | :joke)
+  expect so_far.sores.has(:turn(0)) == (kind is :question | :protest | :joke)
 }
 
 test "copying a sore subject while he's cross makes a second one" {
-  expect played(:dishes, [:protest, :plea, :imitation]).sores == [0, 2]
+  expect played(:dishes, [:protest, :plea, :imitation]).sores == [:turn(0), :turn(2)]
 }
 
 test "if nothing has stung, he dredges up the first remark" {
-  expect played(:solo, [:imitation, :plea, :imitation, :joke]).raised_sore() == 0
+  expect played(:solo, [:imitation, :plea, :imitation, :joke]).raised_sore() == :turn(0)
+}
+
+fn tuesdays(turn: Size) -> Grudge {
+  heard = Hearing { feature: :snaps, sense: :protest }
+  Grudge { night: :tuesday, turn, phrase: phrase.through([22, 4 + turn % 9], 500), heard }
+}
+
+fn with_two_grudges(kinds: [Reading]) -> Quarrel {
+  played(:solo, kinds, baggage: Baggage { grudges: [tuesdays(0), tuesdays(5)] })
+}
+
+fn throwbacks(so_far: Quarrel) -> List<Text> {
+  so_far.turns.filter_map(turn => turn.recalls?.title())
+}
+
+test "grudges come first in his round, oldest first, and are listed first wherever it has got to" {
+  so_far = with_two_grudges([:protest, :plea, :question, :plea, :question, :plea, :question, :plea])
+  expect throwbacks(so_far) == ["Tuesday's no. 1", "Tuesday's no. 6", "no. 1", "Tuesday's no. 1"]
+  expect so_far.oldest_sores_first().map(sore => sore.title())
+    == ["Tuesday's no. 1", "Tuesday's no. 6", "no. 1"]
+  expect so_far.turns[3].reply == phrase.through([17, 4], 500)
+}
+
+test "grudges are mended like any other, and then the first reply isn't dredged up" {
+  so_far = with_two_grudges([:imitation, :imitation, :plea, :imitation, :plea, :question])
+  expect so_far.turns[2].mends == :grudge(tuesdays(0)) and so_far.sores == []
+  one = Baggage { grudges: [tuesdays(0)] }
+  expect throwbacks(played(:solo, [:imitation, :imitation, :plea, :imitation], baggage: one))
+    == ["Tuesday's no. 1"]
 }
 
 test "however warm he is, the duet waits until the last sore subject is mended" {

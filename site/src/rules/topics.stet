@@ -9,6 +9,14 @@ pub table Topic | title: Str      | premise: Str {
   saxophone     | "The Saxophone" | "He has found a reed in the sofa. Neither of you takes a reed."
 }
 
+// The nights of a week, in order.
+pub table Night | title: Str  | topic: Topic {
+  tuesday       | "Tuesday"   | :dishes
+  wednesday     | "Wednesday" | :solo
+  thursday      | "Thursday"  | :plunger
+  friday        | "Friday"    | :saxophone
+}
+
 pub table first_feelings(topic: Topic) -> Feelings {
   :dishes    => Feelings { temper: 4, hurt: 2 }
   :solo      => Feelings { temper: 1, hurt: 7 }

@@ -1,7 +1,8 @@
 // Puts a quarrel into words. The same quarrel always gets the same ones.
+import ../rules/baggage { Grudge }
 import ../rules/feelings { Sense }
 import ../rules/phrase { Phrase, note_count }
-import ../rules/quarrel { Ending, Quarrel }
+import ../rules/quarrel { Ending, Quarrel, Sore, what_was_said }
 import ../rules/topics { Topic }
 import ../show/part { Player }
 import ./trombone_lines
@@ -11,8 +12,9 @@ import ./trumpet_lines { Register }
 // last subtitle describes the ending, and has no speaker.
 pub data Subtitle { speaker: Player?, direction: Text, text: Text, gist: Text }
 
-// There's one subtitle for each of the quarrel's scenes, in the same order.
-pub fn subtitles_of(whole: Quarrel) -> List<Subtitle> {
+// There's one subtitle for each of the quarrel's scenes, in the same order. In a week, a grudge is
+// quoted from the script of one of the `earlier_nights`.
+pub fn subtitles_of(whole: Quarrel, earlier_nights: [Quarrel] = []) -> List<Subtitle> {
   complaint = trombone_lines.complaint(whole.topic)
   direction = topics.first_feelings(whole.topic).mood().name
   var script: List<Subtitle> = [
@@ -21,7 +23,12 @@ pub fn subtitles_of(whole: Quarrel) -> List<Subtitle> {
   for i, turn in whole.turns {
     script.push(remark(whole, i, script[2 * i].gist))
     if turn.recalls is some(sore) {
-      script.push(throwback(whole, i, sore, script[2 * sore + 1].gist))
+      gist = match sore {
+        :grudge(grudge) => gist_of(grudge, earlier_nights)
+        :turn(index) => script[2 * index + 1].gist
+      }
+
+      script.push(throwback(whole, i, sore, gist))
     } else {
       script.push(answer(whole, i))
     }
@@ -32,6 +39,11 @@ pub fn subtitles_of(whole: Quarrel) -> List<Subtitle> {
   }
 
   script
+}
+
+fn gist_of(grudge: Grudge, nights: [Quarrel]) -> Text {
+  night = Int(grudge.night)
+  subtitles_of(nights[night], earlier_nights: nights[..night])[2 * grudge.turn + 1].gist
 }
 
 fn remark(whole: Quarrel, index: Size, his_gist: Str) -> Subtitle {
@@ -77,13 +89,14 @@ fn answer(whole: Quarrel, index: Size) -> Subtitle {
   Subtitle { speaker: :trombone, direction, text: sentences([reaction, gist]), gist }
 }
 
-fn throwback(whole: Quarrel, index: Size, sore: Size, gist: Str) -> Subtitle {
+fn throwback(whole: Quarrel, index: Size, sore: Sore, gist: Str) -> Subtitle {
   mood = whole.turns[index].after.mood()
   times_before = whole.turns[..index].count(earlier => earlier.recalls is not none)
-  reproaches = trombone_lines.reproaches(mood.feeling, whole.turns[sore].heard.feature == :copies)
+  (_, heard) = what_was_said(sore, whole.turns)
+  reproaches = trombone_lines.reproaches(mood.feeling, heard.feature == :copies)
   Subtitle {
     speaker: :trombone,
-    direction: "throwing back no. {sore + 1}",
+    direction: "throwing back {sore.title()}",
     text: sentences([quoted(gist), in_rotation(reproaches, times_before)]),
     gist,
   }

@@ -46,7 +46,7 @@ test "he quotes the very reply that he throws back" (topic: Topic, kinds: [Readi
   whole = played(topic, kinds)
   script = subtitles_of(whole)
   for i, turn in whole.turns {
-    sore = turn.recalls else continue
+    some(:turn(sore)) = turn.recalls else continue
     quotation = script[2 * i + 2].text.cut_text("”").0.strip_prefix("“")
     expect quotation is some(words) and script[2 * sore + 1].text.contains(words)
   }

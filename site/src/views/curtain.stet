@@ -26,7 +26,7 @@ fn why_he_sulks(whole: Quarrel) -> Text {
     missing.push("his warmth was {full - felt.warmth} short of a duet")
   }
 
-  var sores = whole.sores.sorted().map(sore => "no. {sore + 1}")
+  var sores = whole.oldest_sores_first().map(sore => sore.title())
   if sores.pop() is some(last) {
     subject = if sores.is_empty() { "{last} was" } else { "{sores.join(", ")} and {last} were" }
     missing.push("{subject} still sore")

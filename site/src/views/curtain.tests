@@ -97,7 +97,7 @@ test "any late ending's words agree with the gauges and the sore subjects" (
   shortfall = 12 - whole.feelings().warmth
   told = summary(ending, whole).1.replace(",", "")
   for i in 0..12 {
-    expect told.contains("no. {i + 1} ") == (is_midnight and whole.sores.has(i))
+    expect told.contains("no. {i + 1} ") == (is_midnight and whole.sores.has(:turn(i)))
   }
 
   expect told.contains("warmth") == (is_midnight and shortfall > 0)

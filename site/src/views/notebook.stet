@@ -1,6 +1,6 @@
 // What the trombone feels and remembers, and a record of what's been said.
 import ../rules/feelings { Feeling, Feelings, full }
-import ../rules/quarrel { Quarrel, Turn, most_turns }
+import ../rules/quarrel { Quarrel, Turn, most_turns, what_was_said }
 import ./curve { Thumbnail }
 import ./words
 
@@ -56,11 +56,11 @@ view Sores(so_far: Quarrel) {
       <p>"None at the moment. But he forgets nothing."</p>
     } else {
       <ul>
-        for sore in so_far.sores.sorted() {
-          turn = so_far.turns.get(sore) else continue
-          <li data-tone={turn.heard.sense.name} class.raised={so_far.raised_sore() == sore}>
-            "no. {sore + 1}"
-            <Thumbnail shape={turn.remark.phrase}/>
+        for sore in so_far.oldest_sores_first() key sore.title() {
+          (phrase, heard) = what_was_said(sore, so_far.turns)
+          <li data-tone={heard.sense.name} class.raised={so_far.raised_sore() == sore}>
+            {sore.title()}
+            <Thumbnail shape={phrase}/>
           </li>
         }
       </ul>
@@ -83,7 +83,7 @@ view Record(turns: List<Turn>) {
             <b>"{i + 1}. {words.name_of(turn.heard.sense)}"</b>
             <small>{words.consequences(turn)}</small>
             if turn.recalls is some(sore) {
-              <i>"He threw back no. {sore + 1} ({words.outline(turn.reply)})"</i>
+              <i>"He threw back {sore.title()} ({words.outline(turn.reply)})"</i>
             }
           </div>
         </li>

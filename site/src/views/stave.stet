@@ -29,7 +29,8 @@ fn prompt() -> Text {
   }
 
   if game.so_far.raised_sore() is some(sore) {
-    return "That was your own no. {sore + 1}, thrown back at you."
+    whose = if sore is :turn(_) { "your own " } else { "" }
+    return "That was {whose}{sore.title()}, thrown back at you."
   }
 
   "Your turn. Draw a line: higher up is a higher note."

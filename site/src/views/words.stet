@@ -54,7 +54,7 @@ pub fn consequences(turn: Turn) -> Text {
   if parts.is_empty() { parts.push("no change") }
   if turn.remark.cuts_in { parts.push("you cut in") }
   if turn.is_stale { parts.push("same tone again") }
-  if turn.mends is some(mended) { parts.push("mended no. {mended + 1}") }
+  if turn.mends is some(mended) { parts.push("mended {mended.title()}") }
   parts.join(", ")
 }
 
