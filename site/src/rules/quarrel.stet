@@ -1,5 +1,5 @@
 // A quarrel, from the first complaint to its ending. Nothing in it is left to chance.
-import ./baggage { Baggage, Grudge }
+import ./baggage { Baggage, Grudge, hangover }
 import ./feelings { Feelings, Sense, Shift, effect_of, full, sense_of }
 import ./phrase { Phrase, same_intervals }
 import ./reading { Feature, feature_of }
@@ -28,6 +28,7 @@ pub data Turn {
   remark: Remark,
   heard: Hearing,
   is_stale: Bool,
+  is_worn: Bool,
   before: Feelings,
   after: Feelings,
   mends: Sore?,
@@ -103,11 +104,20 @@ pub fn Quarrel.new(topic: Topic, baggage: Baggage = Baggage {}) -> Quarrel {
   Quarrel { topic, baggage, sores: baggage.grudges.map(grudge => Sore.grudge(grudge)) }
 }
 
+pub fn Quarrel.first_feelings(self) -> Feelings {
+  spec own = topics.first_feelings(@topic)
+  claim result.warmth == own.warmth + (if @baggage.last_night == :duet { 2 } else { 0 })
+  claim result.temper == own.temper + (if @baggage.last_night == :slam { 2 } else { 0 })
+  claim result.hurt == own.hurt + (if @baggage.last_night == :sulk { 2 } else { 0 })
+
+  topics.first_feelings(@topic).shifted(hangover(@baggage.last_night))
+}
+
 pub fn Quarrel.feelings(self) -> Feelings {
-  claim if @turns.is_empty() { result == topics.first_feelings(@topic) }
+  claim if @turns.is_empty() { result == @first_feelings() }
   claim if @turns.size > 0 { result == @turns[@turns.size - 1].after }
 
-  @turns.last()?.after else topics.first_feelings(@topic)
+  @turns.last()?.after else @first_feelings()
 }
 
 // The phrase that the trumpet has to answer.
@@ -214,7 +224,21 @@ pub fn Quarrel.say(edit self, remark: Remark) {
     is_no_worse(@feelings(), (old self).feelings())
   }
 
-  // And what stings never makes things better.
+  // A worn tone adds no warmth, except the 1 for mending.
+  claim if old @ending is none {
+    @turns[next].is_worn == @baggage.worn.has(@turns[next].heard.sense)
+  }
+
+  claim if old @ending is none and @turns[next].is_worn {
+    warmth = (old self).feelings().warmth
+    if @turns[next].mends is none {
+      @feelings().warmth <= warmth
+    } else {
+      @feelings().warmth == min(warmth + 1, 12)
+    }
+  }
+
+  // What stings never makes things better.
   claim if old @ending is none and @turns[next].stings() {
     is_no_worse((old self).feelings(), @feelings())
   }
@@ -257,17 +281,19 @@ fn Quarrel.take_in(self, remark: Remark) -> Turn {
   heard = @hear(remark.phrase)
   before = @feelings()
   is_stale = @turns.last() is some(latest) and latest.heard.sense == heard.sense
+  is_worn = @baggage.worn.has(heard.sense)
   mends = if heard.sense is :plea | :sympathy { @raised_sore() } else { none }
 
   // He minds being interrupted, and the same tone twice running moves him less.
   var shift = effect_of(before.mood().feeling, heard.sense)
   if remark.cuts_in { shift.temper += 1 }
   if is_stale and shift.warmth > 0 { shift.warmth /= 2 }
+  if is_worn and shift.warmth > 0 { shift.warmth = 0 }
   if mends is not none { shift.warmth += 1 }
 
   after = before.shifted(shift)
   reply = repertoire.line_for(after.mood(), @turns.size)
-  Turn { remark, heard, is_stale, before, after, mends, recalls: none, reply }
+  Turn { remark, heard, is_stale, is_worn, before, after, mends, recalls: none, reply }
 }
 
 // The sore subject that he has just thrown back, if any.

@@ -163,7 +163,15 @@ fn plain_feelings_after(so_far: Quarrel, remark: Remark) -> Feelings {
   (angered, saddened, warmed) = plain_effects(sense)[column]
   is_repeated = so_far.turns.last()?.heard.sense == sense
   is_amends = sense is :plea | :sympathy and so_far.raised_sore() is not none
-  thaw = if is_repeated and warmed > 0 { warmed / 2 } else { warmed }
+  is_worn = so_far.baggage.worn.has(sense)
+  thaw = if is_worn {
+    min(warmed, 0)
+  } else if is_repeated and warmed > 0 {
+    warmed / 2
+  } else {
+    warmed
+  }
+
   Feelings {
     temper: (temper + angered + (if remark.cuts_in { 1 } else { 0 })).clamp(0, 12),
     hurt: (hurt + saddened).clamp(0, 12),
@@ -180,6 +188,27 @@ test "at each point of a quarrel, every kind of reply moves him as a plain model
     expect_replies_follow_the_model(so_far)
     so_far.say(made.remark_in(so_far))
   }
+}
+
+test "it does with worn tones too, which change nothing else about how a reply is heard" (
+  topic: Topic,
+  last_night: Ending?,
+  worn: [Sense; 2],
+  moves: [Move; 12],
+) {
+  var so_far = Quarrel(topic, baggage: Baggage { last_night, grudges: [tuesdays(0)], worn })
+  for made in moves {
+    expect_replies_follow_the_model(so_far)
+    so_far.say(made.remark_in(so_far))
+  }
+}
+
+test "a worn tone calms him, and warms him only by mending" {
+  baggage = Baggage { last_night: :duet, grudges: [tuesdays(0)], worn: [:question, :plea] }
+  so_far = played(:plunger, [:question, :question, :plea], baggage: baggage)
+  expect so_far.first_feelings() == Feelings { temper: 8, hurt: 1, warmth: 2 }
+  expect so_far.turns[0].after == Feelings { temper: 5, hurt: 2, warmth: 2 }
+  expect so_far.turns[2].after == Feelings { temper: 2, hurt: 2, warmth: 3 }
 }
 
 test "it does once he has warmed too, which a random quarrel seldom gets to" {

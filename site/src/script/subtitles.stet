@@ -2,7 +2,7 @@
 import ../rules/baggage { Grudge }
 import ../rules/feelings { Sense }
 import ../rules/phrase { Phrase, note_count }
-import ../rules/quarrel { Ending, Quarrel, Sore, what_was_said }
+import ../rules/quarrel { Ending, Quarrel, Sore, Turn, what_was_said }
 import ../rules/topics { Topic }
 import ../show/part { Player }
 import ./trombone_lines
@@ -16,7 +16,7 @@ pub data Subtitle { speaker: Player?, direction: Text, text: Text, gist: Text }
 // quoted from the script of one of the `earlier_nights`.
 pub fn subtitles_of(whole: Quarrel, earlier_nights: [Quarrel] = []) -> List<Subtitle> {
   complaint = trombone_lines.complaint(whole.topic)
-  direction = topics.first_feelings(whole.topic).mood().name
+  direction = whole.first_feelings().mood().name
   var script: List<Subtitle> = [
     Subtitle { speaker: :trombone, direction, text: complaint, gist: complaint },
   ]
@@ -71,8 +71,13 @@ fn answer(whole: Quarrel, index: Size) -> Subtitle {
   is_last = index == whole.turns.size - 1
   direction = if is_last and whole.ending == :sulk { "sulking" } else { turn.after.mood().name }
   if is_last and whole.ending is some(ending) {
-    text = trombone_lines.last_word(ending, whole.topic)
-    return Subtitle { speaker: :trombone, direction, text, gist: text }
+    gist = trombone_lines.last_word(ending, whole.topic)
+    return Subtitle {
+      speaker: :trombone,
+      direction,
+      text: sentences([weariness(turn), gist]),
+      gist,
+    }
   }
 
   strongest = turn.after.mood().feeling
@@ -82,11 +87,18 @@ fn answer(whole: Quarrel, index: Size) -> Subtitle {
   gist = in_rotation(trombone_lines.thoughts(whole.topic, strongest), times_before)
   reaction = if turn.mends is not none {
     "All right. That's forgiven."
+  } else if turn.is_worn {
+    ""
   } else {
     trombone_lines.reaction(turn.before.mood().feeling, turn.heard.sense)
   }
 
-  Subtitle { speaker: :trombone, direction, text: sentences([reaction, gist]), gist }
+  Subtitle {
+    speaker: :trombone,
+    direction,
+    text: sentences([weariness(turn), reaction, gist]),
+    gist,
+  }
 }
 
 fn throwback(whole: Quarrel, index: Size, sore: Sore, gist: Str) -> Subtitle {
@@ -97,9 +109,17 @@ fn throwback(whole: Quarrel, index: Size, sore: Sore, gist: Str) -> Subtitle {
   Subtitle {
     speaker: :trombone,
     direction: "throwing back {sore.title()}",
-    text: sentences([quoted(gist), in_rotation(reproaches, times_before)]),
+    text: sentences([
+      weariness(whole.turns[index]),
+      quoted(gist),
+      in_rotation(reproaches, times_before),
+    ]),
     gist,
   }
+}
+
+fn weariness(turn: Turn) -> Text {
+  if turn.is_worn { trombone_lines.heard_before(turn.heard.sense) } else { "" }
 }
 
 table lines_for(sense: Sense, topic: Topic) -> List<Text> {

@@ -1,3 +1,4 @@
+import ../rules/baggage { Baggage }
 import ../rules/helpers { dragged_out, played }
 import ../rules/phrase { through }
 import ../rules/quarrel { Remark }
@@ -62,4 +63,24 @@ test "his last line before any sulk is said sulking, and no other is" (
       expect (line.direction == "sulking") == (whole.ending == :sulk and i == script.size - 2)
     }
   }
+}
+
+test "he says that he's heard a worn tone before, even as he throws back, forgives or ends it" (
+  topic: Topic,
+  worn: [Sense; 2],
+  kinds: [Reading; 12],
+) {
+  whole = played(topic, kinds, baggage: Baggage { worn })
+  script = subtitles_of(whole)
+  for i, turn in whole.turns {
+    answer = script[2 * i + 2].text
+    expect (answer.starts_with("I've heard") and answer.contains(" before. "))
+      == worn.has(turn.heard.sense)
+    if worn.has(:joke) { expect not answer.starts_with("Ha!") }
+  }
+}
+
+test "his complaint is made in the mood that last night left him in" {
+  expect subtitles_of(Quarrel(:solo, baggage: Baggage { last_night: :sulk }))[0].direction
+    == "wounded"
 }

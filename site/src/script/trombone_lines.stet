@@ -28,6 +28,14 @@ pub table reaction(strongest: Feeling, sense: Sense) -> Str {
   :warmth | :joke     => "Ha! That's terrible."
 }
 
+// How he takes a tone that's worn.
+pub table heard_before(sense: Sense) -> Str {
+  :question => "I've heard that question before."
+  :plea     => "I've heard that plea before."
+  :joke     => "I've heard that one before."
+  else      => "I've heard it all before."
+}
+
 // He says these in order, as long as the feeling is his strongest.
 pub fn thoughts(topic: Topic, strongest: Feeling) -> List<Text> {
   match strongest {

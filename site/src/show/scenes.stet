@@ -33,7 +33,7 @@ pub fn scenes_of(whole: Quarrel) -> List<Scene> {
 
   claim if whole.ending is some(ending) { result[result.size - 1].event == :ending(ending) }
 
-  first_mood = topics.first_feelings(whole.topic).mood()
+  first_mood = whole.first_feelings().mood()
   var scenes: List<Scene> = [
     solo(:complaint, 0, his_part(topics.grievance(whole.topic), first_mood)),
   ]
