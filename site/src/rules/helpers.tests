@@ -4,6 +4,7 @@ import ./phrase { Millis, Pitch, through }
 import ./quarrel { Quarrel, Remark }
 import ./reading { Reading }
 import ./topics { Topic }
+import ./week { Week }
 
 // Plays a ready-made phrase of each of these kinds in turn.
 pub fn played(topic: Topic, readings: [Reading], baggage: Baggage = Baggage {}) -> Quarrel {
@@ -11,6 +12,32 @@ pub fn played(topic: Topic, readings: [Reading], baggage: Baggage = Baggage {}) 
   for wanted in readings { so_far.say(Remark { phrase: example_of(wanted, so_far) }) }
   so_far
 }
+
+// Plays a week with the buttons, which go by their first letters, except that X is Protest. A space
+// is "Next night".
+pub fn week_of(presses: Str) -> Week {
+  var week = Week()
+  for press in presses.chars {
+    if press == ' ' {
+      week.begin_next_night()
+    } else {
+      week.say(Remark { phrase: example_of(button(press), week.tonight()) })
+    }
+  }
+
+  week
+}
+
+pub table button(letter: Char) -> Reading {
+  'Q'  => :question
+  'X'  => :protest
+  'P'  => :plea
+  'J'  => :joke
+  else => :imitation
+}
+
+// Four duets.
+pub const good_week = "QIJPIQ IIJIP PQPJPJ QIIQIJQJ"
 
 // The same, but a reply that would end it before midnight is swapped for one that doesn't, if any.
 pub fn dragged_out(topic: Topic, readings: [Reading; 12]) -> Quarrel {
@@ -61,4 +88,66 @@ pub fn plain_swings(notes: [Pitch]) -> List<Int> {
   }
 
   found
+}
+
+// A week that's played with these moves, and then with pleas until each night is over. A night that
+// `makes_up` is played to a duet instead, since random moves seldom get to one.
+pub data Evening { moves: [Move; 5], makes_up: Bool }
+
+// The week as it stands at the start, after each reply, and as each later night begins.
+pub fn stages_of(evenings: [Evening; 4]) -> List<Week> {
+  var week = Week(), stages = List<Week>()
+  for evening in evenings {
+    week.begin_next_night()
+    stages.push(week)
+    moves: List<Move> = if evening.makes_up {
+      way_to_a_duet(week.tonight()) else panic("there's no way to a duet")
+    } else {
+      evening.moves
+    }
+
+    while week.tonight().ending is none {
+      made = moves.get(week.tonight().turns.size)
+        else Move { line: :ready_made(:plea), cuts_in: false }
+      week.say(made.remark_in(week.tonight()))
+      stages.push(week)
+    }
+  }
+
+  stages
+}
+
+// Searches with the buttons alone, and widens the search until it finds a way or gives up.
+pub fn way_to_a_duet(start: Quarrel) -> List<Move>? {
+  for width in [2, 20, 200] {
+    var hopefuls: List<Quarrel> = [start]
+    while not hopefuls.is_empty() {
+      var next = List<Quarrel>()
+      for so_far in hopefuls {
+        for kind in Reading.all {
+          var longer = copy so_far
+          longer.say(Remark { phrase: example_of(kind, so_far) })
+          if longer.ending == :duet {
+            return longer.turns.map(turn => Move {
+              line: :ready_made(turn.heard.feature.reading),
+              cuts_in: false,
+            })
+          }
+
+          if longer.ending is none { next.push(longer) }
+        }
+      }
+
+      next.sort_by(distance_from_a_duet)
+      next.truncate(width)
+      hopefuls = next
+    }
+  }
+
+  none
+}
+
+fn distance_from_a_duet(so_far: Quarrel) -> Int {
+  felt = so_far.feelings()
+  max(felt.temper, felt.hurt) + so_far.sores.size - 2 * felt.warmth
 }

@@ -1,5 +1,5 @@
 import ../rules/baggage { Baggage }
-import ../rules/helpers { dragged_out, played }
+import ../rules/helpers { Evening, dragged_out, played, stages_of }
 import ../rules/phrase { through }
 import ../rules/quarrel { Remark }
 import ../rules/reading { Reading }
@@ -83,4 +83,18 @@ test "he says that he's heard a worn tone before, even as he throws back, forgiv
 test "his complaint is made in the mood that last night left him in" {
   expect subtitles_of(Quarrel(:solo, baggage: Baggage { last_night: :sulk }))[0].direction
     == "wounded"
+}
+
+test "he quotes a grudge from the script of the night when it was said" (evenings: [Evening; 4]) {
+  nights = (stages_of(evenings).last() else panic("no week")).nights
+  scripts = List.filled_by(4, i => subtitles_of(nights[i], earlier_nights: nights[..i]))
+  for night, whole in nights {
+    for i, turn in whole.turns {
+      some(:grudge(grudge)) = turn.recalls else continue
+      line = scripts[night][2 * i + 2]
+      expect line.direction == "throwing back {grudge.night.title}'s no. {grudge.turn + 1}"
+      words = line.text.cut_text("”").0.cut_text("“").1 else panic("there's no quotation")
+      expect scripts[Int(grudge.night)][2 * grudge.turn + 1].text.contains(words)
+    }
+  }
 }
