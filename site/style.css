@@ -49,6 +49,7 @@ dialog, .toast { background: var(--panel) }
 
 main { display: grid; grid-template-columns: minmax(0, 1fr); gap: 0.9rem }
 .theater { display: grid; grid-template-columns: minmax(0, 1fr); align-content: start; gap: 0.6rem }
+.proscenium { position: relative }
 .theater:focus { outline: none }
 
 @media (width >= 960px) {

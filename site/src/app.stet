@@ -10,6 +10,7 @@ import ./state/pen
 import ./views/cinema { Cinema }
 import ./views/curtain { Curtain, Invitation }
 import ./views/desk { Desk }
+import ./views/marquee { Marquee }
 import ./views/menu { Menu, Program }
 import ./views/notebook { Notebook }
 
@@ -24,7 +25,10 @@ view Page() {
     <Masthead/>
     <main>
       <div class="theater" tabindex="-1">
-        <Stage/>
+        <div class="proscenium">
+          <Stage/>
+          if game.week is not none { <Marquee/> }
+        </div>
         match game.screen {
           :choosing => <Menu/>
           :invited => <Invitation/>

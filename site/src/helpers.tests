@@ -1,4 +1,18 @@
 import test_tabs { BrowserTab, css, open_tab, wait }
+import ./rules/helpers as quarrels { button }
+import ./show/part { Breath }
+import ./show/scenes { Scene }
+import ./sound/speaker { Speaker }
+
+pub data Silence {}
+
+pub Silence is Speaker {
+  fn play(self, _scene: Scene) {}
+  fn hush(self) {}
+  fn hold(self, _breath: Breath) {}
+  fn release(self) {}
+  fn set_muted(self, _is_muted: Bool) {}
+}
 
 pub const stave = css("#stave")
 
@@ -43,6 +57,27 @@ pub fn reply(tab: BrowserTab, kinds: [Str]) {
     let_him_finish()
   }
 }
+
+// Starts a week, and goes on as `press` does.
+pub fn open_week(presses: Str) -> BrowserTab {
+  tab = open_tab("/")
+  tab.set_frame_rate(4)
+  reply(tab, ["Start a new week"])
+  press(tab, presses)
+  tab
+}
+
+// The buttons go by their first letters, except that X is Protest. A space is "Next night".
+pub fn press(tab: BrowserTab, presses: Str) {
+  for letter in presses.chars {
+    tab.click(
+      if letter == ' ' { "Next night" } else { css(".examples [data-tone={button(letter).name}]") }
+    )
+    let_him_finish()
+  }
+}
+
+pub fn night(tab: BrowserTab) -> Text { tab.texts(css("#night")).join("") }
 
 pub fn verdict(tab: BrowserTab) -> Text { tab.texts(css(".verdict")).join("") }
 

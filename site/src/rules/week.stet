@@ -12,6 +12,8 @@ pub type Week { pub readonly nights: List<Quarrel> }
 
 pub fn Week.new() -> Week { Week { nights: [Quarrel(Night.tuesday.topic)] } }
 
+pub fn Week.night(self) -> Night { Night.all[@nights.size - 1] }
+
 pub fn Week.tonight(self) -> read Quarrel { @nights[@nights.size - 1] }
 
 pub fn Week.say(edit self, remark: Remark) { @nights[@nights.size - 1].say(remark) }
@@ -25,7 +27,7 @@ pub fn night_after(night: Night, whole: Quarrel) -> Quarrel? {
 
 // This does nothing until tonight has ended, or after Friday.
 pub fn Week.begin_next_night(edit self) {
-  if night_after(Night.all[@nights.size - 1], @tonight()) is some(next) { @nights.push(next) }
+  if night_after(@night(), @tonight()) is some(next) { @nights.push(next) }
 }
 
 pub fn Week.finished_nights(self) -> [Quarrel] {

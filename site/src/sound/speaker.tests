@@ -1,15 +1,5 @@
 import test_tabs { css, wait }
-import ../helpers { draw, open_quarrel, reply, sketch }
-
-data Silence {}
-
-Silence is Speaker {
-  fn play(self, _scene: Scene) {}
-  fn hush(self) {}
-  fn hold(self, _breath: Breath) {}
-  fn release(self) {}
-  fn set_muted(self, _is_muted: Bool) {}
-}
+import ../helpers { Silence, draw, open_quarrel, reply, sketch }
 
 with test_tabs, Speaker = Silence {}
 

@@ -1,15 +1,31 @@
-// The quarrel that's being played.
+// The quarrel that's being played, and any week that it's a night of.
 import ../rules/examples { example_of }
 import ../rules/quarrel { Ending, Hearing, Quarrel, Remark, Turn }
 import ../rules/reading { Reading }
-import ../rules/topics { Topic }
+import ../rules/topics { Night, Topic }
+import ../rules/week { Week }
 import ../show/scenes { scenes_of }
 import ./playback
 
 pub type Screen = choosing | quarreling | invited | replaying
 
+pub type Bill = single(Quarrel) | own_week(Week)
+
 pub var screen = Screen.choosing
-pub var so_far = Quarrel(:dishes)
+pub var bill = Bill.single(Quarrel(:dishes))
+
+// In a week, this is the night that's on the stage.
+pub var night = Night.tuesday
+
+pub live week: Week? = match @bill {
+  :single(_) => none
+  :own_week(whole) => whole
+}
+
+pub live so_far: Quarrel = match @bill {
+  :single(only) => only
+  :own_week(whole) => whole.nights[Int(@night)]
+}
 
 // The quarrel as far as it has been performed, so that the page gives nothing away early.
 pub live shown = @so_far.rewound(@replies_shown)
@@ -54,20 +70,41 @@ pub live is_under_way = @screen == :quarreling and not @so_far.turns.is_empty() 
 
 pub fn begin(topic: Topic) {
   if @is_under_way { panic("a quarrel that's under way has to be left first") }
-  @so_far = Quarrel(topic)
+  @bill = :single(Quarrel(topic))
   @screen = :quarreling
   playback.perform(scenes_of(@so_far))
 }
 
+pub fn begin_week() {
+  if @is_under_way { panic("a quarrel that's under way has to be left first") }
+  take_up(Week())
+}
+
+pub fn next_night() {
+  var later = copy @week else return
+  later.begin_next_night()
+  take_up(later)
+}
+
+// Goes to where the player's week has got to, which is his last phrase or tonight's ending.
+fn take_up(own: Week) {
+  @bill = :own_week(own)
+  @night = own.night()
+  if @so_far.ending is not none { return show_ending() }
+  @screen = :quarreling
+  scenes = scenes_of(@so_far)
+  playback.perform(scenes[scenes.size - 1..])
+}
+
 pub fn leave() {
   playback.rest_on(none)
-  @so_far = Quarrel(@so_far.topic)
+  @bill = :single(Quarrel(@so_far.topic))
   @screen = :choosing
 }
 
 pub fn invite_to(finished: Quarrel) {
   playback.rest_on(none)
-  @so_far = finished
+  @bill = :single(finished)
   @screen = :invited
 }
 
@@ -88,6 +125,10 @@ pub fn say_example(kind: Reading) {
 fn say(remark: Remark, scenes_to_skip: Size = 0) {
   if not @can_reply { return }
   performed = scenes_of(@so_far).size
-  @so_far.say(remark)
+  match edit @bill {
+    :single(only) => only.say(remark)
+    :own_week(own) => own.say(remark)
+  }
+
   playback.perform(scenes_of(@so_far)[performed + scenes_to_skip..])
 }

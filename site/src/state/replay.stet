@@ -4,7 +4,9 @@ import ../show/scenes { Scene, scenes_of }
 import ./game
 import ./playback
 
-pub live script: List<Subtitle> = subtitles_of(game.so_far)
+pub live script: List<Subtitle> =
+  subtitles_of(game.so_far, earlier_nights: game.week?.nights else [])
+
 pub live position: Int = playback.scene.map(scene => scene.position()) else 0
 
 pub fn play_from(wanted: Int) {

@@ -1,11 +1,14 @@
 // What takes the stave's place once the quarrel is over.
 import icons { Icon }
-import ../rules/feelings { full }
+import ../rules/feelings { Feeling, Sense, full }
 import ../rules/quarrel { Ending, Quarrel }
+import ../rules/topics { Night }
+import ../rules/week { night_after }
 import ../state/game
 import ../state/replay
 import ../state/sharing
 import ./cinema { Script }
+import ./words
 
 fn summary(ending: Ending, whole: Quarrel) -> (Text, Text) {
   match ending {
@@ -38,6 +41,8 @@ fn why_he_sulks(whole: Quarrel) -> Text {
 pub view Curtain(ending: Ending) {
   var is_reading = false
 
+  live next = if game.week is none { none } else { night_after(game.night, game.so_far) }
+
   (title, story) = summary(ending, game.so_far)
 
   <section class="curtain">
@@ -46,17 +51,53 @@ pub view Curtain(ending: Ending) {
       <h2>{title}</h2>
       <p>{story}</p>
     </div>
+    if @next is some(next) { <Forecast next={next} ended={game.so_far}/> }
     <div class="row">
-      <button class="primary" on.click={replay.play_from(0)}>
+      if @next is not none {
+        <button class="primary" on.click={go_on()}>"Next night"</button>
+      }
+      <button class.primary={@next is none} on.click={replay.play_from(0)}>
         <Icon name={icons.captions}/>
         "Replay with subtitles"
       </button>
       <button on.click={@is_reading = true}>"Read the script"</button>
       <button on.click={sharing.copy_link()}>"Copy a link"</button>
-      <button on.click={game.begin(game.so_far.topic)}>"Try it again"</button>
+      if game.week is none {
+        <button on.click={game.begin(game.so_far.topic)}>"Try it again"</button>
+      }
     </div>
   </section>
   if @is_reading { <Script on.close={@is_reading = false}/> }
+}
+
+fn go_on() {
+  game.next_night()
+  Window.scroll_into_view("top")
+}
+
+view Forecast(next: Quarrel, ended: Quarrel) {
+  <div id="forecast">
+    <small>"What he'll bring to {Night.all[Int(game.night) + 1].title}"</small>
+    <ul>
+      for item in what_he_brings(next, ended.baggage.worn) { <li>{item}</li> }
+    </ul>
+  </div>
+}
+
+fn what_he_brings(next: Quarrel, worn_before: [Sense]) -> List<Text> {
+  var items = List<Text>()
+  for feeling in Feeling.all {
+    extra = next.first_feelings().level(feeling) - topics.first_feelings(next.topic).level(feeling)
+    if extra > 0 { items.push("{extra} more {feeling.name}") }
+  }
+
+  for grudge in next.sores { items.push("A grudge: {grudge.title()}") }
+  for tone in next.baggage.worn { items.push("Worn out: {words.tone_name(tone)}") }
+  for tone in worn_before {
+    if not next.baggage.worn.has(tone) { items.push("Fresh again: {words.tone_name(tone)}") }
+  }
+
+  items
 }
 
 // What someone sees first when they open a link. It doesn't give the ending away.

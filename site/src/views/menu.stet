@@ -9,9 +9,15 @@ fn choose(topic: Topic) {
   Window.scroll_into_view("top")
 }
 
+fn start_a_week() {
+  game.begin_week()
+  Window.scroll_into_view("top")
+}
+
 pub view Menu() {
   <section class="menu">
     <h2>"What is it this time?"</h2>
+    <WeekOffer/>
     <div class="topics">
       for topic in Topic.all {
         <button class="plain" aria-label={topic.title} on.click={choose(topic)}>
@@ -20,6 +26,20 @@ pub view Menu() {
           <small>"He starts out {topics.first_feelings(topic).mood().name}."</small>
         </button>
       }
+    </div>
+  </section>
+}
+
+view WeekOffer() {
+  <section class="week" aria-label="A week in the flat">
+    <div>
+      <b>"A week in the flat"</b>
+      <p>
+        "All four quarrels, from Tuesday to Friday. He remembers, and the lease is up on Saturday."
+      </p>
+    </div>
+    <div class="row">
+      <button class="primary" on.click={start_a_week()}>"Start a new week"</button>
     </div>
   </section>
 }

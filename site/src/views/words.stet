@@ -58,6 +58,15 @@ pub fn consequences(turn: Turn) -> Text {
   parts.join(", ")
 }
 
+pub table tone_name(sense: Sense) -> Str {
+  :question => "questions"
+  :protest  => "protests"
+  :plea     => "pleas"
+  :joke     => "jokes"
+  :sympathy => "sympathy"
+  :mockery  => "mockery"
+}
+
 // A phrase's rises and falls, as in "+7 −4".
 pub fn outline(shape: Phrase) -> Text {
   swings = shape.swings()
