@@ -19,6 +19,7 @@
 .examples { display: grid; grid-template-columns: repeat(5, minmax(0, 1fr)); gap: 0.5rem }
 
 button {
+  position: relative;
   display: flex;
   align-items: center;
   justify-content: center;
@@ -38,6 +39,16 @@ button[aria-disabled=true] { opacity: 0.5 }
 button span { display: grid; align-content: center; min-height: 3.7rem; line-height: 1.25 }
 small { color: var(--muted-foreground); text-wrap: balance }
 
+mark {
+  position: absolute;
+  top: -0.45rem;
+  padding: 0.1em 0.5em;
+  border-radius: 0.7em;
+  background: var(--muted-foreground);
+  color: var(--ink);
+  font: bold 0.75rem/1.05 var(--font-sans);
+}
+
 @container (width < 880px) {
   button { flex-flow: column; justify-content: start; text-align: center }
   button span { align-content: start }
@@ -48,4 +59,5 @@ small { color: var(--muted-foreground); text-wrap: balance }
   .examples { gap: 0.25rem; font-size: min(0.8rem, 3.3vw) }
   button { padding-inline: 0; font-size: inherit }
   small { font-size: 0.7rem }
+  mark { padding-inline: 0.25em; font-size: 0.8em }
 }

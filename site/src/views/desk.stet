@@ -1,6 +1,7 @@
 // Where the player speaks for the trumpet, and is told how it came across.
 import ../rules/advice { contour_of }
 import ../rules/examples { example_of }
+import ../rules/feelings { sense_of }
 import ../rules/phrase { Phrase }
 import ../rules/reading { Reading }
 import ../state/game
@@ -41,7 +42,10 @@ view Verdict() {
       <span>
         if pen.forming is none { "He heard " } else { "So far " }
       </span>
-      <strong data-tone={heard.sense.name}>{words.name_of(heard.sense)}</strong>
+      <strong data-tone={heard.sense.name}>
+        {words.name_of(heard.sense)}
+        if game.so_far.baggage.worn.has(heard.sense) { " (worn)" }
+      </strong>
       <span>" because {words.reason_for(heard)}."</span>
     } else {
       <span>"Draw the trumpet's reply on the stave, or pick a ready-made one below."</span>
@@ -54,6 +58,9 @@ view Example(kind: Reading) {
   live example = example_of(kind, game.begun)
   live played = if kind == :imitation { game.his_share } else { 1.0 }
 
+  // An imitation is only worn as sympathy, which is how he takes it once he has warmed.
+  live is_worn = game.so_far.baggage.worn.has(sense_of(kind, :fond))
+
   (title, how) = recipe(kind, @example)
 
   <button
@@ -61,10 +68,16 @@ view Example(kind: Reading) {
     class.lit={pen.forming?.feature.reading == kind}
     data-tone={kind.name}
     aria-label={title}
+    aria-describedby={if @is_worn { "worn-{kind.name}" } else { none }}
     aria-disabled={not game.can_reply}
     on.click={if pen.sketch is none { game.say_example(kind) }}
   >
     <Thumbnail shape={@example} played={@played}/>
     <span><b>{title}</b><small>{how}</small></span>
+    if @is_worn {
+      <mark id="worn-{kind.name}">
+        if kind == :imitation { "sympathy worn" } else { "worn" }
+      </mark>
+    }
   </button>
 }

@@ -1,5 +1,7 @@
 import test_tabs { BrowserTab, becomes_true, css, wait }
-import ../helpers { draw, heights, open_quarrel, reply, sketch, stave }
+import ../helpers {
+  draw, gauges, heights, open_quarrel, open_week, press, reply, sketch, stave, verdict,
+}
 
 with test_tabs
 
@@ -179,4 +181,32 @@ test "until he plays, no advice, caption or thumbnail depends on what he'll thro
   before_a_fall = desk_before_throwing_back([18, 6])
   expect before_a_fall.size > 10
   expect before_a_fall == desk_before_throwing_back([10, 19, 8])
+}
+
+test "a worn tone is marked on its button, as it's drawn and in the record, and a fresh one isn't" {
+  set_time_limit(120s)
+  tab = open_week("QIJPIQ IIJIP P")
+  expect tab.texts(css(".examples button:has(mark) :is(b, mark)"))
+    == ["Question", "worn", "Imitation", "sympathy worn"]
+  expect tab.texts(css("#worn b")) == ["Worn out: questions and sympathy."]
+  expect gauges(tab) == "7 1 3" and tab.texts(css(".verdict strong")) == ["A plea"]
+  sketch(tab, [6, 18], 500ms)
+  expect verdict(tab) == "So far A question (worn) because it ends on the way up."
+  tab.pointer_up()
+  expect gauges(tab) == "4 2 3"
+  expect tab.texts(css("#record li small"))
+    == ["temper −3, hurt +1, worn tone", "temper −1, warmth +1"]
+}
+
+test "in any window, the marks of worn tones fit, and move nothing" {
+  set_time_limit(120s)
+  at_first = layouts(open_week(""))
+  tab = open_week("QIJPIQ IIJIP QQQQI")
+  expect tab.texts(css(".verdict strong")) == ["Imitation, as sympathy (worn)"]
+  expect layouts(tab) == at_first
+  for width in [320, 360, 480, 719, 720, 959, 960, 1100] {
+    tab.resize(width, 800)
+    expect tab.bounding_boxes(css(".verdict *, mark"))
+      .all(words => not words.overlaps(tab.bounding_box(stave)))
+  }
 }

@@ -14,6 +14,7 @@ h2 em, li { color: var(--tone) }
 h3 { display: flex; align-items: baseline; justify-content: space-between; font-size: 1.1rem }
 p, small { color: var(--muted-foreground); font: 0.87rem/1.35 var(--font-sans) }
 
+#worn b { color: var(--paper) }
 .over .hint { display: none }
 
 .gauge { display: grid; grid-template-columns: 3.5rem 1fr 2rem; align-items: center; gap: 0.5rem }

@@ -1,12 +1,12 @@
 // What the trombone feels and remembers, and a record of what's been said.
-import ../rules/feelings { Feeling, Feelings, full }
+import ../rules/feelings { Feeling, Feelings, Sense, full }
 import ../rules/quarrel { Quarrel, Turn, most_turns, what_was_said }
 import ./curve { Thumbnail }
 import ./words
 
 pub view Notebook(so_far: Quarrel, is_sulking: Bool) {
   <aside class="notebook" class.over={so_far.ending is not none}>
-    <Temperament felt={so_far.feelings()} is_sulking={is_sulking}/>
+    <Temperament felt={so_far.feelings()} worn={so_far.baggage.worn} is_sulking={is_sulking}/>
     <Sores so_far={so_far}/>
     <Record turns={so_far.turns}/>
   </aside>
@@ -18,7 +18,7 @@ table leads_to(feeling: Feeling) -> Str {
   :warmth => "duet"
 }
 
-view Temperament(felt: Feelings, is_sulking: Bool) {
+view Temperament(felt: Feelings, worn: List<Sense>, is_sulking: Bool) {
   live mood = felt.mood()
 
   <section id="mood">
@@ -30,7 +30,7 @@ view Temperament(felt: Feelings, is_sulking: Bool) {
         <em data-tone={@mood.feeling.name}>{@mood.name}</em>
       }
     </h2>
-    <p class="hint">{words.hint_for(@mood.feeling)}</p>
+    <p class="hint">{words.hint_for(@mood.feeling, worn)}</p>
     for feeling in Feeling.all {
       <div class="gauge" data-tone={feeling.name}>
         <span>{feeling.name}</span>
@@ -45,6 +45,12 @@ view Temperament(felt: Feelings, is_sulking: Bool) {
         </div>
         <small>{leads_to(feeling)}</small>
       </div>
+    }
+    if not worn.is_empty() {
+      <p id="worn">
+        <b>"Worn out: {worn.map(tone => words.tone_name(tone)).join(" and ")}."</b>
+        " A worn tone warms him only by mending."
+      </p>
     }
   </section>
 }

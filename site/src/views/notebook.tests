@@ -1,5 +1,5 @@
 import test_tabs { becomes_true, css }
-import ../helpers { draw, gauges, open_quarrel, reply }
+import ../helpers { draw, gauges, open_quarrel, open_week, press, reply }
 
 with test_tabs
 
@@ -47,4 +47,24 @@ test "a protest that cuts in on a sore subject leaves it sore, and adds another"
   reply(tab, ["Protest"])
   expect tab.texts(css("#record li small"))[0] == "temper +3, you cut in"
   expect tab.texts(css("#sores li")) == ["no. 1", "no. 3"]
+}
+
+test "once jokes are worn, the hint doesn't invite one" {
+  set_time_limit(120s)
+  tab = open_week("QIJJPJ II")
+  expect gauges(tab) == "1 3 5"
+  expect tab.texts(css("#mood .hint"))
+    == ["He's softening, but he has heard all your jokes. Copy him now, and it's sympathy."]
+  press(tab, "J")
+  expect gauges(tab) == "0 3 5"
+}
+
+test "no hint recommends a tone that's worn" (strongest: Feeling, worn: List<Sense>) {
+  hint = words.hint_for(strongest, worn)
+  expect hint.contains("wants to be asked") == (strongest == :temper and not worn.has(:question))
+  expect hint.contains("laugh") == (strongest == :warmth and not worn.has(:joke))
+  expect hint.ends_with("it's sympathy.") == (strongest != :temper and not worn.has(:sympathy))
+  expect hint.contains("wants company")
+    == (strongest == :hurt and not worn.has(:plea) and not worn.has(:sympathy))
+  if worn.has(:plea) { expect not hint.contains("sorry") }
 }

@@ -21,10 +21,25 @@ pub fn reason_for(heard: Hearing) -> Text {
   }
 }
 
-pub table hint_for(strongest: Feeling) -> Str {
-  :temper => "He wants to be asked what's wrong. Copy him now, and it's mockery."
-  :hurt   => "He wants company, and no jokes. Copy him now, and it's sympathy."
-  :warmth => "He might even laugh. Copy him now, and it's sympathy."
+// It recommends no tone that's worn without saying that it won't warm him.
+pub fn hint_for(strongest: Feeling, worn: [Sense]) -> Text {
+  wish = match strongest {
+    :temper if worn.has(:question) => "A question still calms him, but won't warm him."
+    :temper => "He wants to be asked what's wrong."
+    :hurt if worn.has(:plea) => "A plea still soothes him, but won't warm him. No jokes."
+    :hurt if worn.has(:sympathy) => "He wants to hear that you're sorry, and no jokes."
+    :hurt => "He wants company, and no jokes."
+    :warmth if worn.has(:joke) => "He's softening, but he has heard all your jokes."
+    :warmth => "He might even laugh."
+  }
+
+  copying = match strongest {
+    :temper => "mockery"
+    _ if worn.has(:sympathy) => "sympathy, which won't warm him"
+    else => "sympathy"
+  }
+
+  "{wish} Copy him now, and it's {copying}."
 }
 
 pub fn how_to_mend(advice: Advice) -> Text {
@@ -54,6 +69,7 @@ pub fn consequences(turn: Turn) -> Text {
   if parts.is_empty() { parts.push("no change") }
   if turn.remark.cuts_in { parts.push("you cut in") }
   if turn.is_stale { parts.push("same tone again") }
+  if turn.is_worn { parts.push("worn tone") }
   if turn.mends is some(mended) { parts.push("mended {mended.title()}") }
   parts.join(", ")
 }
