@@ -2,6 +2,7 @@
 import ../rules/feelings { Feeling, Sense }
 import ../rules/quarrel { Ending }
 import ../rules/topics { Topic }
+import ../rules/week { Outcome }
 
 pub table complaint(topic: Topic) -> Str {
   :dishes    => "Would you care to explain the sink?"
@@ -100,4 +101,9 @@ pub table last_word(ending: Ending, topic: Topic) -> Str {
   :sulk | :solo      => "It's fine. It was only eight bars."
   :sulk | :plunger   => "It's fine. I'll stand here and tarnish."
   :sulk | :saxophone => "It's fine. I like playing half a duet."
+}
+
+pub table closing_line(outcome: Outcome) -> Str {
+  :renews_the_lease       => "Another year, then. From the top. And I'm having this LAMINATED."
+  :moves_in_with_the_tuba => "He only knows two notes, but he means them both. Keep the plunger."
 }

@@ -2,6 +2,7 @@ path { stroke-linecap: round; stroke-linejoin: round }
 
 .trumpet { --metal: #f9c846 }
 .trombone { --metal: #e9a23b }
+.tuba { --metal: #d5dde0 }
 .inner { --metal: #d5dde0 }
 .body { transform-origin: -20px -70px; transition: rotate 0.12s linear }
 .slide { transition: translate 0.08s linear }

@@ -77,6 +77,18 @@ pub view Trombone(face: Face, breath: Breath?) {
   </g>
 }
 
+pub view Tuba() {
+  <g transform="translate(14 0)"><Legs hip={-40} slippers="#c8a5ff"/></g>
+  <g class="body tuba">
+    <Tube d="M28-140H44a18 18 0 0 1 18 18V-84a18 18 0 0 1-18 18H20M30-118H44V-88H30"/>
+    <path class="brass" d="M-44-84Q-40-170-68-226H52Q24-170 34-84a39 46 0 0 1-78 0z"/>
+    <path class="gleam" d="M-30-88Q-28-160-46-204"/>
+    <ellipse class="bell" cx="-8" cy="-226" rx="62" ry="14"/>
+    <path class="cloth" d="M0-122l-18-10v20zM0-122l18-10v20z" fill="#c4422c"/>
+    <g transform="translate(0 -166)"><Eyes face={:sly}/></g>
+  </g>
+}
+
 // A player rears back for a high note, and droops for a low one.
 fn lean(breath: Breath?) -> F64 {
   playing = breath else return 0.0

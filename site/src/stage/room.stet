@@ -1,7 +1,7 @@
 // The flat. The stage is 960 wide and 380 high, and the floor begins at 310.
 import ../rules/quarrel { most_turns }
 
-pub view Room() {
+pub view Room(is_day: Bool = false) {
   <rect width="960" height="312" fill="#245760"/>
   for stripe in 0..20 {
     <rect x={stripe * 48 + 12} width="22" height="312" fill="#275d66"/>
@@ -20,19 +20,26 @@ pub view Room() {
     stroke-width="2"
     stroke-dasharray="10 7"
   />
-  <NightSky/>
+  <Sky is_day={is_day}/>
 }
 
-view NightSky() {
+view Sky(is_day: Bool) {
   <g transform="translate(34 46)">
-    <rect width="104" height="150" fill="#161c3d"/>
-    <path d="M84 20a19 19 0 1 0 10 28a16 16 0 0 1-10-28" fill="#fbf1d9"/>
-    <path d="M0 150V112h20V94h22v30h18V104h26v16h18v30z" fill="#0d1129"/>
+    <rect width="104" height="150" fill={if is_day { "#9fd4ff" } else { "#161c3d" }}/>
     <path
-      d="M26 104h5M33 118h5M68 114h5M76 130h5M28 30h2M40 54h2"
-      stroke="#ffd257"
-      stroke-width="3"
+      d="M0 150V112h20V94h22v30h18V104h26v16h18v30z"
+      fill={if is_day { "#6f8fb0" } else { "#0d1129" }}
     />
+    if is_day {
+      <circle cx="74" cy="38" r="17" fill="#ffd257"/>
+    } else {
+      <path d="M84 20a19 19 0 1 0 10 28a16 16 0 0 1-10-28" fill="#fbf1d9"/>
+      <path
+        d="M26 104h5M33 118h5M68 114h5M76 130h5M28 30h2M40 54h2"
+        stroke="#ffd257"
+        stroke-width="3"
+      />
+    }
     <path d="M0 0H104V150H0zM52 0V150M0 75H104" fill="none" stroke="#e8d9b8" stroke-width="5"/>
     <path
       d="M-14-10H22Q20 70-2 104L4 168H-14zM118-10H94Q92 70 108 104L102 168H118z"

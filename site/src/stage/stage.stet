@@ -10,6 +10,7 @@ import ./blocking { Pose }
 import ./cast { Trombone, Trumpet }
 import ./evidence { Evidence }
 import ./room { Door, Room, WallClock }
+import ./saturday { Saturday }
 
 live mood = game.shown.feelings().mood()
 live sense = (pen.forming else game.latest_heard)?.sense
@@ -17,6 +18,10 @@ live sense = (pen.forming else game.latest_heard)?.sense
 fn breath_of(player: Player) -> Breath? { (try playback.scene).breath_of(player, playback.millis) }
 
 pub view Stage() {
+  if game.epilogue is some(outcome) { <Saturday outcome={outcome}/> } else { <Evening/> }
+}
+
+view Evening() {
   live trombone = blocking.trombone_pose(@mood, game.ending, playback.millis)
   live trumpet = blocking.trumpet_pose(@sense, game.ending, playback.millis)
   live has_slammed = game.ending == :slam and playback.millis >= F64(door_slams)

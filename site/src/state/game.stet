@@ -3,7 +3,7 @@ import ../rules/examples { example_of }
 import ../rules/quarrel { Ending, Hearing, Quarrel, Remark, Turn }
 import ../rules/reading { Reading }
 import ../rules/topics { Night, Topic }
-import ../rules/week { Week }
+import ../rules/week { Outcome, Week }
 import ../show/scenes { scenes_of }
 import ./playback
 
@@ -33,6 +33,17 @@ live replies_shown: Size = playback.scene?.replies else 0
 
 // This is none until the last scene begins.
 pub live ending: Ending? = if playback.scene?.event is some(:ending(how)) { how } else { none }
+
+// How the week ends is told with Friday's ending, and shown once Friday's music is over.
+pub live outcome: Outcome? = if @screen == :quarreling
+    and @night == :friday
+    and @ending is not none {
+  @week?.outcome()
+} else {
+  none
+}
+
+pub live epilogue: Outcome? = if playback.is_over { @outcome } else { none }
 
 // A replay shows a sulk one scene early, in the direction on his last line.
 pub live is_sulking = (if @screen == :replaying { @shown.ending } else { @ending }) == :sulk

@@ -1,10 +1,12 @@
-import test_tabs { BrowserTab, css }
+import test_tabs { BrowserTab, css, wait }
 import ../helpers { Silence, draw, gauges, night, open_week, press }
 import ../sound/speaker { Speaker }
 
 with test_tabs, Speaker = Silence {}
 
 fn forecast(tab: BrowserTab) -> List<Text> { tab.texts(css("#forecast li")) }
+
+fn picture(tab: BrowserTab) -> Text { tab.name_of(css("#stage")) }
 
 fn sores(tab: BrowserTab) -> List<Text> { tab.texts(css("#sores li")) }
 
@@ -29,6 +31,36 @@ test "each night of a good week says which it is, and starts as the last one's e
   expect night(tab) == "Friday: The Saxophone" and gauges(tab) == "7 7 2"
   press(tab, "QIIQIJQJ")
   expect tab.is_visible("A duet") and not tab.is_visible("Next night") and forecast(tab) == []
+  expect tab.is_visible("He renews the lease") and picture(tab).contains("dance")
+  wait(12s)
+  expect night(tab) == "Saturday morning" and picture(tab).contains("signed the lease")
+}
+
+test "a slam on Friday still leaves three duets, and the lease" {
+  set_time_limit(120s)
+  tab = open_week("QIJPIQ IIJIP PQPJPJ XX")
+  tab.click("Protest")
+  wait(1s)
+  expect tab.count(css("#epilogue")) == 0
+  wait(10s)
+  expect tab.texts(css(".curtain h2")) == ["A slammed door", "He renews the lease"]
+  expect tab.texts(css("#epilogue p"))
+    == ["“Another year, then. From the top. And I'm having this LAMINATED.”"]
+}
+
+test "with two duets he moves in with the tuba, and a replay of Friday stays on Friday" {
+  set_time_limit(120s)
+  tab = open_week("QIJPIQ IIJIP XX ")
+  expect gauges(tab) == "9 7 0"
+  press(tab, "XX")
+  wait(5s)
+  expect tab.texts(css(".curtain h2")) == ["A slammed door", "He moves in with the tuba"]
+  expect tab.has_text(css("#epilogue p"), "Keep the plunger.") and picture(tab).contains("Tuba")
+  tab.click("Replay with subtitles")
+  wait(3s)
+  expect night(tab) == "Friday: The Saxophone"
+  tab.click("Stop")
+  expect night(tab) == "Saturday morning"
 }
 
 test "a grudge is named by its night wherever it shows, and is played as it was drawn" {

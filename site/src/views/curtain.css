@@ -18,3 +18,7 @@ p { font: 1.2rem/1.4 var(--font-heading) }
 
 ul { display: flex; flex-wrap: wrap; justify-content: center; gap: 0.4rem; margin: 0.4rem 0 0; padding: 0; list-style: none }
 li { margin: 0; padding: 0.2rem 0.8rem; border-radius: 1rem; background: var(--night) }
+
+/* On Friday, the night's ending makes way for the week's. */
+.curtain:has(#epilogue) > :first-child h2 { font-size: 1.6rem }
+#epilogue h2 { font-size: clamp(1.9rem, 5vw, 2.8rem) }

@@ -3,7 +3,8 @@ import icons { Icon }
 import ../rules/feelings { Feeling, Sense, full }
 import ../rules/quarrel { Ending, Quarrel }
 import ../rules/topics { Night }
-import ../rules/week { night_after }
+import ../rules/week { Outcome, night_after }
+import ../script/trombone_lines
 import ../state/game
 import ../state/replay
 import ../state/sharing
@@ -52,6 +53,9 @@ pub view Curtain(ending: Ending) {
       <p>{story}</p>
     </div>
     if @next is some(next) { <Forecast next={next} ended={game.so_far}/> }
+    if game.outcome is some(outcome) and game.week is some(week) {
+      <Epilogue outcome={outcome} duets={week.duets()}/>
+    }
     <div class="row">
       if @next is not none {
         <button class="primary" on.click={go_on()}>"Next night"</button>
@@ -98,6 +102,19 @@ fn what_he_brings(next: Quarrel, worn_before: [Sense]) -> List<Text> {
   }
 
   items
+}
+
+table headline(outcome: Outcome) -> Str {
+  :renews_the_lease       => "He renews the lease"
+  :moves_in_with_the_tuba => "He moves in with the tuba"
+}
+
+view Epilogue(outcome: Outcome, duets: Int) {
+  <div id="epilogue" role="status">
+    <small>"And on Saturday, after {duets.with_noun("duet", "duets")} in four nights"</small>
+    <h2>{headline(outcome)}</h2>
+    <p>"“{trombone_lines.closing_line(outcome)}”"</p>
+  </div>
 }
 
 // What someone sees first when they open a link. It doesn't give the ending away.

@@ -2,10 +2,9 @@
 .marquee {
   position: absolute;
   inset: auto 1% 2%;
-  display: flex;
-  align-items: end;
-  justify-content: space-between;
-  gap: 0.3rem;
+  display: grid;
+  justify-items: center;
+  gap: 0.15rem;
   font-size: clamp(0.75rem, 1.9vw, 1.1rem);
   line-height: 1.25;
 }
