@@ -10,6 +10,7 @@ import ./state/pen
 import ./views/cinema { Cinema }
 import ./views/curtain { Curtain, Invitation }
 import ./views/desk { Desk }
+import ./views/diary { Diary }
 import ./views/marquee { Marquee }
 import ./views/menu { Menu, Program }
 import ./views/notebook { Notebook }
@@ -45,6 +46,7 @@ view Page() {
       } else {
         <Notebook so_far={game.shown} is_sulking={game.is_sulking}/>
       }
+      if not game.diary.is_empty() { <Diary/> }
     </main>
     <dialog.ConfirmDialog/>
     <toasts.ToastList/>

@@ -79,6 +79,8 @@ pub fn press(tab: BrowserTab, presses: Str) {
 
 pub fn night(tab: BrowserTab) -> Text { tab.texts(css("#night")).join("") }
 
+pub fn diary(tab: BrowserTab) -> List<Text> { tab.texts(css("#diary b")) }
+
 pub fn verdict(tab: BrowserTab) -> Text { tab.texts(css(".verdict")).join("") }
 
 // How far down each point of a curve is drawn.

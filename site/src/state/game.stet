@@ -27,6 +27,22 @@ pub live so_far: Quarrel = match @bill {
   :own_week(whole) => whole.nights[Int(@night)]
 }
 
+// A night goes into the diary when its ending is shown, and not when its last reply settles that.
+pub live diary: List<Quarrel> = if @week is some(whole) {
+  whole.nights[..@endings_shown]
+} else {
+  []
+}
+
+var endings_shown: Size = 0
+
+task write_up_the_diary {
+  run while @week is not none and @ending is not none
+  restart on @night
+
+  @endings_shown = max(@endings_shown, Int(@night) + 1)
+}
+
 // The quarrel as far as it has been performed, so that the page gives nothing away early.
 pub live shown = @so_far.rewound(@replies_shown)
 live replies_shown: Size = playback.scene?.replies else 0
@@ -101,6 +117,7 @@ pub fn next_night() {
 fn take_up(own: Week) {
   @bill = :own_week(own)
   @night = own.night()
+  @endings_shown = own.finished_nights().size
   if @so_far.ending is not none { return show_ending() }
   @screen = :quarreling
   scenes = scenes_of(@so_far)
@@ -121,7 +138,13 @@ pub fn invite_to(finished: Quarrel) {
 
 pub fn watch() { @screen = :replaying }
 
-pub fn show_ending() {
+pub fn turn_to(finished: Night) { @night = finished }
+
+pub fn stop_watching() {
+  if @bill is :own_week(own) { take_up(own) } else { show_ending() }
+}
+
+fn show_ending() {
   playback.rest_on(scenes_of(@so_far).last())
   @screen = :quarreling
 }

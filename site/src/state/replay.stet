@@ -1,7 +1,9 @@
 // Performs a finished quarrel again, with subtitles.
+import ../rules/topics { Night }
 import ../script/subtitles { Subtitle, subtitles_of }
 import ../show/scenes { Scene, scenes_of }
 import ./game
+import ./pen
 import ./playback
 
 pub live script: List<Subtitle> =
@@ -16,6 +18,12 @@ pub fn play_from(wanted: Int) {
   playback.perform(queue[wanted.clamp(0, queue.size - 1)..])
 }
 
+pub fn play_night(finished: Night) {
+  pen.drop()
+  game.turn_to(finished)
+  play_from(0)
+}
+
 fn time_to_read(scene: Scene, line: Subtitle) -> Int {
   max(scene.millis + 400, 1000 + 45 * line.text.char_count())
 }
@@ -24,5 +32,5 @@ task return_to_the_ending {
   run while game.screen == :replaying
 
   await until game.ending is not none and playback.is_over
-  game.show_ending()
+  game.stop_watching()
 }

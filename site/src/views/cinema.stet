@@ -27,7 +27,7 @@ pub view Cinema() {
         <Icon name={icons.skip_forward}/>
       </button>
       <span class="position">"{replay.position + 1} of {replay.script.size}"</span>
-      <button class="end" on.click={game.show_ending()}>"Stop"</button>
+      <button class="end" on.click={game.stop_watching()}>"Stop"</button>
     </div>
   </section>
 }
@@ -36,14 +36,14 @@ fn pause_or_play() {
   if playback.is_running { playback.pause() } else { replay.play_from(replay.position) }
 }
 
-pub view Script(on.close) {
+pub view Script(title: Str, lines: List<Subtitle>, on.close) {
   <dialog.Dialog aria-label="The script" on.close={on.close()}>
     <div class="row">
-      <h2>{game.so_far.topic.title}</h2>
+      <h2>{title}</h2>
       <button class="end" on.click={on.close()}>"Close"</button>
     </div>
     <div class="script">
-      for i, line in replay.script key i { <Line line={line}/> }
+      for i, line in lines key i { <Line line={line}/> }
     </div>
   </dialog.Dialog>
 }

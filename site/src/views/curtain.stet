@@ -12,11 +12,13 @@ import ./cinema { Script }
 import ./words
 
 fn summary(ending: Ending, whole: Quarrel) -> (Text, Text) {
-  match ending {
-    :duet => ("A duet", "They've made up, and the tune is made of what you said to each other.")
-    :slam => ("A slammed door", "His temper boiled over. He's staying with the tuba tonight.")
-    :sulk => ("A sulk", why_he_sulks(whole))
+  story: Text = match ending {
+    :duet => "They've made up, and the tune is made of what you said to each other."
+    :slam => "His temper boiled over. He's staying with the tuba tonight."
+    :sulk => why_he_sulks(whole)
   }
+
+  (words.title_of(ending), story)
 }
 
 fn why_he_sulks(whole: Quarrel) -> Text {
@@ -71,7 +73,9 @@ pub view Curtain(ending: Ending) {
       }
     </div>
   </section>
-  if @is_reading { <Script on.close={@is_reading = false}/> }
+  if @is_reading {
+    <Script title={game.so_far.topic.title} lines={replay.script} on.close={@is_reading = false}/>
+  }
 }
 
 fn go_on() {

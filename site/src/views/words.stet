@@ -2,7 +2,7 @@
 import ../rules/advice { Advice, Contour }
 import ../rules/feelings { Feeling, Sense }
 import ../rules/phrase { Phrase }
-import ../rules/quarrel { Hearing, Turn }
+import ../rules/quarrel { Ending, Hearing, Turn }
 
 pub table name_of(sense: Sense) -> Str {
   :question => "A question"
@@ -11,6 +11,12 @@ pub table name_of(sense: Sense) -> Str {
   :joke     => "A joke"
   :sympathy => "Imitation, as sympathy"
   :mockery  => "Imitation, as mockery"
+}
+
+pub table title_of(ending: Ending) -> Str {
+  :duet => "A duet"
+  :slam => "A slammed door"
+  :sulk => "A sulk"
 }
 
 pub fn reason_for(heard: Hearing) -> Text {

@@ -1,0 +1,49 @@
+// The nights of the week that are over, to replay or read.
+import ../rules/topics { Night }
+import ../script/subtitles { subtitles_of }
+import ../state/game
+import ../state/pen
+import ../state/replay
+import ./cinema { Script }
+import ./words
+
+fn watch(night: Night) {
+  replay.play_night(night)
+  Window.scroll_into_view("top")
+}
+
+pub view Diary() {
+  var open_at: Size? = none
+
+  // A line that was left under the script would run out of breath, and be said.
+  fn open_script(index: Size) {
+    pen.drop()
+    @open_at = index
+  }
+
+  <section id="diary" aria-label="Diary">
+    <h3>"Diary"</h3>
+    <ol>
+      for i, whole in game.diary key i {
+        night = Night.all[i]
+        ending = whole.ending else continue
+        <li>
+          <p><small>"{night.title}: {whole.topic.title}"</small><b>{words.title_of(ending)}</b></p>
+          <button class="small" aria-label="Replay {night.title}" on.click={watch(night)}>
+            "Replay"
+          </button>
+          <button class="small" aria-label="Read {night.title}" on.click={open_script(i)}>
+            "Read"
+          </button>
+        </li>
+      }
+    </ol>
+  </section>
+  if @open_at is some(index) and game.diary.get(index) is some(whole) {
+    <Script
+      title={whole.topic.title}
+      lines={subtitles_of(whole, earlier_nights: game.diary)}
+      on.close={@open_at = none}
+    />
+  }
+}
