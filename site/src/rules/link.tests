@@ -2,6 +2,8 @@ import crc
 import random { Rng }
 import ../show/scenes { scenes_of }
 import ./frozen { Model, Opening, Tune }
+import ./frozen_week { WeekModel }
+import ./helpers { Evening, good_week, stages_of, week_of }
 import ./phrase { through }
 import ./quarrel { Sore }
 
@@ -46,6 +48,7 @@ fn transcript(whole: Quarrel) -> List<Text> {
     var line = "{spelled(turn.remark.phrase)} {turn.heard.feature.name} {turn.heard.sense.name}"
     if turn.remark.cuts_in { line.add(", cuts in") }
     if turn.is_stale { line.add(", stale") }
+    if turn.is_worn { line.add(", worn") }
     if turn.mends is some(sore) { line.add(", mends {number(sore)}") }
     lines.push("{line} | {his_side(whole.rewound(i + 1))}")
   }
@@ -137,4 +140,99 @@ fn random_tune(his: Tune, edit rng: Rng) -> Tune {
   for step in steps { notes.push((notes[notes.size - 1] + step).clamp(0, 24)) }
   notes.grow_by(25 - notes.size, notes[notes.size - 1])
   Tune { notes, millis }
+}
+
+test "a week comes back from its save at every point, and its finished nights from their link" (
+  evenings: [Evening; 4],
+) {
+  set_time_limit(120s)
+  for week in stages_of(evenings) {
+    expect decode_week(encode_week(week.nights)) == week
+    sent = decode_finished_nights(encode_week(week.finished_nights()))
+    expect (sent?.nights else []) == week.finished_nights()
+  }
+}
+
+test "a week's link that's cut short anywhere is refused, even between two nights" {
+  whole = encode_week(week_of(good_week).nights)
+  expect decode_finished_nights(whole) == week_of(good_week) and decode(whole) is none
+  for size in 0..whole.size {
+    expect decode_finished_nights(whole.first_bytes(size)) is none
+  }
+}
+
+test "a damaged week is refused" {
+  whole = encode_week(week_of("XXXX JJ XX XX").nights)
+  (from, to) = each(
+    ("week1", "week2"),
+    (".4.", ".3."),
+    ("solo", "plunger"),
+    (".solo", "-{fall}.solo"),
+    ("450_", "45_"),
+  )
+  expect decode_week(whole) is not none and decode_week(whole.replace(from, to)) is none
+  expect decode_week("{whole.replace(".4.", ".5.")}.dishes-") is none
+  expect decode_week("week1.2.dishes-{fall}.solo-") is none and decode_week("week1.0.") is none
+}
+
+fn week_transcript(week: Week) -> List<Text> {
+  var lines = week.nights.flat_map(transcript)
+  if week.outcome() is some(outcome) { lines.push(outcome.name) }
+  lines
+}
+
+// These are like sent_links.txt, and the same goes for them.
+const sent_weeks: [u8] = embed "sent_weeks.txt"
+
+test "each week that has been sent plays what it did, and is written the same way again" {
+  var outcomes = Set<Text>()
+  for recording in sent_weeks.utf8_lossy().trim().split_text("\n\n") {
+    lines = recording.lines()
+    week = decode_finished_nights(lines[0]) else panic("{lines[0]} no longer opens")
+    expect week_transcript(week).join("\n") == lines[1..lines.size - 1].join("\n")
+    expect week.nights.map(closing_music).join(", ") == lines[lines.size - 1]
+    expect encode_week(week.nights) == lines[0]
+    outcomes.add(week.outcome()?.name else "unfinished")
+  }
+
+  expect outcomes.size == 3
+}
+
+test "a thousand weeks play as they did under the frozen rules, with any number of duets" {
+  set_time_limit(120s)
+  var rng = random.new(each(0..4)), duets = Set<Int>()
+  for _ in 0..250 {
+    model = random_week(edit rng)
+    week = decode_finished_nights(model.link()) else panic("{model.link()} no longer opens")
+    expect week_transcript(week).join("\n") == model.transcript.join("\n")
+    duets.add(model.duets)
+  }
+
+  expect duets.size == 5
+}
+
+// Random replies seldom make up with him, so each week has its own share of tactful ones.
+fn random_week(edit rng: Rng) -> WeekModel {
+  tact = rng.float().sqrt()
+  var model = WeekModel()
+  for night in 0..4 {
+    if night > 0 { model.sleep() }
+    while model.ending() is none {
+      tries = if rng.chance(tact) { 10 } else { 1 }
+      var choices = List<WeekModel>()
+      for _ in 0..tries {
+        var next = copy model
+        next.say(random_tune(model.tonight.his, edit rng), rng.chance(0.1))
+        choices.push(next)
+      }
+
+      model = choices.min_by(
+        next => max(next.tonight.temper, next.tonight.hurt)
+          + 2 * next.sores.size
+          - 2 * next.tonight.warmth
+      ) else panic("no choice")
+    }
+  }
+
+  model
 }
