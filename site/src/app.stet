@@ -7,6 +7,7 @@ import ./stage/stage { Stage }
 import ./state/game
 import ./state/leaving
 import ./state/pen
+import ./state/saving
 import ./views/cinema { Cinema }
 import ./views/curtain { Curtain, Invitation }
 import ./views/desk { Desk }
@@ -17,9 +18,18 @@ import ./views/notebook { Notebook }
 
 with Speaker = WebAudio {}
 
-// A quarrel that's under way is never left, or replaced by a link's, unless the player agreed.
-claim before game.leave() { not game.is_under_way or dialog.confirm returned true }
-claim before game.invite_to(_) { not game.is_under_way or dialog.confirm returned true }
+// A quarrel that's under way, or a week that isn't saved, is never left or replaced by a link's
+// unless the player agreed.
+claim before game.leave() {
+  not (game.is_under_way or game.has_unsaved_replies) or dialog.confirm returned true
+}
+
+claim before game.invite_to(_) {
+  not (game.is_under_way or game.has_unsaved_replies) or dialog.confirm returned true
+}
+
+// Nor is a saved week given up, if it has a reply and isn't over.
+claim before saving.give_up() { not saving.is_worth_keeping or dialog.confirm returned true }
 
 view Page() {
   <div class="house dark" on.keydown.escape={pen.drop()}>

@@ -59,8 +59,8 @@ pub fn reply(tab: BrowserTab, kinds: [Str]) {
 }
 
 // Starts a week, and goes on as `press` does.
-pub fn open_week(presses: Str) -> BrowserTab {
-  tab = open_tab("/")
+pub fn open_week(presses: Str, browser: Str = "tab") -> BrowserTab {
+  tab = open_tab("/", browser: browser)
   tab.set_frame_rate(4)
   reply(tab, ["Start a new week"])
   press(tab, presses)

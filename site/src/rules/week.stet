@@ -40,3 +40,15 @@ pub fn Week.outcome(self) -> Outcome? {
   if @finished_nights().size < Night.all.size { return none }
   if @duets() >= duets_for_the_lease { :renews_the_lease } else { :moves_in_with_the_tuba }
 }
+
+pub fn Week.has_a_reply(self) -> Bool { not @nights[0].turns.is_empty() }
+
+// Whether this is the other week, at the same point or a later one.
+pub fn Week.continues(self, earlier: Week) -> Bool {
+  if earlier.nights.size > @nights.size { return false }
+  for i, night in earlier.nights {
+    if not @nights[i].turns.starts_with(night.turns) { return false }
+  }
+
+  true
+}

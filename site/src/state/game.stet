@@ -1,11 +1,14 @@
 // The quarrel that's being played, and any week that it's a night of.
+import widgets/toasts
 import ../rules/examples { example_of }
 import ../rules/quarrel { Ending, Hearing, Quarrel, Remark, Turn }
 import ../rules/reading { Reading }
 import ../rules/topics { Night, Topic }
 import ../rules/week { Outcome, Week }
 import ../show/scenes { scenes_of }
+import ./pen
 import ./playback
+import ./saving
 
 pub type Screen = choosing | quarreling | invited | replaying
 
@@ -93,23 +96,56 @@ pub live would_cut_in = @his_share < 1.0
 
 // The last reply settles the ending, but the player has yet to see it. A replay has been seen or
 // was sent, so there's nothing in it to lose.
-pub live is_under_way = @screen == :quarreling and not @so_far.turns.is_empty() and @ending is none
+pub live is_under_way =
+  @week is none and @screen == :quarreling and not @so_far.turns.is_empty() and @ending is none
+
+pub live is_unsaved = @bill is :own_week(own) and saving.saved != own
+pub live has_unsaved_replies = @is_unsaved and @week is some(own) and own.has_a_reply()
+pub live is_at_risk = @is_under_way or @has_unsaved_replies
 
 pub fn begin(topic: Topic) {
-  if @is_under_way { panic("a quarrel that's under way has to be left first") }
+  insist_that_nothing_is_at_risk()
   @bill = :single(Quarrel(topic))
   @screen = :quarreling
   playback.perform(scenes_of(@so_far))
 }
 
 pub fn begin_week() {
-  if @is_under_way { panic("a quarrel that's under way has to be left first") }
+  insist_that_nothing_is_at_risk()
+  saving.give_up()
+  saving.save(Week())
   take_up(Week())
 }
 
+pub fn continue_week() {
+  insist_that_nothing_is_at_risk()
+  _ = saving.read_again()
+  if saving.saved is some(own) { take_up(own) }
+}
+
+fn insist_that_nothing_is_at_risk() {
+  if @is_at_risk {
+    panic("a quarrel that's under way, or an unsaved week, has to be left first")
+  }
+}
+
+// Follows another tab, unless that would undo a reply that only this one has. Returns true if it
+// did.
+pub fn catch_up() -> Bool {
+  was_saved = not @is_unsaved
+  if not saving.read_again() or not @is_unsaved { return false }
+  (some(own), some(theirs)) = (@week, saving.saved) else return false
+  if not was_saved and not theirs.continues(own) { return false }
+  pen.drop()
+  take_up(theirs)
+  true
+}
+
 pub fn next_night() {
+  if catch_up() { return }
   var later = copy @week else return
   later.begin_next_night()
+  saving.save(later)
   take_up(later)
 }
 
@@ -158,11 +194,16 @@ pub fn say_example(kind: Reading) {
 
 fn say(remark: Remark, scenes_to_skip: Size = 0) {
   if not @can_reply { return }
+  if catch_up() {
+    return toasts.show("Another tab had got further, so that wasn't said. This one has caught up.")
+  }
+
   performed = scenes_of(@so_far).size
   match edit @bill {
     :single(only) => only.say(remark)
     :own_week(own) => own.say(remark)
   }
 
+  if @bill is :own_week(own) { saving.save(own) }
   playback.perform(scenes_of(@so_far)[performed + scenes_to_skip..])
 }

@@ -200,7 +200,7 @@ test "a worn tone is marked on its button, as it's drawn and in the record, and 
 
 test "in any window, the marks of worn tones fit, and move nothing" {
   set_time_limit(120s)
-  at_first = layouts(open_week(""))
+  at_first = layouts(open_week("", browser: "other"))
   tab = open_week("QIJPIQ IIJIP QQQQI")
   expect tab.texts(css(".verdict strong")) == ["Imitation, as sympathy (worn)"]
   expect layouts(tab) == at_first

@@ -11,3 +11,4 @@
 
 p { padding: 0.1em 0.7em; border-radius: 0.8em; background: var(--night) }
 b { color: var(--brass) }
+#unsaved { background: #ff8468; color: var(--ink); font-weight: bold }

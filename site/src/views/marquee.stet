@@ -1,8 +1,11 @@
-// Says which night of the week it is.
+// Says which night of the week it is, and if the week isn't being saved.
 import ../state/game
 
 pub view Marquee() {
   <div class="marquee">
+    if game.is_unsaved {
+      <p id="unsaved" role="alert">"This week isn't being saved."</p>
+    }
     <p id="night" role="status">
       if game.epilogue is none {
         <b>{game.night.title}</b>": {game.night.topic.title}"

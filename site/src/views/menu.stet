@@ -1,6 +1,8 @@
 // The choice of what to quarrel about.
 import ../rules/topics { Topic }
 import ../state/game
+import ../state/leaving
+import ../state/saving
 import ./curve { Thumbnail }
 
 // On a phone the last topics are a scroll away, and the stage has to come back into view.
@@ -9,8 +11,16 @@ fn choose(topic: Topic) {
   Window.scroll_into_view("top")
 }
 
-fn start_a_week() {
+action start_a_week() {
+  skip if running
+
+  if not await leaving.may_replace_the_week() { return }
   game.begin_week()
+  Window.scroll_into_view("top")
+}
+
+fn continue_the_week() {
+  game.continue_week()
   Window.scroll_into_view("top")
 }
 
@@ -37,9 +47,17 @@ view WeekOffer() {
       <p>
         "All four quarrels, from Tuesday to Friday. He remembers, and the lease is up on Saturday."
       </p>
+      if saving.is_unreadable {
+        <p class="warning" role="alert">"The saved week can't be read. You can start a new one."</p>
+      }
     </div>
     <div class="row">
-      <button class="primary" on.click={start_a_week()}>"Start a new week"</button>
+      if saving.saved is not none {
+        <button class="primary" on.click={continue_the_week()}>"Continue the week"</button>
+      }
+      <button class.primary={saving.saved is none} on.click={start_a_week()}>
+        "Start a new week"
+      </button>
     </div>
   </section>
 }
