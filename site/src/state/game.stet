@@ -12,7 +12,7 @@ import ./saving
 
 pub type Screen = choosing | quarreling | invited | replaying
 
-pub type Bill = single(Quarrel) | own_week(Week)
+pub type Bill = single(Quarrel) | own_week(Week) | sent_week(Week)
 
 pub var screen = Screen.choosing
 pub var bill = Bill.single(Quarrel(:dishes))
@@ -22,12 +22,12 @@ pub var night = Night.tuesday
 
 pub live week: Week? = match @bill {
   :single(_) => none
-  :own_week(whole) => whole
+  :own_week(whole) | :sent_week(whole) => whole
 }
 
 pub live so_far: Quarrel = match @bill {
   :single(only) => only
-  :own_week(whole) => whole.nights[Int(@night)]
+  :own_week(whole) | :sent_week(whole) => whole.nights[Int(@night)]
 }
 
 // A night goes into the diary when its ending is shown, and not when its last reply settles that.
@@ -143,7 +143,8 @@ pub fn catch_up() -> Bool {
 
 pub fn next_night() {
   if catch_up() { return }
-  var later = copy @week else return
+  :own_week(own) = @bill else return
+  var later = copy own
   later.begin_next_night()
   saving.save(later)
   take_up(later)
@@ -166,9 +167,11 @@ pub fn leave() {
   @screen = :choosing
 }
 
-pub fn invite_to(finished: Quarrel) {
+pub fn invite_to(sent: Bill) {
   playback.rest_on(none)
-  @bill = :single(finished)
+  @bill = sent
+  @night = :tuesday
+  @endings_shown = 0
   @screen = :invited
 }
 
@@ -202,6 +205,7 @@ fn say(remark: Remark, scenes_to_skip: Size = 0) {
   match edit @bill {
     :single(only) => only.say(remark)
     :own_week(own) => own.say(remark)
+    :sent_week(_) => panic("every night of a sent week is over")
   }
 
   if @bill is :own_week(own) { saving.save(own) }

@@ -1,6 +1,6 @@
-import test_tabs { BrowserTab, browser_only, css, open_blank_tab, open_tab, wait }
+import test_tabs { BrowserTab, css, open_blank_tab, open_tab, wait }
 import ../helpers {
-  Silence, diary, gauges, let_him_finish, night, open_week, press, reply, sketch, solo_link,
+  Silence, diary, gauges, let_him_finish, night, open_week, press, reply, sketch, solo_link, stave,
 }
 import ../rules/helpers as quarrels { week_of }
 import ../sound/speaker { Speaker }
@@ -147,14 +147,17 @@ test "another tab's week doesn't disturb a single quarrel, but a new week replac
   expect record(old_week) == ["1. A question"] and diary(old_week) == []
 }
 
+// Its layout takes this to Chromium. The simulated browser declines any question that a link asks.
 test "with storage full it says so, plays on and asks before leaving, until a reply can be saved" {
-  // The simulated browser takes a link's own change of address as declining the link's question.
-  browser_only()
+  set_time_limit(120s)
   tab = open_week("Q")
+  tab.resize(320, 700)
+  place = tab.bounding_box(stave)
   expect not tab.is_visible(unsaved)
   tab.set_storage_full(true)
   press(tab, "I")
   expect gauges(tab) == "1 1 3" and tab.is_visible(unsaved)
+  expect tab.bounding_box(stave) == place and not tab.overflows_horizontally(css("html, .marquee"))
   tab.click("New quarrel")
   expect tab.is_visible("Leave this week?") and tab.is_focused("Keep this week")
   tab.press("escape")

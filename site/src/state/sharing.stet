@@ -1,36 +1,54 @@
-// Sends a finished quarrel to a friend as a link, and opens one that a friend has sent.
+// Sends a finished quarrel, or a week's finished nights, to a friend as a link, and opens one that
+// a friend has sent.
 import browser
 import router
 import widgets/toasts
 import ../rules/link
-import ./game
+import ./game { Bill }
 import ./leaving
+
+// What this page has itself put in the address bar, which isn't a link that someone has opened.
+var offered: Text? = none
 
 pub action copy_link() {
   skip if running
 
-  code = link.encode(game.so_far)
-  if await Clipboard.write("{window.origin}{router.url.cut('#').0}#{code}") {
-    toasts.show("Copied. Whoever opens the link can watch this quarrel.", kind: :success)
+  (code, noun) = if game.week is some(week) {
+    (link.encode_week(week.finished_nights()), "the finished nights")
   } else {
+    (link.encode(game.so_far), "this quarrel")
+  }
+
+  if await Clipboard.write("{window.origin}{router.url.cut('#').0}#{code}") {
+    toasts.show("Copied. Whoever opens the link can watch {noun}.", kind: :success)
+  } else {
+    @offered = code
     router.replace("#{code}")
     toasts.show("This browser wouldn't copy the link, so it's in the address bar.")
   }
 }
 
+fn bill_in(code: Str) -> Bill? {
+  if link.decode_finished_nights(code) is some(week) { return :sent_week(week) }
+  :single(try link.decode(code))
+}
+
 task open_link {
   restart on router.fragment()
 
+  if @offered != router.fragment() { @offered = none }
   if router.fragment().is_empty() { return }
-  sent = link.decode(router.fragment()) else {
+  sent = bill_in(router.fragment()) else {
     toasts.show("That link doesn't hold a whole quarrel. It may have been cut short.", kind: :error)
     return
   }
 
   // If "New quarrel" is still asking, this change of address would decline both questions.
   leaving.start_afresh.stop()
-  if await leaving.may_leave("Open the link") {
-    if sent != game.so_far { game.invite_to(sent) }
+  if @offered is not none {
+    await until game.so_far.ending is none
+  } else if await leaving.may_leave("Open the link") {
+    if sent != game.bill { game.invite_to(sent) }
     await until game.so_far.ending is none
   }
 

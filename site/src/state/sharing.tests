@@ -1,5 +1,6 @@
-import test_tabs { css, open_tab }
-import ../helpers { draw, gauges, open_quarrel, reply, solo_link }
+import test_tabs { BrowserTab, becomes_true, css, open_tab }
+import ../helpers { diary, draw, gauges, night, open_quarrel, open_week, press, reply, solo_link }
+import ../rules/helpers as quarrels { good_week, week_of }
 
 with test_tabs
 
@@ -57,4 +58,73 @@ test "a broken link says so, and offers the usual choice" {
   tab = open_tab("/#solo-400_abc")
   expect tab.is_visible("That link doesn't hold a whole quarrel. It may have been cut short.")
   expect tab.is_visible("What is it this time?")
+}
+
+fn copy_the_link(tab: BrowserTab) -> Text {
+  tab.click("Copy a link")
+  copied = tab.copied() else panic("nothing was copied")
+  "/#{copied.cut('#').1 else ""}"
+}
+
+test "a friend watches the finished nights in order, and their own week is untouched" {
+  set_time_limit(5m)
+  mine = open_week("QIJPIQ IIJIP")
+  address = copy_the_link(mine)
+  theirs = open_week("XXXX IP", browser: "friend")
+  their_save = theirs.stored(:local, "week")
+  theirs.visit(address)
+  expect theirs.texts(css(".curtain h2")) == ["A week in the flat"] and diary(theirs) == []
+  theirs.click("Watch with subtitles")
+  expect night(theirs) == "Tuesday: The Dishes"
+    and gauges(theirs) == "4 2 0"
+    and diary(theirs) == []
+  expect becomes_true(90s, () => theirs.is_visible("Next night"))
+  expect diary(theirs) == ["A duet"]
+  theirs.click("Next night")
+  expect night(theirs) == "Wednesday: The Solo" and gauges(theirs) == "1 7 2"
+  expect diary(theirs) == ["A duet"]
+  theirs.click("Stop")
+  expect theirs.texts(css(".notebook, #diary")) == mine.texts(css(".notebook, #diary"))
+  expect theirs.texts(css(".curtain h2")) == ["A duet"] and not theirs.is_visible("Next night")
+  expect theirs.is_visible("That's as far as this link goes.") and copy_the_link(theirs) == address
+
+  theirs.click("New quarrel")
+  reply(theirs, ["Continue the week"])
+  expect gauges(theirs) == "3 4 3" and theirs.stored(:local, "week") == their_save
+  theirs.visit(address.first_bytes(address.size - 5))
+  expect theirs.is_visible("That link doesn't hold a whole quarrel. It may have been cut short.")
+  expect gauges(theirs) == "3 4 3"
+}
+
+fn open_sent(presses: Str) -> BrowserTab {
+  tab = open_tab("/#{link.encode_week(week_of(presses).nights)}")
+  tab.set_frame_rate(4)
+  tab
+}
+
+test "until a sent night's ending is shown, nothing on the page depends on how the week went" {
+  set_time_limit(120s)
+  (good, bad) = (open_sent(good_week), open_sent("QIJPIQ IIJIP XX XX"))
+  for control in [
+    "Watch with subtitles",
+    "Stop",
+    "Next night",
+    "Stop",
+    "Replay Tuesday",
+    "Stop",
+    "Next night",
+    "Stop",
+    "Next night",
+  ] {
+    expect good.texts(css("main")) == bad.texts(css("main"))
+    for tab in [good, bad] { tab.click(control) }
+  }
+
+  expect night(bad) == "Thursday: The Plunger" and diary(bad) == ["A duet", "A duet"]
+  for control in ["Stop", "Next night", "Stop"] {
+    for tab in [good, bad] { tab.click(control) }
+  }
+
+  expect good.is_visible("He renews the lease") and bad.is_visible("He moves in with the tuba")
+  expect good.stored_keys(:local) == []
 }

@@ -45,6 +45,8 @@ pub view Curtain(ending: Ending) {
   var is_reading = false
 
   live next = if game.week is none { none } else { night_after(game.night, game.so_far) }
+  live is_last_sent = game.bill is :sent_week(sent) and sent.night() == game.night
+  live can_go_on = @next is not none and not @is_last_sent
 
   (title, story) = summary(ending, game.so_far)
 
@@ -55,14 +57,15 @@ pub view Curtain(ending: Ending) {
       <p>{story}</p>
     </div>
     if @next is some(next) { <Forecast next={next} ended={game.so_far}/> }
+    if @next is not none and @is_last_sent { <p>"That's as far as this link goes."</p> }
     if game.outcome is some(outcome) and game.week is some(week) {
       <Epilogue outcome={outcome} duets={week.duets()}/>
     }
     <div class="row">
-      if @next is not none {
+      if @can_go_on {
         <button class="primary" on.click={go_on()}>"Next night"</button>
       }
-      <button class.primary={@next is none} on.click={replay.play_from(0)}>
+      <button class.primary={not @can_go_on} on.click={replay.play_from(0)}>
         <Icon name={icons.captions}/>
         "Replay with subtitles"
       </button>
@@ -79,7 +82,12 @@ pub view Curtain(ending: Ending) {
 }
 
 fn go_on() {
-  game.next_night()
+  if game.bill is :sent_week(_) {
+    replay.play_night(Night.all[Int(game.night) + 1])
+  } else {
+    game.next_night()
+  }
+
   Window.scroll_into_view("top")
 }
 
@@ -125,8 +133,13 @@ view Epilogue(outcome: Outcome, duets: Int) {
 pub view Invitation() {
   <section class="curtain">
     <div>
-      <small>"Someone has sent you a quarrel"</small>
-      <h2>{game.so_far.topic.title}</h2>
+      if game.week is some(week) {
+        <small>"Someone has sent you {week.nights.size.with_noun("night", "nights")} of"</small>
+        <h2>"A week in the flat"</h2>
+      } else {
+        <small>"Someone has sent you a quarrel"</small>
+        <h2>{game.so_far.topic.title}</h2>
+      }
       <p>{game.so_far.topic.premise}</p>
     </div>
     <div class="row">
