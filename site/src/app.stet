@@ -20,16 +20,15 @@ with Speaker = WebAudio {}
 
 // A quarrel that's under way, or a week that isn't saved, is never left or replaced by a link's
 // unless the player agreed.
-claim before game.leave() {
-  not (game.is_under_way or game.has_unsaved_replies) or dialog.confirm returned true
-}
+claim before game.leave() { not game.is_at_risk or dialog.confirm returned true }
 
-claim before game.invite_to(_) {
-  not (game.is_under_way or game.has_unsaved_replies) or dialog.confirm returned true
-}
+claim before game.invite_to(_) { not game.is_at_risk or dialog.confirm returned true }
 
 // Nor is a saved week given up, if it has a reply and isn't over.
 claim before saving.give_up() { not saving.is_worth_keeping or dialog.confirm returned true }
+
+// Nothing goes around the check that a save undoes no reply.
+claim never uses Storage.set except [saving.save]
 
 view Page() {
   <div class="house dark" on.keydown.escape={pen.drop()}>

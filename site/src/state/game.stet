@@ -94,14 +94,15 @@ live replies_answered: Size = max(@so_far.turns.size - (if @his_share > 0.0 { 0 
 pub live can_reply = @screen == :quarreling and @so_far.ending is none and @his_share > 0.0
 pub live would_cut_in = @his_share < 1.0
 
-// The last reply settles the ending, but the player has yet to see it. A replay has been seen or
-// was sent, so there's nothing in it to lose.
-pub live is_under_way =
-  @week is none and @screen == :quarreling and not @so_far.turns.is_empty() and @ending is none
+// Whether leaving would lose anything. A quarrel's last reply settles its ending, but the player
+// has yet to see that. A replay has been seen or was sent, so there's nothing in it to lose.
+pub live is_at_risk = match @bill {
+  :single(only) => @screen == :quarreling and not only.turns.is_empty() and @ending is none
+  :own_week(own) => own.has_a_reply() and saving.saved != own
+  :sent_week(_) => false
+}
 
 pub live is_unsaved = @bill is :own_week(own) and saving.saved != own
-pub live has_unsaved_replies = @is_unsaved and @week is some(own) and own.has_a_reply()
-pub live is_at_risk = @is_under_way or @has_unsaved_replies
 
 pub fn begin(topic: Topic) {
   insist_that_nothing_is_at_risk()

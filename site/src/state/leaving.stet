@@ -45,7 +45,7 @@ pub fn may_replace_the_week() -> Bool {
 
 // Only the browser can ask before a reload, or before the tab is closed.
 task guard_an_unsaved_week {
-  run while game.has_unsaved_replies
+  run while game.is_unsaved and game.is_at_risk
 
   await router.ask_before_leaving("This week isn't being saved. Leave it?")
 }

@@ -31,6 +31,10 @@ pub fn give_up() { @given_up = @saved }
 // This leaves `saved` as it was if the browser refuses, or if another tab's replies would be
 // undone.
 pub fn save(own: Week) {
+  claim before Storage.set_if_unchanged(_, _, replaced, _) {
+    replaced == @text and if @saved is some(kept) { own.continues(kept) or kept == @given_up }
+  }
+
   if @saved is some(kept) and not own.continues(kept) and kept != @given_up { return }
   newer = link.encode_week(own.nights)
   if Storage.set_if_unchanged(:local, key, @text, newer) {
