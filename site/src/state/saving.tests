@@ -244,3 +244,20 @@ test "a week that was saved by an earlier version of the page still continues" {
   tab.click("Continue the week")
   expect night(tab) == "Wednesday: The Solo" and gauges(tab) == "3 7 0"
 }
+
+test "the longest week is saved, continued and sent whole" {
+  set_time_limit(120s)
+  night_of_pleas = "P".repeat(12)
+  longest = [night_of_pleas; 4].join(" ")
+  expect week_of(longest).nights.sum(one => one.turns.size) == 48
+  tab = open_week(longest)
+  reload_and_continue(tab)
+  expect diary(tab) == ["A sulk"; 4] and tab.is_visible("He moves in with the tuba")
+  tab.click("Copy a link")
+  expect tab.copied()?.cut('#').1 == save_of(longest)
+}
+
+test "clicking about at random in a week breaks nothing" {
+  set_time_limit(120s)
+  open_week(each("XXXX", "XXXX JJ XX X")).run_random_steps(80)
+}

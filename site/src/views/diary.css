@@ -3,7 +3,7 @@ h3 { font-size: 1.1rem }
 
 ol {
   display: grid;
-  grid-template-columns: repeat(auto-fill, minmax(min(17rem, 100%), 1fr));
+  grid-template-columns: repeat(auto-fill, minmax(min(16rem, 100%), 1fr));
   gap: 0.5rem;
   margin: 0.4rem 0 0;
   padding: 0;

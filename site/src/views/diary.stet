@@ -28,7 +28,7 @@ pub view Diary() {
         night = Night.all[i]
         ending = whole.ending else continue
         <li>
-          <p><small>"{night.title}: {whole.topic.title}"</small><b>{words.title_of(ending)}</b></p>
+          <p><small>{night.title}</small><b>{words.title_of(ending)}</b></p>
           <button class="small" aria-label="Replay {night.title}" on.click={watch(night)}>
             "Replay"
           </button>

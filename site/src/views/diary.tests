@@ -17,7 +17,7 @@ test "a night goes into the diary when its ending is shown, and no sooner" {
   expect diary(tab) == ["A slammed door"]
   let_him_finish()
   expect tab.texts(css("#diary :is(small, b)"))
-    == ["Tuesday: The Dishes", "A slammed door", "Wednesday: The Solo", "A sulk"]
+    == ["Tuesday", "A slammed door", "Wednesday", "A sulk"]
 }
 
 test "any finished night can be read, and a grudge quotes the script of its own night" {
@@ -63,4 +63,15 @@ test "a week fits on a phone" {
   expect diary(tab).size == 4 and not tab.overflows_horizontally(css("html, .curtain, #diary li"))
   tab.click("Replay Thursday")
   expect tab.bounding_box(css("#stage")).y >= 0.0
+}
+
+test "in a short window, grudges and worn tones leave room for the record, above the diary" {
+  set_time_limit(120s)
+  tab = open_week("QIJPIQ XXX QXQXQPXPX")
+  expect tab.count(css("#sores li")) == 6 and tab.count(css("#worn")) == 1 and diary(tab).size == 2
+  for width in [960, 1366] {
+    tab.resize(width, 600)
+    record = tab.bounding_box(css("#record ol"))
+    expect record.height > 100.0 and not record.overlaps(tab.bounding_box(css("#diary")))
+  }
 }

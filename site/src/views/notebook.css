@@ -45,4 +45,7 @@ li { display: flex; align-items: center; gap: 0.5rem; margin: 0 }
 /* Beside the stage, a long record scrolls and doesn't stretch the page. */
 @media (width >= 960px) {
   .notebook { contain: size }
+
+  /* Grudges and worn tones take room that the record needs. */
+  .notebook:has(~ :global(#diary)) { min-height: 46rem }
 }
