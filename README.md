@@ -62,7 +62,7 @@ The page keeps one week in the browser's storage, and sends nothing anywhere. It
 
 - Leaving a saved week asks nothing. Starting another over an unfinished one with a reply asks first, and keeping is the default.
 - A second tab that has the week open catches up, and never undoes a reply. Catching up drops a line that's being drawn there. If it finds that it's behind only as you reply, it catches up in place of saying that reply, which answered an older phrase.
-- If the browser won't save, the page says so and plays on, and tries again at each reply. Until that works, leaving a week that has a reply asks first. If another tab takes the week a different way meanwhile, each tab keeps its own replies, and this one stays unsaved.
+- If the browser won't save, the page says so and plays on, and tries again at each reply. Until that works, "New quarrel" and a link ask first if the week has a reply, and the browser is told to ask before a reload. If another tab takes the week a different way meanwhile, each tab keeps its own replies, and this one stays unsaved. A browser has no lock on its storage, so of two replies that are given in two tabs within a few milliseconds, only the later may be kept.
 - A save that can't be read gets a message on the first screen, and a new week replaces it.
 
 ## Leaving a quarrel
@@ -80,7 +80,7 @@ That's tested against two files in site/src/rules/, and not proved. **Never edit
 - sent_links.txt has a link for every topic and ending, with all that it plays, down to the notes of the closing music.
 - frozen.tests is a second statement of today's rules and format, which shares no code with the page. The two have to agree on 4,000 generated links, many of them at the edge between two readings.
 
-In a week, "Copy a link" holds all the finished nights, and **it too always plays the same.** Whoever opens it watches them in order, and isn't told an ending before it's shown. Their own saved week is untouched.
+In a week, "Copy a link" holds all the finished nights, and **it too always plays the same.** Whoever opens it watches them in order, and isn't told an ending before it's shown. Their own saved week is untouched. It begins with "week1", which is its version, and a save is written the same way. sent_weeks.txt and frozen_week.tests do for it what the two files above do, with four recorded weeks and 1,000 generated ones, and mustn't be edited either.
 
 The subtitles' words, the picture and the timbre may still change.
 
@@ -95,14 +95,19 @@ These are **proved**, for every phrase and every quarrel. A phrase is 25 whole s
 | **Imitation is mockery when no feeling is stronger than his temper, and sympathy otherwise.** Nothing else is ever taken as either. A question, protest, plea or joke is taken as just that, in any mood. | The words that the page has for each. |
 | **A phrase that's thrown back is an earlier one of yours, with every interval unchanged,** even at the edge of his range. Any other reply is one of his lines for the mood that you left him in. | How far up or down he moves it, and its shape on the screen. |
 | The scenes hold each phrase unchanged, in order, for whoever said it, and each lasts until its phrase is over. The synthesizer samples a phrase's pitch evenly from start to end, and passes that on to be played in the phrase's own time. | The pitch and frequency at each instant, which slide through every note, with up to 0.55 of a semitone of vibrato. Also that the page plays each scene, and the calls to Web Audio. |
-| Protests, mockery and jokes that come before he has warmed become sore subjects. Nothing else does, except your first reply, which he dredges up if nothing has stung before your fourth. While the quarrel goes on, he throws one back in every second reply, if he has one from an earlier turn. | Which one he picks, when he has several. |
+| Protests, mockery and jokes that come before he has warmed become sore subjects. Nothing else does, except a grudge that he came with, and your first reply, which he dredges up if he came with none and nothing has stung before your fourth. While the quarrel goes on, he throws one back in every second reply, if he has one from an earlier turn. | Which one he picks, when he has several. |
 | A sore subject stays one until it's mended. A plea or sympathy mends the one that he has just thrown back, whether or not it cuts in, and nothing else mends anything. One that's mended never comes back. | The page's list of them. |
 | **A reply that follows the advice on a throwback mends it,** and doesn't sting. Every throwback gets the right one of the three kinds of advice above. Any slow line of the shape that it names will do. If it names none, so will any slow fall, with or without a rise first. | Which shape is named when both would do, the words for the advice and the shapes, and when the page shows them. A shape is a phrase's rises and falls, and finding those is only tested. |
 | A plea or sympathy that doesn't cut in never adds to his temper or hurt, or lessens his warmth. What stings never does the opposite. | How far each reply moves him, which is compared with a plain model. |
 | A quarrel ends as soon as one of these holds, and the first that does decides how: full temper, full hurt, full warmth with no sore subjects, or twelve replies. So there's never a duet while a subject is sore. Nothing changes a quarrel that has ended. | That every topic can reach all three endings, and how they're staged. |
-| **"New quarrel" and a link discard a quarrel under way only after you've agreed in a dialog.** | When a quarrel counts as under way, what the dialog says, and that keeping changes nothing. That beginning a topic never replaces one is checked on every call. |
+| A week's nights come in order, and each starts only when the one before has ended. He starts with the topic's feelings, plus the 2 for last night's ending. After Friday, and no sooner, he renews the lease just if there were three duets or more. | The page's words and pictures for those, and the diary. |
+| **A grudge is a reply from an earlier night, note for note, that nothing has mended since.** He keeps the two oldest sore subjects, or all if there are fewer, oldest first. A grudge is sore from the start until it's mended, and the rows above on sore subjects and throwbacks cover it. | That grudges come first in his round, their names, and the quotation in their subtitles. |
+| Only a duet wears a tone out, and it's the fresh one that he heard most, or in a tie latest. A third frees the oldest. A worn tone adds no warmth, except the 1 for mending. | Its other effects, which are compared with a plain model, and its marks, hints and subtitles. |
+| No night starts with more than two grudges or two worn tones, or with a grudge after a duet. | **That the buttons alone can reach a duet.** A search finds one for every topic, last ending, set of worn tones and number of grudges within those bounds. |
+| **"New quarrel" and a link discard a quarrel under way, or an unsaved week with a reply, only after you've agreed in a dialog.** | When a quarrel counts as under way or a week as unsaved, what the dialog says, and that keeping changes nothing. That beginning a topic or a week never replaces one is checked on every call. |
+| **A save replaces a week that this tab has read only if it holds all of that week's replies, or if that week was given up for a new one.** An unfinished one with a reply is given up only after you've agreed in a dialog. | That each reply is saved, that what's written reads back as the same week, that tabs catch up, and what happens when storage is full or unreadable. |
 
-The proofs are about calls that return, so it's only tested that nothing panics. The proofs about the synthesizer and about leaving also assume that a page runs as Stet's model of one says.
+The proofs are about calls that return, so it's only tested that nothing panics. The proofs about the synthesizer, leaving and saving also assume that a page runs as Stet's model of one says.
 
 These are **only tested** too:
 
@@ -110,23 +115,25 @@ These are **only tested** too:
 - that each button's reply is heard as its label says, whatever he has just played, and that Plea and Protest play what their captions say;
 - that tracing his curve on the stave, in his time, is an imitation;
 - what he's called in a sulk, and what it's put down to;
+- **that a week plays the same straight through, reloaded or from its link,** for generated weeks at every point, and on the page for two that are reloaded after every step;
+- that a week's link gives no ending away, and leaves the saved week alone;
 - the duet's bars and harmony, the subtitles, the replay and the links;
 - interrupted lines, double clicks, a second finger, a phone's screen, and that the stave holds still;
 - the sound itself. test/listen.py plays to each ending on the built page, renders its Web Audio offline, and measures the pitches of a drawn line, of the same line thrown back, of the sulk and of the duet's last chord. It also checks that the door and each beat of the duet are heard, that nothing clips, and that leaving or muting brings silence. Nobody has judged the timbre by ear.
 
-These are **checked**: the compiler refuses code that uses storage, cookies or requests (package.stet). A phrase's pitches, length and number of notes are checked at run time, wherever the compiler can't show that they're in range.
+These are **checked**: the compiler refuses code that uses cookies or requests, or storage outside state/saving.stet (package.stet). A phrase's pitches, length and number of notes are checked at run time, wherever the compiler can't show that they're in range.
 
 ## The code
 
 | In site/src/ | What it has |
 |-|-|
-| rules/ | Phrases, readings, feelings and the quarrel, with all the claims |
+| rules/ | Phrases, readings, feelings, the quarrel and the week, with most of the claims |
 | show/ | Scenes, how a phrase is delivered, and the endings' music |
 | script/ | The subtitles, and the lines that they're composed from |
-| state/ | The game, the pen, playback, the replay and links |
+| state/ | The game, the pen, playback, the replay, saving and links |
 | sound/ | The synthesizer, behind a port |
 | stage/, views/ | The picture, and the rest of the page |
 
 The first three have no vars or views.
 
-The page uses Stet's look, icons, dialog and toasts. It leaves out extra/data_table, since the record of replies is a short story in order, with nothing to sort or filter; widgets/shortcuts, since its only key is Escape; and widgets/tooltips, since its hints are always in view, on a phone too.
+The page uses Stet's look, icons, dialog and toasts. It leaves out extra/data_table, since the record of replies and the diary are short stories in order, with nothing to sort or filter; widgets/shortcuts, since its only key is Escape; and widgets/tooltips, since its hints are always in view, on a phone too.
