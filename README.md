@@ -38,6 +38,25 @@ From when a sulk is shown, the page calls him "sulking", whatever the gauges say
 
 Afterward you can replay it with subtitles, read the script, or copy a link that holds the whole quarrel.
 
+## More time
+
+The "More time" switch is at the top of every screen. While it's on, each limit on the time that you take to draw is doubled:
+
+- Quick means 1.8 seconds or less, and anything longer is slow.
+- A joke becomes a wail after 5 seconds.
+- You're out of breath after 8 seconds, and the breath bar takes that long to run down.
+- A copy of a winding line has to take at least two thirds as long as his did.
+- A copy of a plainer line has to be quick by your limit if his was quick, and slow by it if his was slow.
+
+A line is recorded at half the time that it took, rounded up to a whole millisecond, and the usual rules hear that. So he throws it back, and a replay plays it, at that speed. Saves and links don't hold the switch, and play the same whichever way it's set. It changes nothing about shapes, the buttons, his own lines or cutting in.
+
+Flipping it drops a line that you're drawing, and counts from your next one. It stays as you set it from one quarrel or night to the next, in that tab, and is off whenever the page is opened.
+
+These must always hold:
+
+- **With the switch on, you have twice as long at every limit.**
+- **Someone who never touches the switch plays just as they did before there was one.**
+
 ## A week in the flat
 
 The first screen also offers a week: Tuesday (The Dishes), Wednesday (The Solo), Thursday (The Plunger) and Friday (The Saxophone). Each night is a quarrel by the rules above, except for what he brings to it. An ending offers "Next night", and says what that will be.
