@@ -92,7 +92,7 @@ pub table last_word(ending: Ending, topic: Topic) -> Str {
   :duet | :dishes    => "Oh, come here. You wash, I'll harmonize."
   :duet | :solo      => "It always wanted a second part, anyway."
   :duet | :plunger   => "Keep it. The acoustics are better wet."
-  :duet | :saxophone => "Well, it's nearly Thursday. Count us in."
+  :duet | :saxophone => "Well, no saxophone can slide like me. Count us in."
   :slam | :dishes    => "I'm going to Tuba's. He owns a SPONGE."
   :slam | :solo      => "Here's a solo you won't miss."
   :slam | :plunger   => "I hope you RUST."

@@ -18,6 +18,16 @@ test "listening and apologizing ends in a duet" {
   expect mood(tab) == "Trombone is fond"
 }
 
+test "his last line in a Saxophone duet names no day, since it has to suit a Friday too" {
+  set_time_limit(120s)
+  tab = open_quarrel("The Saxophone")
+  reply(tab, ["Question", "Imitation", "Plea", "Imitation", "Plea", "Joke"])
+  expect tab.is_visible("A duet")
+  tab.click("Read the script")
+  expect tab.texts(css(".script [data-speaker=trombone] p")).last()
+    == "Well, no saxophone can slide like me. Count us in."
+}
+
 test "a slammed door takes the stave away, until the quarrel is tried again" {
   tab = open_quarrel("The Plunger")
   reply(tab, ["Protest", "Imitation"])
