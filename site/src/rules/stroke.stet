@@ -1,7 +1,6 @@
 // Turns the line that someone draws into a phrase.
-import ./phrase {
-  Phrase, Pitch, breath_millis, corners_of, nearest_pitch, note_count, shortest_millis, top_pitch,
-}
+import ./pace { Pace }
+import ./phrase { Phrase, Pitch, corners_of, nearest_pitch, note_count, top_pitch }
 
 // Going up or down counts for a little of a line's length, so that a vertical line has a shape too.
 const weight_of_a_semitone = 0.001
@@ -36,14 +35,14 @@ fn on_the_stave(dot: Dot) -> Dot {
 // The notes are spaced along the line and not by the clock. So a phrase looks like what was drawn,
 // and a hand that hesitates changes only how long it is. They're rounded from the line's lowest
 // point, so that its height on the stave can't change an interval.
-pub fn Stroke.as_phrase(self, millis: F64) -> Phrase {
+pub fn Stroke.as_phrase(self, millis: F64, pace: Pace = :usual) -> Phrase {
   distances = @distances()
   bottom = @dots.map(dot => dot.pitch).min() else panic("a line has a dot")
   corners = @corners(bottom).map(index => distances[index])
   places = places_for_notes(corners, distances[distances.size - 1])
   shape = Phrase {
     notes: places.map(place => semitones_above(bottom, @pitch_at(place, distances))),
-    millis: millis.round().to_int_clamped(shortest_millis, breath_millis),
+    millis: pace.phrase_millis(millis.round().to_int_clamped()),
   }
 
   shape.transposed(nearest_pitch(bottom))

@@ -1,7 +1,7 @@
 import ./feelings { Mood }
 import ./helpers { plain_swings }
 import ./phrase { Millis, through }
-import ./reading { feature_of }
+import ./reading { Feature, feature_of }
 import ./repertoire
 import ./topics { Topic }
 
@@ -136,5 +136,41 @@ test "so is tracing any phrase at all" (notes: [Pitch; 25], millis: Millis) {
     his = through(notes[..size], millis)
     expect tracing_of(his).swings() == his.swings()
     expect feature_of(tracing_of(his), his).reading == :imitation
+  }
+}
+
+// What he notices about a line that's drawn with more time, in answer to this phrase.
+fn unhurried(pitches: [Pitch], millis: Int, his: Phrase) -> Feature {
+  drawn = line(List.filled_by(pitches.size, i => (F64(i) / 10.0, F64(pitches[i]))))
+  feature_of(drawn.as_phrase(F64(millis), pace: :more_time), his)
+}
+
+test "with more time, a line is quick for 1.8 seconds, and a wiggle is a joke for 5" {
+  his = topics.grievance(:dishes)
+  expect unhurried([18, 6], each(0, 901, 1800), his) == :snaps
+  expect unhurried([18, 6], each(1801, 8000), his) == :lingers
+  expect unhurried([10, 18, 10, 18, 10], each(2501, 5000), his) == :wiggles
+  expect unhurried([10, 18, 10, 18, 10], each(5001, 8000), his) == :wails
+}
+
+test "with more time, a copy of a winding line takes at least two thirds as long as his" {
+  his = through([7, 18, 7, 19], 1600)
+  expect unhurried([7, 18, 7, 19], each(1067, 8000), his) == :copies
+  expect unhurried([7, 18, 7, 19], each(534, 1066), his) == :rises
+}
+
+test "with more time, a copy of a plain line goes by the player's limit, and his line by his own" {
+  (quick, slow) = (through([22, 4], 900), through([22, 4], 901))
+  expect unhurried([22, 4], 1800, quick) == :copies and unhurried([22, 4], 1801, quick) == :lingers
+  expect unhurried([22, 4], 1800, slow) == :snaps and unhurried([22, 4], 1801, slow) == :copies
+}
+
+test "any line that takes twice as long with more time makes the very same phrase" (
+  points: [(Pixel, Pixel); 8],
+  millis: u16,
+) {
+  drawn = line_in_pixels(points)
+  for time in [F64(millis), F64(millis % 4100)] {
+    expect drawn.as_phrase(2.0 * time, pace: :more_time) == drawn.as_phrase(time)
   }
 }
