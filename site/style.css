@@ -47,6 +47,17 @@ dialog, .toast { background: var(--panel) }
 .masthead h1 { flex: 1; font-size: clamp(1.1rem, 3.5vw, 1.8rem); line-height: 1.1 }
 .masthead em { color: var(--brass); white-space: nowrap }
 
+.more-time { display: flex; align-items: center; gap: 0.4rem; min-height: 2.75rem; padding-inline: 0.4rem; white-space: nowrap; cursor: pointer }
+.more-time:has(:checked) { color: var(--brass) }
+
+/* The masthead stays one row high on a phone, so that the switch takes no room from the stave. */
+@media (width < 480px) {
+  .masthead { gap: 0.35rem }
+  .masthead h1 { font-size: clamp(1rem, 4.4vw, 1.1rem) }
+  .masthead button:not(.icon) { padding-inline: 0.45rem; font-size: 0.87rem }
+  .more-time { flex-direction: column; justify-content: center; gap: 0.35rem; padding: 0; font-size: 0.75rem; line-height: 1 }
+}
+
 main { display: grid; grid-template-columns: minmax(0, 1fr); gap: 0.9rem }
 .theater { display: grid; grid-template-columns: minmax(0, 1fr); align-content: start; gap: 0.6rem }
 .proscenium { position: relative }

@@ -68,8 +68,23 @@ view Masthead() {
     if game.screen != :choosing {
       <button class="ghost" on.click={leaving.start_afresh()}>"New quarrel"</button>
     }
+    <TimeSwitch/>
     <SoundSwitch/>
   </header>
+}
+
+// A checkbox takes only Space, and the page's other controls take Enter too.
+view TimeSwitch() {
+  <label class="more-time">
+    <input
+      type="checkbox"
+      role="switch"
+      checked={pen.pace == :more_time}
+      on.change={pen.flip_pace()}
+      on.keydown.enter={pen.flip_pace()}
+    />
+    "More time"
+  </label>
 }
 
 view SoundSwitch() {

@@ -1,5 +1,6 @@
 // The line that's being drawn, from the press to the release.
-import ../rules/phrase { Phrase, breath_millis }
+import ../rules/pace { Pace }
+import ../rules/phrase { Phrase }
 import ../rules/quarrel { Hearing, Remark }
 import ../rules/stroke { Dot, Stroke }
 import ../show/part { Breath, improvised }
@@ -9,11 +10,12 @@ import ./game
 pub data Sketch { pointer: Int, line: Stroke, cuts_in: Bool, began: F64, millis: F64 = 0.0 }
 
 pub var sketch: Sketch? = none
+pub var pace = Pace.usual
 
 // What he would hear if the pointer were lifted now. Lifting it says this very phrase, so the
 // reading can't differ from the one that was showing.
 pub live drawn: Phrase? = if @sketch is some(held) and held.line.is_a_line() {
-  held.line.as_phrase(held.millis)
+  held.line.as_phrase(held.millis, pace: @pace)
 } else {
   none
 }
@@ -49,6 +51,12 @@ pub fn drop() {
   Speaker.release()
 }
 
+// A line is timed at one pace from start to finish.
+pub fn flip_pace() {
+  drop()
+  @pace = if @pace == :usual { :more_time } else { :usual }
+}
+
 // A button that's let go in another window may never be reported.
 task drop_on_leaving {
   loop {
@@ -65,6 +73,8 @@ task breathe {
     now = await Window.next_frame()
     if edit @sketch is some(held) { held.millis = max(now - held.began, 0.0) }
     if @breath is some(blown) { Speaker.hold(blown) }
-    if @sketch is some(held) and held.millis >= F64(breath_millis) { lift(held.pointer) }
+    if @sketch is some(held) and held.millis >= F64(@pace.longest_line_millis()) {
+      lift(held.pointer)
+    }
   }
 }

@@ -1,6 +1,6 @@
 // The sheet of music paper that the player draws on.
 import ../rules/advice { advice_on }
-import ../rules/phrase { breath_millis, top_pitch }
+import ../rules/phrase { top_pitch }
 import ../rules/stroke { Dot }
 import ../state/game
 import ../state/pen { Sketch }
@@ -60,7 +60,8 @@ pub view Stave() {
       if pen.sketch is some(sketch) { <Ink sketch={sketch}/> }
     </svg>
     if pen.sketch is some(sketch) {
-      <div class="breath" style.width="{100.0 - 100.0 * sketch.millis / F64(breath_millis)}%"></div>
+      spent = sketch.millis / F64(pen.pace.longest_line_millis())
+      <div class="breath" style.width="{100.0 - 100.0 * spent}%"></div>
     }
     <div class="margin">
       if pen.sketch is none { <p class="prompt">{prompt()}</p> }
