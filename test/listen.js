@@ -2,7 +2,7 @@
 // posts back the sound and the times at which things happened. The clock is its own and the sound is
 // rendered offline, so a slow machine hears just what a fast one does.
 const sampleRate = 32000;
-const longestSeconds = 110;
+const longestSeconds = 125;
 const frameMillis = 20;
 
 let now = 0;
@@ -19,6 +19,14 @@ const tape = new OfflineAudioContext(2, sampleRate * longestSeconds, sampleRate)
 Object.defineProperty(tape, "currentTime", { get: () => now / 1000 });
 Object.defineProperty(tape, "state", { value: "running" });
 window.AudioContext = function () { return tape; };
+
+// Nothing is rendered until the end, so a later stop would bring back a horn that had already stopped.
+const stop = OscillatorNode.prototype.stop;
+OscillatorNode.prototype.stop = function (time) {
+  if (this.stopsAt <= tape.currentTime) return;
+  this.stopsAt = time;
+  stop.call(this, time);
+};
 
 const settle = () => new Promise(resolve => setTimeout(resolve));
 const find = selector => document.querySelector(selector);
@@ -78,7 +86,7 @@ async function reply(labels) {
   }
 }
 
-async function quarrel({ pitches, stepMillis }) {
+async function quarrel({ pitches, stepMillis, slowStepMillis }) {
   const times = {};
   const mark = name => { times[name] = now / 1000; };
 
@@ -114,6 +122,15 @@ async function quarrel({ pitches, stepMillis }) {
   mark("duet");
   await wait(14000);
   await click("New quarrel");
+
+  find("[role=switch]").click();
+  await click("The Dishes");
+  await untilHeFinishes();
+  mark("unhurried");
+  await drawSteps(pitches, slowStepMillis);
+  await click("New quarrel");
+  await click("Start a new one");
+  await wait(2000);
 
   await click("Sound");
   mark("muted");

@@ -1,5 +1,5 @@
 #!/usr/bin/env python3
-"""Plays three quarrels on the built page in Chromium, and measures the sound that Web Audio makes.
+"""Plays to each ending on the built page in Chromium, and measures the sound that Web Audio makes.
 
 A page test can't hear past the Speaker port. listen.js does the playing and the recording.
 """
@@ -22,6 +22,9 @@ import urllib.parse
 # This is a joke, which stings. Backward or upside down, it would have other intervals.
 PITCHES = [6, 15, 10, 20, 3]
 STEP_MILLIS = 400
+
+# With "More time", five of these take nearly all of a breath.
+SLOW_STEP_MILLIS = 1580
 
 SITE = pathlib.Path(os.environ["SITE"])
 PAGE = (SITE / "index.html").read_bytes()
@@ -70,7 +73,8 @@ def chromium_command():
 def record():
     server = http.server.ThreadingHTTPServer(("127.0.0.1", 0), Handler)
     threading.Thread(target=server.serve_forever, daemon=True).start()
-    line = urllib.parse.quote(json.dumps({"pitches": PITCHES, "stepMillis": STEP_MILLIS}))
+    steps = {"pitches": PITCHES, "stepMillis": STEP_MILLIS, "slowStepMillis": SLOW_STEP_MILLIS}
+    line = urllib.parse.quote(json.dumps(steps))
     address = f"http://127.0.0.1:{server.server_port}/?line={line}"
     with tempfile.TemporaryDirectory(ignore_cleanup_errors=True) as profile:
         options = [f"--user-data-dir={profile}", "--disable-background-networking", address]
@@ -129,9 +133,9 @@ class Recording:
         """This is in semitones above the bottom note."""
         return round(12 * math.log2(self.steady_hertz_at(time) / bottom_hertz), 2)
 
-    def steps_from(self, start, bottom_hertz):
+    def steps_from(self, start, bottom_hertz, step_millis=STEP_MILLIS):
         """The pitch in the middle of each step of the line."""
-        middles = [start + (i + 0.5) * STEP_MILLIS / 1000 for i in range(len(PITCHES))]
+        middles = [start + (i + 0.5) * step_millis / 1000 for i in range(len(PITCHES))]
         return [self.pitch_at(time, bottom_hertz) for time in middles]
 
     def has_note(self, start, hertz):
@@ -163,6 +167,12 @@ def main():
         raised_by(2),
     )
     expect("the trumpet is audible", sound.peak(times["drawn"] + 1, 1), lambda peak: peak > 0.1)
+    expect(
+        "with more time, it follows the pen for a whole breath",
+        sound.steps_from(times["unhurried"], 196, SLOW_STEP_MILLIS),
+        raised_by(0),
+    )
+    expect("it's audible to the end", sound.peak(times["unhurried"] + 7.6, 0.3), lambda peak: peak > 0.1)
     expect("the trombone is audible", sound.peak(times["left"] - 0.1, 0.1), lambda peak: peak > 0.1)
     expect("the door is audible", sound.peak(times["slammed"], 0.2), lambda peak: peak > 0.1)
     expect(

@@ -1,6 +1,6 @@
 // One sounding instrument, made of Web Audio nodes.
 import browser
-import ../rules/phrase { breath_millis }
+import ../rules/pace { Pace }
 import ../show/part { Breath, Part, Player }
 import ./timbre { build_of, setting_for }
 
@@ -56,12 +56,13 @@ fn glide(lips: OscillatorNode, frequencies: [F64], start: F64, seconds: F64) {
   lips.frequency.set_value_curve_at_time(frequencies, start, seconds)
 }
 
-// Starts a trumpet that follows the pointer. It stops by itself if nobody lets go of it.
+// Starts a trumpet that follows the pointer. If nobody lets go of it, it stops by itself once the
+// longest line at any pace would be over.
 pub fn raise_trumpet(output: AudioNode) -> Horn {
   trumpet = Horn(:trumpet, output)
   now = output.context.current_time
   trumpet.lips.start(now)
-  trumpet.lips.stop(now + F64(breath_millis) / 1000.0 + 0.5)
+  trumpet.lips.stop(now + F64(Pace.more_time.longest_line_millis()) / 1000.0 + 0.5)
   trumpet
 }
 
