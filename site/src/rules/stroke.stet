@@ -36,6 +36,8 @@ fn on_the_stave(dot: Dot) -> Dot {
 // and a hand that hesitates changes only how long it is. They're rounded from the line's lowest
 // point, so that its height on the stave can't change an interval.
 pub fn Stroke.as_phrase(self, millis: F64, pace: Pace = :usual) -> Phrase {
+  claim result.millis == pace.phrase_millis(millis.round().to_int_clamped())
+
   distances = @distances()
   bottom = @dots.map(dot => dot.pitch).min() else panic("a line has a dot")
   corners = @corners(bottom).map(index => distances[index])
@@ -46,6 +48,11 @@ pub fn Stroke.as_phrase(self, millis: F64, pace: Pace = :usual) -> Phrase {
   }
 
   shape.transposed(nearest_pitch(bottom))
+}
+
+// Neither the pace nor the time that a line takes can change a note of it.
+pub proof fn pace_changes_no_note(line: Stroke, millis: F64, other_millis: F64) {
+  claim line.as_phrase(millis, pace: :more_time).notes == line.as_phrase(other_millis).notes
 }
 
 fn semitones_above(bottom: F64, pitch: F64) -> Pitch { nearest_pitch(pitch - bottom + tie_breaker) }
