@@ -14,7 +14,7 @@ It's written in Stet, whose pages are experimental. It has been tried only in Ch
 
 Choose what it's about, let him finish, and draw a line on the stave. The page says how the line will be heard, and why, while you're still drawing it. Escape drops the line, and after four seconds you're out of breath. The five buttons play ready-made replies. A keyboard can't draw, but with those it can give every kind of reply and reach every ending.
 
-A line is heard as the first of these that fits, so an imitation outranks a plea. It's rounded to whole semitones, and then a rise or fall of under three doesn't count. It's timed from the press to the last frame before you let go.
+A line is heard as the first of these that fits, so an imitation outranks a plea. It's rounded to whole semitones, and then a rise or fall of under three doesn't count. It's timed from the press to the last frame before you let go. The times in this section are with "More time" off.
 
 1. **An imitation** has the rises and falls of his last phrase, each from half to twice the size. A copy of a winding line has to take at least a third as long as his did. A copy of one with under three rises and falls has to be quick if his was, and slow if his was.
 2. **A joke** has four or more rises and falls. After 2.5 seconds it becomes a wail, which is a plea.
@@ -48,7 +48,7 @@ The "More time" switch is at the top of every screen. While it's on, each limit 
 - A copy of a winding line has to take at least two thirds as long as his did.
 - A copy of a plainer line has to be quick by your limit if his was quick, and slow by it if his was slow.
 
-A line is recorded at half the time that it took, rounded up to a whole millisecond, and the usual rules hear that. So he throws it back, and a replay plays it, at that speed. Saves and links don't hold the switch, and play the same whichever way it's set. It changes nothing about shapes, the buttons, his own lines or cutting in.
+A line is recorded at half the time that it took, rounded up to a whole millisecond, and the usual rules hear that. As ever, no phrase is shorter than a tenth of a second. So he throws it back, and a replay plays it, at that speed. Saves and links don't hold the switch, and play the same whichever way it's set. It changes nothing about shapes, the buttons, his own lines or cutting in.
 
 Flipping it drops a line that you're drawing, and counts from your next one. It stays as you set it from one quarrel or night to the next, in that tab, and is off whenever the page is opened.
 
@@ -111,6 +111,7 @@ These are **proved**, for every phrase and every quarrel. A phrase is 25 whole s
 |-|-|
 | **The same phrase in the same context is read the same way.** Its context is his mood and his last phrase, and nothing else. Moving it up or down changes nothing in how he hears it, and an exact copy of his phrase is always an imitation. Each turn records that reading, and no later turn alters it. | That a drawn line makes the same intervals wherever it is on the stave, and that its reading is shown. |
 | A phrase is heard as the first of the five kinds above that fits, with the sizes and times given there. | Finding its rises and falls, and that they're those of the line that was drawn. Both are compared with a plain search. A line with more than 22 can lose its last ones. |
+| **With "More time" on, a line has twice as long at every limit:** 1.8 seconds to be quick, 5 to be a joke and 8 of breath, and the two rules for copies given above. Rounding can let a winding copy be a millisecond early, and no line counts as quicker than 0.2 seconds. With it off, a line keeps its own time, from 0.1 to 4 seconds. The switch changes none of a line's notes. | That the page times a line, passes on the switch's setting, and runs the breath bar down and ends the line by that breath. |
 | **Imitation is mockery when no feeling is stronger than his temper, and sympathy otherwise.** Nothing else is ever taken as either. A question, protest, plea or joke is taken as just that, in any mood. | The words that the page has for each. |
 | **A phrase that's thrown back is an earlier one of yours, with every interval unchanged,** even at the edge of his range. Any other reply is one of his lines for the mood that you left him in. | How far up or down he moves it, and its shape on the screen. |
 | The scenes hold each phrase unchanged, in order, for whoever said it, and each lasts until its phrase is over. The synthesizer samples a phrase's pitch evenly from start to end, and passes that on to be played in the phrase's own time. | The pitch and frequency at each instant, which slide through every note, with up to 0.55 of a semitone of vibrato. Also that the page plays each scene, and the calls to Web Audio. |
@@ -132,13 +133,14 @@ These are **only tested** too:
 
 - that the page shows his feelings and the record, and that the reading shown while you draw is the one that's recorded;
 - that each button's reply is heard as its label says, whatever he has just played, and that Plea and Protest play what their captions say;
-- that tracing his curve on the stave, in his time, is an imitation;
+- that tracing his curve on the stave, in his time or with "More time" twice that, is an imitation;
+- that flipping "More time" drops a line, that it stays set and opens off, and that it changes nothing in the buttons, cutting in, a save or a link;
 - what he's called in a sulk, and what it's put down to;
 - **that a week plays the same straight through, reloaded or from its link,** for generated weeks at every point, and on the page for two that are reloaded after every step;
 - that a week's link gives no ending away, and leaves the saved week alone;
 - the duet's bars and harmony, the subtitles, the replay and the links;
 - interrupted lines, double clicks, a second finger, a phone's screen, and that the stave holds still;
-- the sound itself. test/listen.py plays to each ending on the built page, renders its Web Audio offline, and measures the pitches of a drawn line, of the same line thrown back, of the sulk and of the duet's last chord. It also checks that the door and each beat of the duet are heard, that nothing clips, and that leaving or muting brings silence. Nobody has judged the timbre by ear.
+- the sound itself. test/listen.py plays to each ending on the built page, renders its Web Audio offline, and measures the pitches of a drawn line, of the same line thrown back, of the sulk and of the duet's last chord. It also checks that the trumpet lasts through a line of nearly eight seconds, that the door and each beat of the duet are heard, that nothing clips, and that leaving or muting brings silence. Nobody has judged the timbre by ear.
 
 These are **checked**: the compiler refuses code that uses cookies or requests, or storage outside state/saving.stet (package.stet). A phrase's pitches, length and number of notes are checked at run time, wherever the compiler can't show that they're in range.
 
@@ -146,7 +148,7 @@ These are **checked**: the compiler refuses code that uses cookies or requests, 
 
 | In site/src/ | What it has |
 |-|-|
-| rules/ | Phrases, readings, feelings, the quarrel and the week, with most of the claims |
+| rules/ | Phrases, the pace of drawing, readings, feelings, the quarrel and the week, with most of the claims |
 | show/ | Scenes, how a phrase is delivered, and the endings' music |
 | script/ | The subtitles, and the lines that they're composed from |
 | state/ | The game, the pen, playback, the replay, saving and links |
@@ -155,4 +157,4 @@ These are **checked**: the compiler refuses code that uses cookies or requests, 
 
 The first three have no vars or views.
 
-The page uses Stet's look, icons, dialog and toasts. It leaves out extra/data_table, since the record of replies and the diary are short stories in order, with nothing to sort or filter; widgets/shortcuts, since its only key is Escape; and widgets/tooltips, since its hints are always in view, on a phone too.
+The page uses Stet's look, with its switch, and its icons, dialog and toasts. It leaves out extra/data_table, since the record of replies and the diary are short stories in order, with nothing to sort or filter; widgets/shortcuts, since its only key is Escape; and widgets/tooltips, since its hints are always in view, on a phone too.
