@@ -105,35 +105,44 @@ The subtitles' words, the picture and the timbre may still change.
 
 ## The rules that it keeps
 
-These are **proved**, for every phrase and every quarrel. A phrase is 25 whole semitones and the time that they take.
+The left column below is **proved**, for every phrase and every quarrel. A phrase is what a line becomes once it's drawn: 25 notes in whole semitones, and the time that they take.
 
-| What's proved | Where the proof stops, and tests take over |
+Three things that many of these rules rest on are only tested:
+
+- **Turning a line into a phrase, and finding its rises and falls.** That includes getting the same intervals wherever on the stave it's drawn. A line with more than 22 rises and falls can lose its last ones.
+- **What the page shows:** its words, pictures, lists and subtitles, and when they appear.
+- **That nothing panics.** The proofs are about calls that return.
+
+With "More time" on, a phrase takes half as long as its line did. So a plain, slow line of his that you trace at his own speed may be too quick to be a copy, and be heard as a protest.
+
+| What's proved | What else is only tested |
 |-|-|
-| **The same phrase in the same context is read the same way.** Its context is his mood and his last phrase, and nothing else. Moving it up or down changes nothing in how he hears it, and an exact copy of his phrase is always an imitation. Each turn records that reading, and no later turn alters it. | That a drawn line makes the same intervals wherever it is on the stave, and that its reading is shown. |
-| A phrase is heard as the first of the five kinds above that fits, with the sizes and times given there. | Finding its rises and falls, and that they're those of the line that was drawn. Both are compared with a plain search. A line with more than 22 can lose its last ones. |
-| **With "More time" on, a line has twice as long at every limit:** 1.8 seconds to be quick, 5 to be a joke and 8 of breath, and the two rules for copies given above. Rounding can let a winding copy be a millisecond early, and no line counts as quicker than 0.2 seconds. With it off, a line keeps its own time, from 0.1 to 4 seconds. The switch changes none of a line's notes. | That the page times a line, passes on the switch's setting, and runs the breath bar down and ends the line by that breath. |
-| **Imitation is mockery when no feeling is stronger than his temper, and sympathy otherwise.** Nothing else is ever taken as either. A question, protest, plea or joke is taken as just that, in any mood. | The words that the page has for each. |
-| **A phrase that's thrown back is an earlier one of yours, with every interval unchanged,** even at the edge of his range. Any other reply is one of his lines for the mood that you left him in. | How far up or down he moves it, and its shape on the screen. |
-| The scenes hold each phrase unchanged, in order, for whoever said it, and each lasts until its phrase is over. The synthesizer samples a phrase's pitch evenly from start to end, and passes that on to be played in the phrase's own time. | The pitch and frequency at each instant, which slide through every note, with up to 0.55 of a semitone of vibrato. Also that the page plays each scene, and the calls to Web Audio. |
-| Protests, mockery and jokes that come before he has warmed become sore subjects. Nothing else does, except a grudge that he came with, and your first reply, which he dredges up if he came with none and nothing has stung before your fourth. While the quarrel goes on, he throws one back in every second reply, if he has one from an earlier turn. | Which one he picks, when he has several. |
-| A sore subject stays one until it's mended. A plea or sympathy mends the one that he has just thrown back, whether or not it cuts in, and nothing else mends anything. One that's mended never comes back. | The page's list of them. |
-| **A reply that follows the advice on a throwback mends it,** and doesn't sting. Every throwback gets the right one of the three kinds of advice above. Any slow line of the shape that it names will do. If it names none, so will any slow fall, with or without a rise first. | Which shape is named when both would do, the words for the advice and the shapes, and when the page shows them. A shape is a phrase's rises and falls, and finding those is only tested. |
-| A plea or sympathy that doesn't cut in never adds to his temper or hurt, or lessens his warmth. What stings never does the opposite. | How far each reply moves him, which is compared with a plain model. |
-| A quarrel ends as soon as one of these holds, and the first that does decides how: full temper, full hurt, full warmth with no sore subjects, or twelve replies. So there's never a duet while a subject is sore. Nothing changes a quarrel that has ended. | That every topic can reach all three endings, and how they're staged. |
-| A week's nights come in order, and each starts only when the one before has ended. He starts with the topic's feelings, plus the 2 for last night's ending. After Friday, and no sooner, he renews the lease just if there were three duets or more. | The page's words and pictures for those, and the diary. |
-| **A grudge is a reply from an earlier night, note for note, that nothing has mended since.** He keeps the two oldest sore subjects, or all if there are fewer, oldest first. A grudge is sore from the start until it's mended, and the rows above on sore subjects and throwbacks cover it. | That grudges come first in his round, their names, and the quotation in their subtitles. |
-| Only a duet wears a tone out, and it's the fresh one that he heard most, or in a tie latest. A third frees the oldest. A worn tone adds no warmth, except the 1 for mending. | Its other effects, which are compared with a plain model, and its marks, hints and subtitles. |
-| No night starts with more than two grudges or two worn tones, or with a grudge after a duet. | **That the buttons alone can reach a duet.** A search finds one for every topic, last ending, set of worn tones and number of grudges within those bounds. |
-| **"New quarrel" and a link discard a quarrel under way, or an unsaved week with a reply, only after you've agreed in a dialog.** | When a quarrel counts as under way or a week as unsaved, what the dialog says, and that keeping changes nothing. That beginning a topic or a week never replaces one is checked on every call. |
-| **A save replaces a week that this tab has read only if it holds all of that week's replies, or if that week was given up for a new one.** An unfinished one with a reply is given up only after you've agreed in a dialog. | That each reply is saved, that what's written reads back as the same week, that tabs catch up, and what happens when storage is full or unreadable. |
+| **The same phrase in the same context is read the same way.** Its context is just his mood and his last phrase. Moving it up or down changes nothing, and an exact copy of his phrase is always an imitation. The reading is recorded, and never changes afterward. | |
+| A phrase is heard as the first of the five kinds in "How to play" that fits, with the sizes and times given there. | |
+| **With "More time" on, a line has twice as long at every limit** that's listed under "More time". Rounding can let a winding copy be a millisecond early, and no line counts as quicker than 0.2 seconds. With it off, a line keeps its own time, from 0.1 to 4 seconds. The switch changes none of a line's notes. | That the page times your line, goes by the switch, runs the breath bar down, and ends the line when you're out of breath. |
+| **Imitation is mockery when no feeling is stronger than his temper, and sympathy otherwise.** A question, protest, plea or joke is taken as just that, in any mood. | |
+| **A phrase that's thrown back is an earlier one of yours, with every interval unchanged,** even at the edge of his range. His other answers are his own lines for the mood that you left him in. | How far up or down he moves it, and that it keeps its speed. |
+| A quarrel's phrases are lined up to be played in order and unchanged, each by whoever said it and with time to finish. The synthesizer goes through each from start to end, in the phrase's own time. | That the page plays what's lined up, and that the sound has the right pitch at each instant, give or take 0.55 of a semitone of vibrato. |
+| Every protest and mockery stings, and so does a joke unless warmth is his strongest feeling. What stings becomes a sore subject. The only others are a grudge, and your first reply, which he dredges up if he has no grudge and your first three didn't sting. | |
+| While the quarrel goes on, he throws back a sore subject in every second reply, if he has one from before your latest. | Which one he picks when he has several, and that grudges come first. |
+| A sore subject stays sore until it's mended, and then never comes back. A plea or sympathy mends the one that he has just thrown back, even if it cuts in. Nothing else mends anything. | |
+| **A reply that follows the advice on a throwback mends it,** and doesn't sting. Every throwback gets the right one of the three kinds of advice in "How to play". If that names a shape, any slow line of that shape will do. If not, any slow fall will, with or without a rise first. | Which shape is named when both would do. |
+| A plea or sympathy that doesn't cut in never raises his temper or hurt, or lowers his warmth. A reply that stings never lowers his temper or hurt, or raises his warmth. | How far each reply moves him. |
+| A quarrel ends as soon as he has full temper, full hurt, or full warmth with no sore subjects, or has had twelve replies. The first of those that holds decides the ending, so there's never a duet while a subject is sore. Nothing changes a quarrel that has ended. | That every topic can reach all three endings. |
+| A week's nights come in order, each after the one before has ended. He starts each with the topic's feelings, plus the 2 for last night's ending. After Friday, he renews the lease if there were three duets or more, and otherwise moves out. | |
+| **A grudge is a reply from an earlier night, note for note, that nothing has mended since.** He always keeps his oldest sore subject, and never drops an older one to keep a newer. A grudge is sore from the start of the night, and the rules for sore subjects cover it. | That he keeps the second oldest too, and not the oldest twice. |
+| Only a duet wears a tone out. Of those not yet worn, it's the one that he heard most, or in a tie latest. A third frees the oldest. A worn tone adds no warmth, except the 1 for mending. | That a worn tone has all its other effects. |
+| No night starts with more than two grudges or two worn tones, or with a grudge after a duet. | **That the buttons alone can reach a duet.** A search finds one for every start within those bounds. |
+| **"New quarrel" and a link discard a quarrel under way, or an unsaved week with a reply, only after you've agreed in a dialog.** | Deciding that a quarrel is under way or a week unsaved, and that keeping it changes nothing. |
+| **A save replaces a week that this tab has read only if it keeps all of that week's replies, or you gave that week up for a new one.** An unfinished week with a reply is given up only after you've agreed in a dialog. | Deciding that a week is unfinished and has a reply. Also that each reply is saved and reads back the same, that tabs catch up, and what happens when storage is full or unreadable. |
 
-The proofs are about calls that return, so it's only tested that nothing panics. The proofs about the synthesizer, leaving and saving also assume that a page runs as Stet's model of one says.
+The proofs about the synthesizer, leaving and saving also assume that a page runs as Stet's model of one says. That beginning a topic or a week never discards a quarrel under way, or an unsaved week with a reply, is checked on every call.
 
 These are **only tested** too:
 
 - that the page shows his feelings and the record, and that the reading shown while you draw is the one that's recorded;
 - that each button's reply is heard as its label says, whatever he has just played, and that Plea and Protest play what their captions say;
-- that tracing his curve on the stave, in his time or with "More time" twice that, is an imitation;
+- that tracing his curve on the stave is an imitation, if you take as long as he did, or twice as long with "More time" on;
 - that flipping "More time" drops a line, that it stays set and opens off, and that it changes nothing in the buttons, cutting in, a save or a link;
 - what he's called in a sulk, and what it's put down to;
 - **that a week plays the same straight through, reloaded or from its link,** for generated weeks at every point, and on the page for two that are reloaded after every step;
