@@ -80,6 +80,25 @@ test "starting another week asks only over an unfinished one with a reply" {
   expect tab.stored_keys(:local) == ["week"]
 }
 
+test "a finished week whose ending hasn't been seen is replaced only once that's agreed" {
+  set_time_limit(120s)
+  tab = open_week("XXXX JJ XX X")
+  tab.click("Protest")
+  tab.reload()
+  tab.set_frame_rate(4)
+  tab.click("Start a new week")
+  expect tab.is_visible("Start another week?") and tab.is_focused("Keep that week")
+  tab.press("escape")
+  reply(tab, ["Continue the week"])
+  expect tab.texts(css(".curtain h2")) == ["A slammed door", "He moves in with the tuba"]
+  expect diary(tab).size == 4
+
+  reply(tab, ["New quarrel", "Start a new week", "Start another"])
+  expect night(tab) == "Tuesday: The Dishes" and gauges(tab) == "4 2 0"
+  reply(tab, ["New quarrel", "Start a new week"])
+  expect not tab.is_visible("Start another week?") and night(tab) == "Tuesday: The Dishes"
+}
+
 test "a single quarrel saves nothing, and a link leaves a saved week without asking" {
   tab = open_tab("/")
   reply(tab, ["The Dishes", "Question"])
