@@ -24,8 +24,12 @@ claim before game.leave() { not game.is_at_risk or dialog.confirm returned true 
 
 claim before game.invite_to(_) { not game.is_at_risk or dialog.confirm returned true }
 
-// Nor is a saved week given up, if it has a reply and isn't over.
-claim before saving.give_up() { not saving.is_worth_keeping or dialog.confirm returned true }
+// Nor is a saved week given up, if any of its nights has a reply.
+claim before saving.give_up() {
+  dialog.confirm returned true or if saving.saved is some(kept) {
+    every night in kept.nights { night.turns.is_empty() }
+  }
+}
 
 // Nothing goes around the check that a save undoes no reply.
 claim never uses Storage.set except [saving.save]

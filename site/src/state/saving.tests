@@ -1,4 +1,4 @@
-import test_tabs { BrowserTab, css, open_blank_tab, open_tab, wait }
+import test_tabs { BrowserTab, css, open_blank_tab, open_tab, role, wait }
 import ../helpers {
   Silence, diary, gauges, let_him_finish, night, open_week, press, reply, sketch, solo_link, stave,
 }
@@ -66,10 +66,10 @@ test "a week that's reloaded after every step shows just what one that's played 
   }
 }
 
-test "starting another week asks only over an unfinished one with a reply" {
+test "starting another week asks only over one with a reply" {
   set_time_limit(120s)
   (presses, asks) =
-    each(("", false), ("Q", true), ("XXXX", true), ("XXXX ", true), ("XXXX JJ XX XX", false))
+    each(("", false), ("Q", true), ("XXXX", true), ("XXXX ", true), ("XXXX JJ XX XX", true))
   tab = open_week(presses)
   tab.click("New quarrel")
   tab.click("Start a new week")
@@ -97,6 +97,18 @@ test "a finished week whose ending hasn't been seen is replaced only once that's
   expect night(tab) == "Tuesday: The Dishes" and gauges(tab) == "4 2 0"
   reply(tab, ["New quarrel", "Start a new week"])
   expect not tab.is_visible("Start another week?") and night(tab) == "Tuesday: The Dishes"
+}
+
+test "the question is the same however far the saved week got, and however it ended" {
+  presses = each("Q", "XXXX", "XXXX ", "XXXX JJ XX X", "XXXX JJ XX XX", quarrels.good_week)
+  tab = open_tab("/")
+  tab.store(:local, "week", save_of(presses))
+  tab.double_click("Start a new week")
+  expect tab.texts(role(:dialog)) == [
+    "Start another week? A new one will replace the one that's saved. Keep that week Start another",
+  ]
+  tab.press("enter")
+  expect tab.is_visible(topics) and tab.stored(:local, "week") == save_of(presses)
 }
 
 test "a single quarrel saves nothing, and a link leaves a saved week without asking" {
