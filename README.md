@@ -79,7 +79,7 @@ These must always hold:
 
 The page keeps one week in the browser's storage, and sends nothing anywhere. It's saved when it's started, as each reply is given and at "Next night". "Continue the week" plays his last phrase again, or shows the ending that you'd reached.
 
-- Leaving a saved week asks nothing. Starting another over an unfinished one with a reply asks first, and keeping is the default.
+- Leaving a saved week asks nothing. Starting another over one with a reply asks first, whether it's finished or not, and keeping is the default. The question doesn't say how far that week got, or how it ended.
 - A second tab that has the week open catches up, and never undoes a reply. Catching up drops a line that's being drawn there. If it finds that it's behind only as you reply, it catches up in place of saying that reply, which answered an older phrase.
 - If the browser won't save, the page says so and plays on, and tries again at each reply. Until that works, "New quarrel" and a link ask first if the week has a reply, and the browser is told to ask before a reload. If another tab takes the week a different way meanwhile, each tab keeps its own replies, and this one stays unsaved. A browser has no lock on its storage, so of two replies that are given in two tabs within a few milliseconds, only the later may be kept.
 - A save that can't be read gets a message on the first screen, and a new week replaces it.
@@ -134,7 +134,7 @@ With "More time" on, a phrase takes half as long as its line did. So a plain, sl
 | Only a duet wears a tone out. Of those not yet worn, it's the one that he heard most, or in a tie latest. A third frees the oldest. A worn tone adds no warmth, except the 1 for mending. | That a worn tone has all its other effects. |
 | No night starts with more than two grudges or two worn tones, or with a grudge after a duet. | **That the buttons alone can reach a duet.** A search finds one for every start within those bounds. |
 | **"New quarrel" and a link discard a quarrel under way, or an unsaved week with a reply, only after you've agreed in a dialog.** | Deciding that a quarrel is under way or a week unsaved, and that keeping it changes nothing. |
-| **A save replaces a week that this tab has read only if it keeps all of that week's replies, or you gave that week up for a new one.** An unfinished week with a reply is given up only after you've agreed in a dialog. | Deciding that a week is unfinished and has a reply. Also that each reply is saved and reads back the same, that tabs catch up, and what happens when storage is full or unreadable. |
+| **A save replaces a week that this tab has read only if it keeps all of that week's replies, or you gave that week up for a new one.** A saved week with a reply, finished or not, is given up only after you've agreed in a dialog. | That nothing asks if it has no reply or can't be read. Also that each reply is saved and reads back the same, that tabs catch up, and what happens when storage is full or unreadable. |
 
 The proofs about the synthesizer, leaving and saving also assume that a page runs as Stet's model of one says. That beginning a topic or a week never discards a quarrel under way, or an unsaved week with a reply, is checked on every call.
 

@@ -36,7 +36,7 @@ pub fn may_replace_the_week() -> Bool {
   if not saving.is_worth_keeping { return true }
   await dialog.confirm(
     "Start another week?",
-    detail: "The one that's saved isn't over, and a new one will replace it.",
+    detail: "A new one will replace the one that's saved.",
     accept: "Start another",
     decline: "Keep that week",
     is_destructive: true,
