@@ -1,4 +1,4 @@
-import test_tabs { BrowserTab, css, open_tab, wait }
+import test_tabs { BrowserTab, css, open_blank_tab, open_tab, wait }
 import ./rules/helpers as quarrels { button }
 import ./show/part { Breath }
 import ./show/scenes { Scene }
@@ -25,6 +25,15 @@ pub fn open_quarrel(topic: Str) -> BrowserTab {
   tab.set_frame_rate(10)
   tab.click(topic)
   let_him_finish()
+  tab
+}
+
+pub fn open_phone(width: Int, height: Int, address: Str = "/") -> BrowserTab {
+  tab = open_blank_tab()
+  tab.add_touch_screen()
+  tab.resize(width, height)
+  tab.visit(address)
+  tab.set_frame_rate(10)
   tab
 }
 

@@ -1,5 +1,5 @@
 import test_tabs { BrowserTab, css, open_tab, wait }
-import ../helpers { gauges, let_him_finish, open_quarrel, reply, sketch, solo_link }
+import ../helpers { gauges, let_him_finish, open_phone, open_quarrel, reply, sketch, solo_link }
 
 with test_tabs
 
@@ -153,4 +153,35 @@ test "an ending that comes during the question is still there after keeping the 
   reply(tab, ["New quarrel"])
   tab.click("Keep this quarrel")
   expect tab.is_visible("A slammed door")
+}
+
+fn script_and_link(tab: BrowserTab) -> (List<Text>, Text?) {
+  reply(tab, ["Copy a link", "Read the script"])
+  script = tab.texts(css(".script p"))
+  reply(tab, ["Close"])
+  (script, tab.copied())
+}
+
+test "a tap that's meant for Next line, or a double tap, doesn't erase a finished quarrel" {
+  set_time_limit(120s)
+  tab = open_phone(390, 664)
+  reply(tab, ["The Solo", "Joke", "Joke"])
+  before = script_and_link(tab)
+  tab.click("Replay with subtitles")
+  for _ in 0..5 { tab.tap("Next line") }
+  next_line = tab.bounding_box("Next line")
+  let_him_finish()
+
+  page = tab.bounding_box(css("html"))
+  lower_edge = next_line.y + next_line.height - 1.0
+  tab.finger_down(css("html"), next_line.x + next_line.width / 2.0, lower_edge - page.y)
+  tab.finger_up()
+  tab.press("escape")
+  expect tab.is_visible("A sulk") and record(tab).size == 2 and script_and_link(tab) == before
+
+  tab.double_click("Try it again")
+  expect tab.is_visible("Try this quarrel again?") and record(tab).size == 2
+  let_him_finish()
+  reply(tab, ["Start over"])
+  expect gauges(tab) == "1 7 0" and record(tab) == []
 }
