@@ -24,6 +24,11 @@ claim before game.leave() { not game.is_at_risk or dialog.confirm returned true 
 
 claim before game.invite_to(_) { not game.is_at_risk or dialog.confirm returned true }
 
+// Nor is a quarrel begun over one that the player has replied in, even if that one is over.
+claim before game.begin(_) {
+  dialog.confirm returned true or if game.bill is :own_quarrel(own) { own.turns.is_empty() }
+}
+
 // Nor is a saved week given up, if any of its nights has a reply.
 claim before saving.give_up() {
   dialog.confirm returned true or if saving.saved is some(kept) {

@@ -12,21 +12,21 @@ import ./saving
 
 pub type Screen = choosing | quarreling | invited | replaying
 
-pub type Bill = single(Quarrel) | own_week(Week) | sent_week(Week)
+pub type Bill = own_quarrel(Quarrel) | sent_quarrel(Quarrel) | own_week(Week) | sent_week(Week)
 
 pub var screen = Screen.choosing
-pub var bill = Bill.single(Quarrel(:dishes))
+pub var bill = Bill.own_quarrel(Quarrel(:dishes))
 
 // In a week, this is the night that's on the stage.
 pub var night = Night.tuesday
 
 pub live week: Week? = match @bill {
-  :single(_) => none
+  :own_quarrel(_) | :sent_quarrel(_) => none
   :own_week(whole) | :sent_week(whole) => whole
 }
 
 pub live so_far: Quarrel = match @bill {
-  :single(only) => only
+  :own_quarrel(only) | :sent_quarrel(only) => only
   :own_week(whole) | :sent_week(whole) => whole.nights[Int(@night)]
 }
 
@@ -97,16 +97,16 @@ pub live would_cut_in = @his_share < 1.0
 // Whether leaving would lose anything. A quarrel's last reply settles its ending, but the player
 // has yet to see that. A replay has been seen or was sent, so there's nothing in it to lose.
 pub live is_at_risk = match @bill {
-  :single(only) => @screen == :quarreling and not only.turns.is_empty() and @ending is none
+  :own_quarrel(only) => @screen == :quarreling and not only.turns.is_empty() and @ending is none
   :own_week(own) => own.has_a_reply() and saving.saved != own
-  :sent_week(_) => false
+  :sent_quarrel(_) | :sent_week(_) => false
 }
 
 pub live is_unsaved = @bill is :own_week(own) and saving.saved != own
 
 pub fn begin(topic: Topic) {
   insist_that_nothing_is_at_risk()
-  @bill = :single(Quarrel(topic))
+  @bill = :own_quarrel(Quarrel(topic))
   @screen = :quarreling
   playback.perform(scenes_of(@so_far))
 }
@@ -164,7 +164,7 @@ fn take_up(own: Week) {
 
 pub fn leave() {
   playback.rest_on(none)
-  @bill = :single(Quarrel(@so_far.topic))
+  @bill = :own_quarrel(Quarrel(@so_far.topic))
   @screen = :choosing
 }
 
@@ -204,9 +204,9 @@ fn say(remark: Remark, scenes_to_skip: Size = 0) {
 
   performed = scenes_of(@so_far).size
   match edit @bill {
-    :single(only) => only.say(remark)
+    :own_quarrel(only) => only.say(remark)
     :own_week(own) => own.say(remark)
-    :sent_week(_) => panic("every night of a sent week is over")
+    :sent_quarrel(_) | :sent_week(_) => panic("whatever was sent is over")
   }
 
   if @bill is :own_week(own) { saving.save(own) }

@@ -30,7 +30,12 @@ pub action copy_link() {
 
 fn bill_in(code: Str) -> Bill? {
   if link.decode_finished_nights(code) is some(week) { return :sent_week(week) }
-  :single(try link.decode(code))
+  :sent_quarrel(try link.decode(code))
+}
+
+// A link to the player's own quarrel leaves it theirs.
+fn is_on_the_stage(sent: Bill) -> Bool {
+  sent == game.bill or (sent is :sent_quarrel(whole) and game.bill == :own_quarrel(whole))
 }
 
 task open_link {
@@ -48,7 +53,7 @@ task open_link {
   if @offered is not none {
     await until game.so_far.ending is none
   } else if await leaving.may_leave("Open the link") {
-    if sent != game.bill { game.invite_to(sent) }
+    if not is_on_the_stage(sent) { game.invite_to(sent) }
     await until game.so_far.ending is none
   }
 
