@@ -88,7 +88,9 @@ The page keeps one week in the browser's storage, and sends nothing anywhere. It
 
 This is about single quarrels. **Nothing on the page discards a quarrel under way without your saying so.** It's under way from your first reply until its ending is shown. In that time "New quarrel" asks first, and so does opening a good link in the same tab. Keeping the quarrel is the default, and Escape chooses it. You then go on from the same place, and can open that link again later. The question drops a line that you're drawing, and he finishes his answer behind it. A damaged link only gets a message.
 
-Nothing asks before your first reply, or once the ending has been shown. Nor does leaving a quarrel that someone sent, since its link still holds it. A single quarrel isn't saved or sent anywhere, so a reload ends one that's under way.
+Neither asks before your first reply, or once the ending has been shown. At the ending of a quarrel that you played, "Try it again" asks first. Keeping is the default there too, and a double tap doesn't agree.
+
+Nothing asks about a quarrel that someone sent, since its link still holds it. A single quarrel isn't saved or sent anywhere, so a reload ends one that's under way.
 
 ## Links
 
@@ -134,6 +136,7 @@ With "More time" on, a phrase takes half as long as its line did. So a plain, sl
 | Only a duet wears a tone out. Of those not yet worn, it's the one that he heard most, or in a tie latest. A third frees the oldest. A worn tone adds no warmth, except the 1 for mending. | That a worn tone has all its other effects. |
 | No night starts with more than two grudges or two worn tones, or with a grudge after a duet. | **That the buttons alone can reach a duet.** A search finds one for every start within those bounds. |
 | **"New quarrel" and a link discard a quarrel under way, or an unsaved week with a reply, only after you've agreed in a dialog.** | Deciding that a quarrel is under way or a week unsaved, and that keeping it changes nothing. |
+| **"Try it again", or anything else that begins a single quarrel, replaces one that you've replied in only after you've agreed in a dialog.** | Telling your quarrel from one that was sent, and that a double tap doesn't agree. |
 | **A save replaces a week that this tab has read only if it keeps all of that week's replies, or you gave that week up for a new one.** A saved week with a reply, finished or not, is given up only after you've agreed in a dialog. | That nothing asks if it has no reply or can't be read. Also that each reply is saved and reads back the same, that tabs catch up, and what happens when storage is full or unreadable. |
 
 The proofs about the synthesizer, leaving and saving also assume that a page runs as Stet's model of one says. That beginning a topic or a week never discards a quarrel under way, or an unsaved week with a reply, is checked on every call.

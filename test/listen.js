@@ -104,6 +104,7 @@ async function quarrel({ pitches, stepMillis, slowStepMillis }) {
   await wait(2000);
 
   await click("Try it again");
+  await click("Start over");
   await until(() => find("#trombone-balloon"));
   await wait(200);
   mark("left");
@@ -117,6 +118,7 @@ async function quarrel({ pitches, stepMillis, slowStepMillis }) {
   await wait(6000);
 
   await click("Try it again");
+  await click("Start over");
   await reply(["Imitation", "Plea", "Imitation", "Joke", "Plea", "Joke"]);
   await until(() => find(".curtain"));
   mark("duet");

@@ -1,6 +1,7 @@
-// Asks before a quarrel that's under way, or a week, is thrown away.
+// Asks before a quarrel or a week is thrown away.
 import router
 import widgets/dialog
+import ../rules/topics { Topic }
 import ./game
 import ./pen
 import ./saving
@@ -9,6 +10,15 @@ pub action start_afresh() {
   skip if running
 
   if await may_leave("Start a new one") { game.leave() }
+}
+
+// On a phone the button may be a scroll away, and the stage has to come back into view.
+pub action begin(topic: Topic) {
+  skip if running
+
+  if not await may_replace_the_quarrel() { return }
+  game.begin(topic)
+  Window.scroll_into_view("top")
 }
 
 // `accept` is the label of the button that agrees.
@@ -27,6 +37,19 @@ pub fn may_leave(accept: Str) -> Bool {
     detail: detail,
     accept: accept,
     decline: "Keep this {noun}",
+    is_destructive: true,
+  )
+}
+
+// A quarrel that was sent is still in its link, so only the player's own is asked about.
+fn may_replace_the_quarrel() -> Bool {
+  :own_quarrel(own) = game.bill else return true
+  if own.turns.is_empty() { return true }
+  await dialog.confirm(
+    "Try this quarrel again?",
+    detail: "Your replies and their script will be gone, unless you've copied a link.",
+    accept: "Start over",
+    decline: "Keep this quarrel",
     is_destructive: true,
   )
 }

@@ -1,9 +1,11 @@
 import test_tabs { BrowserTab, css, open_tab, wait }
-import ../helpers { gauges, let_him_finish, open_phone, open_quarrel, reply, sketch, solo_link }
+import ../helpers {
+  gauges, let_him_finish, open_phone, open_quarrel, press, reply, sketch, solo_link,
+}
 
 with test_tabs
 
-const topics = "What is it this time?"
+const first_screen = "What is it this time?"
 const damaged = "That link doesn't hold a whole quarrel. It may have been cut short."
 
 fn is_asking(tab: BrowserTab) -> Bool { tab.is_visible("Leave this quarrel?") }
@@ -22,10 +24,10 @@ test "New quarrel asks once there's a reply, and Escape keeps the quarrel" {
 
   tab.click("New quarrel")
   tab.click("Start a new one")
-  expect tab.is_visible(topics)
+  expect tab.is_visible(first_screen)
   reply(tab, ["The Dishes"])
   tab.click("New quarrel")
-  expect not is_asking(tab) and tab.is_visible(topics)
+  expect not is_asking(tab) and tab.is_visible(first_screen)
 }
 
 test "a good link asks each time that it's opened, and a damaged one only gets its message" {
@@ -77,7 +79,7 @@ test "keeping a quarrel from a link doesn't scroll the page, and a reload still 
   tab.press("escape")
   expect tab.bounding_box(css("#stage")) == place
   tab.reload()
-  expect tab.is_visible(topics)
+  expect tab.is_visible(first_screen)
 }
 
 test "it asks from the first note of the first reply, until the ending is shown" {
@@ -98,11 +100,11 @@ test "it asks from the first note of the first reply, until the ending is shown"
   expect not is_asking(tab) and not tab.is_visible("A slammed door")
 }
 
-test "nothing asks in a replay or at Try it again, but the next quarrel is guarded too" {
+test "a quarrel that's tried again is guarded too, but leaving its replay asks nothing" {
   set_time_limit(120s)
   exit = each(Exit.button, Exit.link)
   tab = open_quarrel("The Plunger")
-  reply(tab, ["Protest", "Joke", "Try it again", "Protest"])
+  reply(tab, ["Protest", "Joke", "Try it again", "Start over", "Protest"])
   try_to_leave(tab, exit)
   tab.click("Keep this quarrel")
   reply(tab, ["Joke", "Replay with subtitles"])
@@ -114,7 +116,7 @@ test "nothing asks in a replay or at Try it again, but the next quarrel is guard
 test "a quarrel that was sent is left without asking, since its link still holds it" {
   tab = open_tab(solo_link)
   tab.click("New quarrel")
-  expect tab.is_visible(topics)
+  expect tab.is_visible(first_screen)
 }
 
 test "a line that the question interrupts is dropped, and not said" {
@@ -184,4 +186,51 @@ test "a tap that's meant for Next line, or a double tap, doesn't erase a finishe
   let_him_finish()
   reply(tab, ["Start over"])
   expect gauges(tab) == "1 7 0" and record(tab) == []
+}
+
+test "Try it again asks at each ending of the player's own, and keeping is the default" {
+  set_time_limit(120s)
+  (topic, presses) = each(("The Plunger", "XJ"), ("The Solo", "JJ"), ("The Solo", "IPIJPJ"))
+  tab = open_quarrel(topic)
+  press(tab, presses)
+  wait(10s)
+  before = tab.texts(css("main"))
+  for key in ["enter", "escape"] {
+    tab.click("Try it again")
+    expect tab.is_focused("Keep this quarrel")
+    tab.press(key)
+    expect tab.count(css("dialog")) == 0 and tab.texts(css("main")) == before
+  }
+
+  tab.click("New quarrel")
+  expect tab.is_visible(first_screen)
+}
+
+test "a quarrel that was sent is tried again without asking, and then it's the player's own" {
+  set_time_limit(120s)
+  tab = open_tab(solo_link)
+  tab.set_frame_rate(10)
+  reply(tab, ["Watch with subtitles", "Stop", "Try it again"])
+  expect gauges(tab) == "1 7 0" and record(tab) == []
+  reply(tab, ["Joke", "Joke", "Try it again"])
+  expect tab.is_visible("Try this quarrel again?")
+}
+
+test "opening the link to one's own quarrel leaves it one's own" {
+  set_time_limit(120s)
+  tab = open_quarrel("The Solo")
+  reply(tab, ["Joke", "Joke", "Copy a link"])
+  tab.visit("/#{tab.copied()?.cut('#').1 else ""}")
+  tab.click("Try it again")
+  expect tab.is_visible("Try this quarrel again?")
+}
+
+test "a link that's opened while Try it again is asking withdraws the question" {
+  set_time_limit(120s)
+  tab = open_quarrel("The Plunger")
+  reply(tab, ["Protest", "Joke", "Try it again"])
+  tab.visit(solo_link)
+  expect tab.count(css("dialog")) == 0 and tab.texts(css(".curtain h2")) == ["The Solo"]
+  reply(tab, ["Watch with subtitles", "Stop", "Try it again"])
+  expect gauges(tab) == "1 7 0"
 }

@@ -6,6 +6,7 @@ import ../rules/topics { Night }
 import ../rules/week { Outcome, night_after }
 import ../script/trombone_lines
 import ../state/game
+import ../state/leaving
 import ../state/replay
 import ../state/sharing
 import ./cinema { Script }
@@ -72,7 +73,7 @@ pub view Curtain(ending: Ending) {
       <button on.click={@is_reading = true}>"Read the script"</button>
       <button on.click={sharing.copy_link()}>"Copy a link"</button>
       if game.week is none {
-        <button on.click={game.begin(game.so_far.topic)}>"Try it again"</button>
+        <button on.click={leaving.begin(game.so_far.topic)}>"Try it again"</button>
       }
     </div>
   </section>

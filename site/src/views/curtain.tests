@@ -34,6 +34,7 @@ test "a slammed door takes the stave away, until the quarrel is tried again" {
   expect tab.is_visible("A slammed door") and tab.count(css(".slam")) == 1
   expect tab.count(stave) == 0 and mood(tab) == "Trombone is furious"
   tab.click("Try it again")
+  tab.click("Start over")
   expect tab.count(stave) == 1 and tab.count(css(".slam, #record li, #sores li")) == 0
 }
 
@@ -135,5 +136,6 @@ test "he isn't called sulking until the sulk is shown, by the ending or by a sub
 
   tab.click("Stop")
   tab.click("Try it again")
+  tab.click("Start over")
   expect mood(tab) == "Trombone is glum"
 }

@@ -5,12 +5,6 @@ import ../state/leaving
 import ../state/saving
 import ./curve { Thumbnail }
 
-// On a phone the last topics are a scroll away, and the stage has to come back into view.
-fn choose(topic: Topic) {
-  game.begin(topic)
-  Window.scroll_into_view("top")
-}
-
 action start_a_week() {
   skip if running
 
@@ -30,7 +24,7 @@ pub view Menu() {
     <WeekOffer/>
     <div class="topics">
       for topic in Topic.all {
-        <button class="plain" aria-label={topic.title} on.click={choose(topic)}>
+        <button class="plain" aria-label={topic.title} on.click={leaving.begin(topic)}>
           <b>{topic.title}<Thumbnail shape={topics.grievance(topic)}/></b>
           <span>{topic.premise}</span>
           <small>"He starts out {topics.first_feelings(topic).mood().name}."</small>
