@@ -1,6 +1,6 @@
 import test_tabs { BrowserTab, becomes_true, css, wait }
 import ../helpers {
-  draw, gauges, heights, open_quarrel, open_week, press, reply, sketch, stave, verdict,
+  draw, gauges, heights, open_phone, open_quarrel, open_week, press, reply, sketch, stave, verdict,
 }
 
 with test_tabs
@@ -76,6 +76,42 @@ test "the advice shows from when he begins the throwback, through a line, until 
   expect_mended_by(tab, "3. A plea")
 }
 
+const slow_plea = "A plea needs over 1.8 seconds."
+
+test "with more time, the advice gives a plea's time and a copy's speed, and follows the switch" {
+  set_time_limit(120s)
+  (time, heard, levels) =
+    each((2200ms, "5. Imitation, as sympathy", "1 1 4"), (1100ms, "5. A protest", "2 5 0"))
+  tab = open_quarrel("The Solo")
+  tab.click("More time")
+  draw(tab, [18, 6], 2200ms)
+  reply(tab, ["Plea"; 3])
+  expect gauges(tab) == "1 3 1" and tab.texts(css(".raised")) == ["no. 1"]
+  with_more_time = "To mend it, plead, or copy him at half his speed. {slow_plea}"
+  expect advice(tab) == with_more_time
+  tab.click("More time")
+  expect advice(tab) == "To mend it, plead, or copy him."
+  tab.click("More time")
+  expect advice(tab) == with_more_time
+  draw(tab, [18, 6], time)
+  expect tab.texts(css("#record b"))[0] == heard and gauges(tab) == levels
+  expect tab.has_text(css("#record"), "mended no. 1") == (time == 2200ms)
+}
+
+test "with more time, the plea that's named on a phone is given its time, and mends" {
+  set_time_limit(120s)
+  tab = open_phone(320, 800)
+  reply(tab, ["The Plunger"])
+  tab.click("More time")
+  place = tab.bounding_box(stave)
+  reply(tab, ["Plea"; 4])
+  expect gauges(tab) == "4 1 1" and tab.bounding_box(stave) == place
+  expect advice(tab) == "{warning} a slow rise, then a fall. {slow_plea}"
+  draw(tab, [10, 19, 8], 2200ms)
+  expect_mended_by(tab, "5. A plea")
+  expect gauges(tab) == "3 1 2"
+}
+
 // Where the stave and the buttons are below the stage, in windows from a phone's to a desktop's.
 fn layouts(tab: BrowserTab) -> List<(Int, F64, F64)> {
   var found = List<(Int, F64, F64)>()
@@ -104,6 +140,8 @@ test "in any window, the longest advice fits on the stave, and neither it nor a 
   expect advice(tab) == "{warning} a slow rise, then a fall."
   expect caption(tab, "Protest") == "a quick rise, then a fall"
   expect layouts(tab) == at_first
+  tab.click("More time")
+  expect advice(tab).ends_with(slow_plea) and layouts(tab) == at_first
 }
 
 // There's a first reply of each kind here, and a plea with each outline that one can have.
