@@ -31,9 +31,10 @@ claim before game.begin(_) {
 
 // Nor is a saved week given up, if any of its nights has a reply.
 claim before saving.give_up() {
-  dialog.confirm returned true or if saving.saved is some(kept) {
-    every night in kept.nights { night.turns.is_empty() }
-  }
+  dialog.confirm returned true
+    or if saving.saved is some(kept) {
+      every night in kept.nights { night.turns.is_empty() }
+    }
 }
 
 // Nothing goes around the check that a save undoes no reply.

@@ -1,5 +1,6 @@
 // What would mend the sore subject that he has just thrown back.
-import ./phrase { Phrase }
+import ./pace { Pace }
+import ./phrase { Phrase, same_intervals }
 import ./quarrel { Quarrel, Remark, Sore }
 import ./reading { feature_alone, feature_of }
 
@@ -53,6 +54,25 @@ pub proof fn following_the_advice_mends(so_far: Quarrel, remark: Remark, sore: S
 
   // Doing as the page says never insults him.
   claim not next.turns[so_far.turns.size].stings()
+}
+
+// What counts as following it, in the time that the player really takes to draw the line.
+pub proof fn it_can_be_followed_at_either_pace(
+  advice: Advice,
+  said: Phrase,
+  his: Phrase,
+  pace: Pace,
+  drawn_millis: Int,
+) {
+  require said.millis == pace.phrase_millis(drawn_millis)
+
+  spec is_slow = drawn_millis > (if pace == :more_time { 1800 } else { 900 })
+  spec is_copy = same_intervals(said, his)
+    and drawn_millis == (if pace == :more_time { 2 * his.millis } else { his.millis })
+  claim if advice == :plead_or_copy and is_copy { follows(advice, said, his) }
+  claim if is_slow and contour_of(said) is some(drawn) {
+    follows(advice, said, his) or (advice is :plead_with_another(named) and named != drawn)
+  }
 }
 
 spec fn after_saying(so_far: Quarrel, remark: Remark) -> Quarrel {
