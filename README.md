@@ -48,6 +48,8 @@ The "More time" switch is at the top of every screen. While it's on, each limit 
 - A copy of a winding line has to take at least two thirds as long as his did.
 - A copy of a plainer line has to be quick by your limit if his was quick, and slow by it if his was slow.
 
+So the advice on a throwback adds that a plea needs over 1.8 seconds, and where it offers a copy, says to go at half his speed. That changes as soon as you flip the switch.
+
 A line is recorded at half the time that it took, rounded up to a whole millisecond, and the usual rules hear that. As ever, no phrase is shorter than a tenth of a second. So he throws it back, and a replay plays it, at that speed. Saves and links don't hold the switch, and play the same whichever way it's set. It changes nothing about shapes, the buttons, his own lines or cutting in.
 
 Flipping it drops a line that you're drawing, and counts from your next one. It stays as you set it from one quarrel or night to the next, in that tab, and is off whenever the page is opened.
@@ -55,6 +57,7 @@ Flipping it drops a line that you're drawing, and counts from your next one. It 
 These must always hold:
 
 - **With the switch on, you have twice as long at every limit.**
+- **Doing as the stave says mends a throwback, whichever way the switch is set.**
 - **Someone who never touches the switch plays just as they did before there was one.**
 
 ## A week in the flat
@@ -128,7 +131,7 @@ With "More time" on, a phrase takes half as long as its line did. So a plain, sl
 | Every protest and mockery stings, and so does a joke unless warmth is his strongest feeling. What stings becomes a sore subject. The only others are a grudge, and your first reply, which he dredges up if he has no grudge and your first three didn't sting. | |
 | While the quarrel goes on, he throws back a sore subject in every second reply, if he has one from before your latest. | Which one he picks when he has several, and that grudges come first. |
 | A sore subject stays sore until it's mended, and then never comes back. A plea or sympathy mends the one that he has just thrown back, even if it cuts in. Nothing else mends anything. | |
-| **A reply that follows the advice on a throwback mends it,** and doesn't sting. Every throwback gets the right one of the three kinds of advice in "How to play". If that names a shape, any slow line of that shape will do. If not, any slow fall will, with or without a rise first. | Which shape is named when both would do. |
+| **A reply that follows the advice on a throwback mends it,** and doesn't sting. Every throwback gets the right one of the three kinds of advice in "How to play". If that names a shape, any slow line of that shape will do. If not, any slow fall will, with or without a rise first. With "More time" on, slow means over 1.8 seconds, and if a copy is offered, an exact one at half his speed will do. | Which shape is named when both would do, and that the stave's words give that advice, with those times. |
 | A plea or sympathy that doesn't cut in never raises his temper or hurt, or lowers his warmth. A reply that stings never lowers his temper or hurt, or raises his warmth. | How far each reply moves him. |
 | A quarrel ends as soon as he has full temper, full hurt, or full warmth with no sore subjects, or has had twelve replies. The first of those that holds decides the ending, so there's never a duet while a subject is sore. Nothing changes a quarrel that has ended. | That every topic can reach all three endings. |
 | A week's nights come in order, each after the one before has ended. He starts each with the topic's feelings, plus the 2 for last night's ending. After Friday, he renews the lease if there were three duets or more, and otherwise moves out. | |

@@ -1,6 +1,7 @@
 // The words with which the page describes a quarrel.
 import ../rules/advice { Advice, Contour }
 import ../rules/feelings { Feeling, Sense }
+import ../rules/pace { Pace }
 import ../rules/phrase { Phrase }
 import ../rules/quarrel { Ending, Hearing, Turn }
 
@@ -48,15 +49,23 @@ pub fn hint_for(strongest: Feeling, worn: [Sense]) -> Text {
   "{wish} Copy him now, and it's {copying}."
 }
 
-pub fn how_to_mend(advice: Advice) -> Text {
+// More time slows the player and not him, so his phrase is no guide to how long a line should take.
+pub fn how_to_mend(advice: Advice, pace: Pace) -> Text {
+  (copy_speed, plea_time) = match pace {
+    :usual => ("", "")
+    :more_time => (" at half his speed", " A plea needs over 1.8 seconds.")
+  }
+
   plead = "To mend it, plead, and don't copy him."
-  match advice {
-    :plead_or_copy => "To mend it, plead, or copy him."
+  remedy: Text = match advice {
+    :plead_or_copy => "To mend it, plead, or copy him{copy_speed}."
     :plead_without_copying => plead
     :plead_with_another(contour) => {
       "{plead} The same plea again is mockery, so try a slow {shape_of(contour)}."
     }
   }
+
+  remedy + plea_time
 }
 
 pub table shape_of(contour: Contour) -> Str {

@@ -1,6 +1,5 @@
 import ../rules/advice { advice_on }
 import ../rules/helpers { Move }
-import ../rules/pace { Pace }
 import ../rules/phrase { through }
 import ../rules/quarrel { Quarrel, Remark }
 import ../rules/topics { Topic }
@@ -27,7 +26,7 @@ test "doing just what the advice says mends any throwback, at either pace" (
   var so_far = Quarrel(topic)
   for made in moves {
     so_far.say(made.remark_in(so_far))
-    told = how_to_mend(advice_on(so_far) else continue)
+    told = how_to_mend(advice_on(so_far) else continue, pace)
     for (shape, millis) in lines_asked_for(told, so_far.his_phrase()) {
       var next = copy so_far
       next.say(Remark { phrase: Phrase { ..shape, millis: pace.phrase_millis(millis) } })
