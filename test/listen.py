@@ -10,7 +10,6 @@ import json
 import math
 import os
 import pathlib
-import shutil
 import signal
 import statistics
 import subprocess
@@ -18,6 +17,8 @@ import sys
 import tempfile
 import threading
 import urllib.parse
+
+from chromium import chromium_command
 
 # This is a joke, which stings. Backward or upside down, it would have other intervals.
 PITCHES = [6, 15, 10, 20, 3]
@@ -59,15 +60,6 @@ class Handler(http.server.SimpleHTTPRequestHandler):
 
     def log_message(self, *_):
         pass
-
-
-def chromium_command():
-    names = [os.environ.get("CHROME_PATH"), "chrome-headless-shell", "chromium", "google-chrome"]
-    found = next((name for name in names if name and shutil.which(name)), None)
-    if found is None:
-        sys.exit("Chromium isn't on the PATH.")
-    # Root can't have Chromium's sandbox. All that it loads here is this project's own page.
-    return [found, "--headless"] + (["--no-sandbox"] if os.geteuid() == 0 else [])
 
 
 def record():

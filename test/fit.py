@@ -1,0 +1,154 @@
+#!/usr/bin/env python3
+"""Opens the built page on small touch screens with enlarged text, and checks that it fits.
+
+A page test can't set the browser's font size, so this drives Chromium by its DevTools protocol.
+"""
+import contextlib
+import functools
+import http.server
+import json
+import os
+import signal
+import subprocess
+import sys
+import tempfile
+import threading
+import time
+
+from chromium import chromium_command
+
+HELPERS = """
+const find = selector => document.querySelector(selector);
+const box = selector => find(selector).getBoundingClientRect().toJSON();
+const button = label => [...document.querySelectorAll("button")]
+  .find(one => (one.ariaLabel ?? one.textContent) === label);
+
+function wordBox(selector, word) {
+  const text = [...find(selector).childNodes].find(node => node.data?.includes(word));
+  const range = new Range();
+  range.setStart(text, text.data.indexOf(word));
+  range.setEnd(text, text.data.indexOf(word) + word.length);
+  return range.getBoundingClientRect().toJSON();
+}
+"""
+
+
+class Handler(http.server.SimpleHTTPRequestHandler):
+    def log_message(self, *_):
+        pass
+
+
+class Phone:
+    def __init__(self, commands, answers, address):
+        self.commands = commands
+        self.answers = answers
+        self.address = address
+        self.last_id = 0
+        self.session = {}
+        target = self.call("Target.createTarget", url="about:blank")
+        self.session = self.call("Target.attachToTarget", flatten=True, **target)
+        self.call("Page.enable")
+        self.call("Page.addScriptToEvaluateOnNewDocument", source=HELPERS)
+        self.call("Emulation.setTouchEmulationEnabled", enabled=True)
+
+    def call(self, method, **params):
+        self.last_id += 1
+        request = {"id": self.last_id, "method": method, "params": params, **self.session}
+        self.commands.write(json.dumps(request).encode() + b"\0")
+        self.commands.flush()
+        while True:
+            answer = json.loads(b"".join(iter(lambda: self.answers.read(1).strip(b"\0"), b"")))
+            if "error" in answer:
+                sys.exit(f"{method}: {answer['error']}")
+            if answer.get("id") == self.last_id:
+                return answer["result"]
+
+    def ask(self, expression):
+        answer = self.call("Runtime.evaluate", expression=expression, returnByValue=True, awaitPromise=True)
+        if "exceptionDetails" in answer:
+            sys.exit(f"{expression}: {answer['result']['description']}")
+        return answer["result"].get("value")
+
+    def until(self, condition):
+        deadline = time.monotonic() + 60
+        while not self.ask(f"Boolean({condition})"):
+            if time.monotonic() > deadline:
+                sys.exit(f"This never came true: {condition}")
+            time.sleep(0.02)
+
+    def settle(self):
+        self.ask("new Promise(done => requestAnimationFrame(() => requestAnimationFrame(done)))")
+
+    def set_screen(self, width, height, font):
+        self.call("Page.setFontSizes", fontSizes={"standard": font})
+        self.call("Emulation.setDeviceMetricsOverride", width=width, height=height, deviceScaleFactor=1, mobile=True)
+        self.settle()
+
+    def visit(self):
+        self.call("Page.navigate", url="about:blank")
+        self.call("Page.navigate", url=self.address)
+        self.until("document.querySelector('.topics')")
+
+    def press(self, label):
+        self.until(f"button({label!r}) && button({label!r}).ariaDisabled !== 'true'")
+        self.ask(f"button({label!r}).click()")
+        self.settle()
+
+    def tap(self, box):
+        middle = {"x": box["x"] + box["width"] / 2, "y": box["y"] + box["height"] / 2}
+        self.ask("window.wasTapped = false; addEventListener('click', () => wasTapped = true, true)")
+        self.call("Input.dispatchTouchEvent", type="touchStart", touchPoints=[middle])
+        self.call("Input.dispatchTouchEvent", type="touchEnd", touchPoints=[])
+        self.until("wasTapped")
+        self.settle()
+
+
+@contextlib.contextmanager
+def open_phone():
+    handler = functools.partial(Handler, directory=os.environ["SITE"])
+    server = http.server.ThreadingHTTPServer(("127.0.0.1", 0), handler)
+    threading.Thread(target=server.serve_forever, daemon=True).start()
+    with tempfile.TemporaryDirectory(ignore_cleanup_errors=True) as profile:
+        options = [f"--user-data-dir={profile}", "--disable-background-networking", "--remote-debugging-pipe"]
+
+        # Chromium reads its commands from descriptor 3, and answers on 4.
+        browser = subprocess.Popen(
+            ["sh", "-c", 'exec "$@" 3<&0 4>&1 </dev/null >/dev/null 2>&1', "sh", *chromium_command(), *options],
+            stdin=subprocess.PIPE,
+            stdout=subprocess.PIPE,
+            start_new_session=True,
+        )
+        try:
+            yield Phone(browser.stdin, browser.stdout, f"http://127.0.0.1:{server.server_port}/")
+        finally:
+            os.killpg(browser.pid, signal.SIGKILL)
+            browser.wait()
+
+
+def tapping_the_word_time(phone):
+    for width, font in [(360, 24), (320, 20), (320, 24), (240, 16)]:
+        phone.set_screen(width, 640, font)
+        phone.visit()
+        phone.press("The Dishes")
+        place = phone.ask("box('#stave')")
+        phone.tap(phone.ask("wordBox('.more-time', 'time')"))
+        faults = {
+            "the switch stayed off": not phone.ask("find('[role=switch]').checked"),
+            "the sound went off": phone.ask("button('Sound').ariaPressed") != "true",
+            "the stave moved": phone.ask("box('#stave')") != place,
+        }
+        yield from (f"{width} wide, font {font}: {fault}" for fault, is_so in faults.items() if is_so)
+
+
+def main():
+    faults = []
+    with open_phone() as phone:
+        for check in [tapping_the_word_time]:
+            found = list(check(phone))
+            print(f"{'FAILED' if found else 'ok'}: {check.__name__}", *found[:20], sep="\n  ")
+            faults += found
+    return 1 if faults else 0
+
+
+if __name__ == "__main__":
+    sys.exit(main())
