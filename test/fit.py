@@ -30,6 +30,30 @@ function wordBox(selector, word) {
   range.setEnd(text, text.data.indexOf(word) + word.length);
   return range.getBoundingClientRect().toJSON();
 }
+
+// The boxes of an element and of all that it holds, since its words may spill out of it.
+function boxesOf(element) {
+  const range = new Range();
+  range.selectNodeContents(element);
+  return [element.getBoundingClientRect(), ...range.getClientRects()];
+}
+
+const overlap = (a, b) =>
+  Math.min(a.right, b.right) - Math.max(a.left, b.left) > 0.5 &&
+  Math.min(a.bottom, b.bottom) - Math.max(a.top, b.top) > 0.5;
+
+function* mastheadFaults(width) {
+  const parts = [...document.querySelectorAll(".masthead :is(h1, button, label)")];
+  const name = part => part.ariaLabel ?? part.textContent;
+  if (document.documentElement.scrollWidth > width) yield "the page scrolls sideways";
+  for (const [i, part] of parts.entries()) {
+    if (boxesOf(part).some(one => one.left < 0 || one.right > width)) yield `${name(part)} is cut off`;
+    for (const other of [...parts.slice(i + 1), find("main")]) {
+      const touches = boxesOf(part).some(one => boxesOf(other).some(two => overlap(one, two)));
+      if (touches) yield `${name(part)} overlaps ${name(other).slice(0, 20)}`;
+    }
+  }
+}
 """
 
 
@@ -90,7 +114,10 @@ class Phone:
         self.until("document.querySelector('.topics')")
 
     def press(self, label):
-        self.until(f"button({label!r}) && button({label!r}).ariaDisabled !== 'true'")
+        """A reply waits for him to finish."""
+        self.until(f"button({label!r})")
+        if self.ask(f"button({label!r}).matches('.examples *')"):
+            self.until("/Your turn|thrown back/.test(find('.prompt').textContent)")
         self.ask(f"button({label!r}).click()")
         self.settle()
 
@@ -140,12 +167,27 @@ def tapping_the_word_time(phone):
         yield from (f"{width} wide, font {font}: {fault}" for fault, is_so in faults.items() if is_so)
 
 
+def the_top_of_each_screen(phone):
+    widths = [320, 340, 360, 390, 430, 479, 480, 520, 560, 600, 667, 720, 959, 960, 1280]
+    screens = [(width, 700, font) for width in widths for font in (16, 18, 20, 22, 24)]
+    screens += [(width, 700, 16) for width in range(240, 320, 10)]
+    screens += [(width, 320, font) for width in (568, 667, 932) for font in (16, 24)]
+    phone.visit()
+    for presses in [[], ["Start a new week"], ["Protest"] * 4 + ["Replay with subtitles", "Pause"], ["Stop"]]:
+        for label in presses:
+            phone.press(label)
+        for width, height, font in screens:
+            phone.set_screen(width, height, font)
+            for fault in phone.ask(f"[...mastheadFaults({width})]"):
+                yield f"{width} by {height}, font {font}, after {presses[-1:]}: {fault}"
+
+
 def main():
     faults = []
     with open_phone() as phone:
-        for check in [tapping_the_word_time]:
+        for check in [tapping_the_word_time, the_top_of_each_screen]:
             found = list(check(phone))
-            print(f"{'FAILED' if found else 'ok'}: {check.__name__}", *found[:20], sep="\n  ")
+            print(f"{'FAILED' if found else 'ok'}: {check.__name__}", *found, sep="\n  ")
             faults += found
     return 1 if faults else 0
 
