@@ -7,7 +7,7 @@ It's written in Stet, whose pages are experimental. It has been tried only in Ch
     stet run --watch    # serves the page, with Node 22.15 or later
     stet prove          # proves the claims
     stet test           # runs the tests, many of them in Chromium
-    stet test --scripts # also listens to the built page, with Python 3.10 or later
+    stet test --scripts # also listens to the built page and measures it, with Python 3.10 or later
     stet release        # writes the site to site/dist
 
 ## How to play
@@ -108,6 +108,10 @@ In a week, "Copy a link" holds all the finished nights, and **it too always play
 
 The subtitles' words, the picture and the timbre may still change.
 
+## Small screens
+
+The controls at the top never overlap and aren't cut off, from 320 pixels wide with a font of up to 24 pixels, or from 240 with the usual 16. If they don't fit beside the title, they take a second row.
+
 ## The rules that it keeps
 
 The left column below is **proved**, for every phrase and every quarrel. A phrase is what a line becomes once it's drawn: 25 notes in whole semitones, and the time that they take.
@@ -155,6 +159,7 @@ These are **only tested** too:
 - that a week's link gives no ending away, and leaves the saved week alone;
 - the duet's bars and harmony, the subtitles, the replay and the links;
 - interrupted lines, double clicks, a second finger, a phone's screen, and that the stave holds still;
+- what's said under "Small screens". test/fit.py sets the browser's font size, which a page test can't;
 - the sound itself. test/listen.py plays to each ending on the built page, renders its Web Audio offline, and measures the pitches of a drawn line, of the same line thrown back, of the sulk and of the duet's last chord. It also checks that the trumpet lasts through a line of nearly eight seconds, that the door and each beat of the duet are heard, that nothing clips, and that leaving or muting brings silence. Nobody has judged the timbre by ear.
 
 These are **checked**: the compiler refuses code that uses cookies or requests, or storage outside state/saving.stet (package.stet). A phrase's pitches, length and number of notes are checked at run time, wherever the compiler can't show that they're in range.

@@ -43,16 +43,21 @@ dialog, .toast { background: var(--panel) }
 /* A question's default answer is marked even when a pointer asked it. */
 [role=alertdialog] button:focus { outline: 2px solid var(--brass) }
 
-.masthead { display: flex; align-items: center; gap: 0.5rem; min-height: 3.75rem }
+.masthead, .controls { display: flex; align-items: center; gap: 0.2rem 0.5rem }
+
+/* Controls that don't fit beside the title go below it together. Only a button's words can wrap. */
+.masthead { flex-wrap: wrap; justify-content: end; min-height: 3.75rem; padding-block: 0.2rem }
+.controls > * { flex: none }
+.controls > button:not(.icon) { flex: initial; min-width: min-content; white-space: normal }
 .masthead h1 { flex: 1; font-size: clamp(1.1rem, 3.5vw, 1.8rem); line-height: 1.1 }
 .masthead em { color: var(--brass); white-space: nowrap }
 
 .more-time { display: flex; align-items: center; gap: 0.4rem; min-height: 2.75rem; padding-inline: 0.4rem; white-space: nowrap; cursor: pointer }
 .more-time:has(:checked) { color: var(--brass) }
 
-/* The masthead stays one row high on a phone, so that the switch takes no room from the stave. */
+/* The masthead is one row high on most phones, so that the switch takes no room from the stave. */
 @media (width < 480px) {
-  .masthead { gap: 0.35rem }
+  .masthead, .controls { column-gap: 0.35rem }
   .masthead h1 { font-size: clamp(1rem, 4.4vw, 1.1rem) }
   .masthead button:not(.icon) { padding-inline: 0.45rem; font-size: 0.87rem }
   .more-time { flex-direction: column; justify-content: center; gap: 0.35rem; padding: 0; font-size: 0.75rem; line-height: 1 }

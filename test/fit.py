@@ -46,6 +46,8 @@ function* mastheadFaults(width) {
   const parts = [...document.querySelectorAll(".masthead :is(h1, button, label)")];
   const name = part => part.ariaLabel ?? part.textContent;
   if (document.documentElement.scrollWidth > width) yield "the page scrolls sideways";
+  const controls = parts.slice(1).map(part => part.getBoundingClientRect());
+  if (controls.some(one => one.top >= controls[0].bottom)) yield "the controls take a third row";
   for (const [i, part] of parts.entries()) {
     if (boxesOf(part).some(one => one.left < 0 || one.right > width)) yield `${name(part)} is cut off`;
     for (const other of [...parts.slice(i + 1), find("main")]) {

@@ -75,11 +75,13 @@ view Page() {
 view Masthead() {
   <header id="top" class="masthead">
     <h1>"Trumpet and Trombone " <em>"Make Up"</em></h1>
-    if game.screen != :choosing {
-      <button class="ghost" on.click={leaving.start_afresh()}>"New quarrel"</button>
-    }
-    <TimeSwitch/>
-    <SoundSwitch/>
+    <div class="controls">
+      if game.screen != :choosing {
+        <button class="ghost" on.click={leaving.start_afresh()}>"New quarrel"</button>
+      }
+      <TimeSwitch/>
+      <SoundSwitch/>
+    </div>
   </header>
 }
 

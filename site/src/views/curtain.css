@@ -15,6 +15,7 @@ small { color: var(--muted-foreground); letter-spacing: 0.1em; text-transform: u
 h2 { color: var(--brass); font-size: clamp(2.2rem, 6vw, 3.4rem); font-style: italic }
 p { font: 1.2rem/1.4 var(--font-heading) }
 .row { justify-content: center }
+button { max-width: 100%; white-space: normal }
 
 ul { display: flex; flex-wrap: wrap; justify-content: center; gap: 0.4rem; margin: 0.4rem 0 0; padding: 0; list-style: none }
 li { margin: 0; padding: 0.2rem 0.8rem; border-radius: 1rem; background: var(--night) }

@@ -12,6 +12,7 @@ ol {
 
 li {
   display: flex;
+  flex-wrap: wrap;
   align-items: center;
   gap: 0.4rem;
   margin: 0;
