@@ -17,6 +17,12 @@ import time
 
 from chromium import chromium_command
 
+# Each screen has a width, a height and a font size, in pixels.
+WIDTHS = [320, 340, 360, 390, 430, 479, 480, 520, 560, 600, 667, 720, 959, 960, 1280]
+SCREENS = [(width, 560, font) for width in WIDTHS for font in (16, 18, 20, 22, 24)]
+SCREENS += [(width, 560, 16) for width in range(240, 320, 10)]
+SCREENS += [(width, 320, font) for width in (568, 667, 932) for font in (16, 24)]
+
 HELPERS = """
 const find = selector => document.querySelector(selector);
 const box = selector => find(selector).getBoundingClientRect().toJSON();
@@ -170,24 +176,32 @@ def tapping_the_word_time(phone):
 
 
 def the_top_of_each_screen(phone):
-    widths = [320, 340, 360, 390, 430, 479, 480, 520, 560, 600, 667, 720, 959, 960, 1280]
-    screens = [(width, 700, font) for width in widths for font in (16, 18, 20, 22, 24)]
-    screens += [(width, 700, 16) for width in range(240, 320, 10)]
-    screens += [(width, 320, font) for width in (568, 667, 932) for font in (16, 24)]
     phone.visit()
     for presses in [[], ["Start a new week"], ["Protest"] * 4 + ["Replay with subtitles", "Pause"], ["Stop"]]:
         for label in presses:
             phone.press(label)
-        for width, height, font in screens:
+        for width, height, font in SCREENS:
             phone.set_screen(width, height, font)
             for fault in phone.ask(f"[...mastheadFaults({width})]"):
                 yield f"{width} by {height}, font {font}, after {presses[-1:]}: {fault}"
 
 
+def the_longest_advice(phone):
+    phone.visit()
+    phone.ask("find('[role=switch]').click()")
+    for label in ["The Plunger"] + ["Plea"] * 4:
+        phone.press(label)
+    phone.until("/thrown back/.test(find('.prompt').textContent)")
+    for width, height, font in SCREENS:
+        phone.set_screen(width, height, font)
+        if phone.ask("box('.margin').top < box('#stave').top"):
+            yield f"{width} by {height}, font {font}: it's cut off"
+
+
 def main():
     faults = []
     with open_phone() as phone:
-        for check in [tapping_the_word_time, the_top_of_each_screen]:
+        for check in [tapping_the_word_time, the_top_of_each_screen, the_longest_advice]:
             found = list(check(phone))
             print(f"{'FAILED' if found else 'ok'}: {check.__name__}", *found, sep="\n  ")
             faults += found
