@@ -9,7 +9,7 @@
 svg {
   display: block;
   width: 100%;
-  height: clamp(170px, 25vh, 280px);
+  height: clamp(10.625rem, 25vh, 280px);
   cursor: crosshair;
   touch-action: none;
 }
