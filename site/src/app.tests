@@ -1,5 +1,7 @@
 import test_tabs { BrowserTab, css, open_tab, wait }
-import ./helpers { draw, open_quarrel, reply, sketch, stave, verdict }
+import ./helpers { draw, gauges, open_phone, open_quarrel, reply, sketch, stave, verdict }
+import ./rules/helpers as quarrels { played }
+import ./rules/link
 
 with test_tabs
 
@@ -242,4 +244,25 @@ test "clicking about at random breaks nothing" {
   set_time_limit(120s)
   tab = open_quarrel("The Plunger")
   tab.run_random_steps(40)
+}
+
+fn is_in_view(tab: BrowserTab, parts: Str, width: Int, height: Int) -> Bool {
+  boxes = tab.bounding_boxes(css(parts))
+  boxes.all(box => box.x >= 0.0 and box.x + box.width <= F64(width))
+    and boxes.all(box => box.y >= 0.0 and box.y + box.height <= F64(height))
+}
+
+test "on a phone held sideways, the picture shares the screen with the stave or the subtitle" {
+  set_time_limit(120s)
+  (width, height) = each((844, 340), (667, 320))
+  tab = open_phone(width, height)
+  reply(tab, ["The Dishes"])
+  expect is_in_view(tab, "#stage, #stave", width, height)
+  draw(tab, [18, 6], 500ms)
+  expect tab.is_visible("A protest") and gauges(tab) == "6 2 0"
+  expect is_in_view(tab, "#stage, .verdict *, #stave", width, height)
+
+  friend = open_phone(width, height, address: "/#{link.encode(played(:solo, [:joke, :joke]))}")
+  friend.click("Watch with subtitles")
+  expect is_in_view(friend, "#stage, .subtitle *", width, height)
 }
