@@ -1,6 +1,6 @@
 import test_tabs { BrowserTab, css, open_tab, wait }
 import ./helpers { draw, gauges, open_phone, open_quarrel, reply, sketch, stave, verdict }
-import ./rules/helpers as quarrels { played }
+import ./rules/helpers as quarrels { played, week_of }
 import ./rules/link
 
 with test_tabs
@@ -265,4 +265,52 @@ test "on a phone held sideways, the picture shares the screen with the stave or 
   friend = open_phone(width, height, address: "/#{link.encode(played(:solo, [:joke, :joke]))}")
   friend.click("Watch with subtitles")
   expect is_in_view(friend, "#stage, .subtitle *", width, height)
+}
+
+// Presses each of these, from as far down the page as it can be seen.
+fn press_from_below(tab: BrowserTab, controls: [Str]) {
+  for control in controls {
+    if tab.count(css("dialog")) == 0 { tab.scroll_by(control, 0.0, tab.bounding_box(control).y) }
+
+    tab.click(control)
+    wait(1s)
+  }
+}
+
+test "held sideways, every way to begin a quarrel, a night or a replay brings it into view" {
+  set_time_limit(5m)
+  (width, height) = each((667, 320), (932, 320), (667, 430), (932, 430))
+  (desk, cinema) = ("#stage, .verdict, .verdict *, #stave", "#stage, .subtitle, .subtitle *")
+  tab = open_phone(width, height)
+  tab.store(:local, "week", link.encode_week(week_of("XXXX JJ").nights))
+  ways: List<(List<Str>, Str)> = [
+    (["Continue the week", "Replay with subtitles"], cinema),
+    (["Stop", "Next night"], desk),
+    (["Replay Wednesday"], cinema),
+    (["New quarrel", "Continue the week"], desk),
+    (["New quarrel", "Start a new week", "Start another"], desk),
+    (["New quarrel", "Start a new week"], desk),
+    (["New quarrel", "The Plunger"], desk),
+  ]
+  for (controls, parts) in ways {
+    press_from_below(tab, controls)
+    expect is_in_view(tab, parts, width, height)
+  }
+
+  reply(tab, ["Protest", "Joke"])
+  press_from_below(tab, ["Try it again", "Start over"])
+  expect is_in_view(tab, desk, width, height)
+
+  tab.visit("/#{link.encode_week(week_of("XXXX JJ").nights)}")
+  press_from_below(tab, ["Watch with subtitles"])
+  expect is_in_view(tab, cinema, width, height)
+  press_from_below(tab, ["Stop", "Next night"])
+  expect is_in_view(tab, cinema, width, height)
+
+  // Here it's another tab that begins the night.
+  tab.store(:local, "week", link.encode_week(week_of("XXXX").nights))
+  press_from_below(tab, ["New quarrel", "Continue the week", "Read Tuesday", "Close"])
+  tab.store(:local, "week", link.encode_week(week_of("XXXX ").nights))
+  wait(1s)
+  expect is_in_view(tab, desk, width, height)
 }
