@@ -112,6 +112,8 @@ The subtitles' words, the picture and the timbre may still change.
 
 The controls at the top never overlap and aren't cut off, from 320 pixels wide with a font of up to 24 pixels, or from 240 with the usual 16. If they don't fit beside the title, they take a second row.
 
+On a phone held sideways, from 667 by 320 up to 932 by 430, the picture moves to one side. The whole picture, the reading and the whole stave are in view when a quarrel or a night begins, and the picture and the subtitle when a replay does. The rest is a scroll away.
+
 ## The rules that it keeps
 
 The left column below is **proved**, for every phrase and every quarrel. A phrase is what a line becomes once it's drawn: 25 notes in whole semitones, and the time that they take.

@@ -88,12 +88,16 @@ class Phone:
         request = {"id": self.last_id, "method": method, "params": params, **self.session}
         self.commands.write(json.dumps(request).encode() + b"\0")
         self.commands.flush()
+        return self.wait_for("id", self.last_id)["result"]
+
+    def wait_for(self, key, value):
+        """Skips to one of Chromium's messages, each of which ends in a zero byte."""
         while True:
-            answer = json.loads(b"".join(iter(lambda: self.answers.read(1).strip(b"\0"), b"")))
-            if "error" in answer:
-                sys.exit(f"{method}: {answer['error']}")
-            if answer.get("id") == self.last_id:
-                return answer["result"]
+            message = json.loads(b"".join(iter(lambda: self.answers.read(1).strip(b"\0"), b"")))
+            if "error" in message:
+                sys.exit(message["error"])
+            if message.get(key) == value:
+                return message
 
     def ask(self, expression):
         answer = self.call("Runtime.evaluate", expression=expression, returnByValue=True, awaitPromise=True)
@@ -117,8 +121,8 @@ class Phone:
         self.settle()
 
     def visit(self):
-        self.call("Page.navigate", url="about:blank")
         self.call("Page.navigate", url=self.address)
+        self.wait_for("method", "Page.frameNavigated")
         self.until("document.querySelector('.topics')")
 
     def press(self, label):
@@ -196,9 +200,13 @@ def the_longest_advice(phone):
         phone.set_screen(width, height, font)
         if phone.ask("box('.margin').top < box('#stave').top"):
             yield f"{width} by {height}, font {font}: it's cut off"
+        if height == 320 and width >= 667 and phone.ask("box('#stave').bottom + scrollY") > height:
+            yield f"{width} by {height}, font {font}: the stave is out of view"
 
 
 def main():
+    signal.signal(signal.SIGALRM, lambda *_: sys.exit("Chromium has stopped answering."))
+    signal.alarm(400)
     faults = []
     with open_phone() as phone:
         for check in [tapping_the_word_time, the_top_of_each_screen, the_longest_advice]:

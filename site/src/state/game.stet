@@ -139,6 +139,7 @@ pub fn catch_up() -> Bool {
   if not was_saved and not theirs.continues(own) { return false }
   pen.drop()
   take_up(theirs)
+  if theirs.tonight().turns.is_empty() { Window.scroll_into_view("top") }
   true
 }
 

@@ -66,7 +66,7 @@ pub view Curtain(ending: Ending) {
       if @can_go_on {
         <button class="primary" on.click={go_on()}>"Next night"</button>
       }
-      <button class.primary={not @can_go_on} on.click={replay.play_from(0)}>
+      <button class.primary={not @can_go_on} on.click={watch()}>
         <Icon name={icons.captions}/>
         "Replay with subtitles"
       </button>
@@ -80,6 +80,11 @@ pub view Curtain(ending: Ending) {
   if @is_reading {
     <Script title={game.so_far.topic.title} lines={replay.script} on.close={@is_reading = false}/>
   }
+}
+
+fn watch() {
+  replay.play_from(0)
+  Window.scroll_into_view("top")
 }
 
 fn go_on() {
@@ -144,7 +149,7 @@ pub view Invitation() {
       <p>{game.so_far.topic.premise}</p>
     </div>
     <div class="row">
-      <button class="primary" on.click={replay.play_from(0)}>
+      <button class="primary" on.click={watch()}>
         <Icon name={icons.captions}/>
         "Watch with subtitles"
       </button>

@@ -54,7 +54,8 @@ mark {
   button span { align-content: start }
 }
 
-@media (width < 720px) {
+/* The desk is as narrow as this on a phone held sideways too. */
+@media (width < 720px) or ((width < 960px) and (height < 500px)) {
   .verdict { font-size: 0.85rem }
   .examples { gap: 0.25rem; font-size: min(0.8rem, 3.3vw) }
   button { padding-inline: 0; font-size: inherit }
