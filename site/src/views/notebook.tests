@@ -1,4 +1,4 @@
-import test_tabs { becomes_true, css }
+import test_tabs { BrowserTab, becomes_true, css, wait }
 import ../helpers { draw, gauges, open_quarrel, open_week, press, reply }
 
 with test_tabs
@@ -47,6 +47,35 @@ test "a protest that cuts in on a sore subject leaves it sore, and adds another"
   reply(tab, ["Protest"])
   expect tab.texts(css("#record li small"))[0] == "temper +3, you cut in"
   expect tab.texts(css("#sores li")) == ["no. 1", "no. 3"]
+}
+
+fn has_begun(tab: BrowserTab) -> Bool { tab.count(css("#stave .his")) == 1 }
+
+test "a throwback isn't marked or recorded until its first note" {
+  set_time_limit(120s)
+  tab = open_quarrel("The Dishes")
+  reply(tab, ["Protest"])
+  tab.click("Plea")
+  while not has_begun(tab) {
+    expect tab.texts(css("#sores li")) == ["no. 1"] and tab.count(css(".raised")) == 0
+    expect not tab.has_text(css("#record"), "He threw back")
+    wait(100ms)
+  }
+
+  expect tab.texts(css(".raised")) == ["no. 1"] and tab.has_text(css("#record"), "He threw back")
+}
+
+test "a subject that he dredges up isn't listed until its first note" {
+  set_time_limit(120s)
+  tab = open_quarrel("The Solo")
+  reply(tab, ["Plea"; 3])
+  tab.click("Plea")
+  while not has_begun(tab) {
+    expect tab.count(css("#sores li")) == 0
+    wait(100ms)
+  }
+
+  expect tab.texts(css("#sores li")) == ["no. 1"]
 }
 
 test "once jokes are worn, the hint doesn't invite one" {
