@@ -1,7 +1,9 @@
 import test_tabs { BrowserTab, becomes_true, css, wait }
-import ../helpers { draw, gauges, open_quarrel, open_week, press, reply }
+import ../helpers { Silence, draw, gauges, open_quarrel, open_week, press, reply }
+import ../rules/helpers as quarrels { button, week_of }
+import ../sound/speaker { Speaker }
 
-with test_tabs
+with test_tabs, Speaker = Silence {}
 
 test "the gauges and the record follow each reply" {
   tab = open_quarrel("The Dishes")
@@ -76,6 +78,43 @@ test "a subject that he dredges up isn't listed until its first note" {
   }
 
   expect tab.texts(css("#sores li")) == ["no. 1"]
+}
+
+// Watches until he begins this answer, or just after. Before then the notes may say what a reply
+// did to him, but nothing that comes of his answering it.
+fn watch_for_answer(tab: BrowserTab, whole: Quarrel, number: Size) {
+  loop {
+    taken_in = whole.rewound(tab.count(css("#record li")))
+    has_answered = taken_in.turns.size == number and tab.count(css("#trombone-balloon")) == 1
+    answered = whole.rewound(if has_answered { number } else { number - 1 })
+    thrown = answered.turns.filter_map(turn => turn.recalls)
+    sores = taken_in.oldest_sores_first()
+      .filter(sore => sore is not :turn(index) or whole.turns[index].stings() or thrown.has(sore))
+    marked = if answered == taken_in { answered.raised_sore() } else { none }
+    expect tab.count(css("#record i")) == thrown.size
+    expect tab.texts(css("#sores li")) == sores.map(sore => sore.title())
+    expect tab.texts(css(".raised")).first() == marked?.title()
+    if has_answered { return }
+    wait(250ms)
+  }
+}
+
+// Among them, these nights have grudges, a subject that's dredged up beside one that has just
+// stung, one that's mended, and one that's thrown back again and again.
+test "at every frame of a night and of its replay, the notes have just the throwbacks that he has begun" {
+  set_time_limit(5m)
+  (earlier, presses) =
+    each(("", "PPPXPPXXXXXX"), ("", "QIJPIQ"), ("", "XPXPXXX"), ("XXXX ", "IPIXPXJJ"))
+  whole = week_of(earlier + presses).tonight()
+  tab = open_week(earlier)
+  for i, letter in presses.chars.list()[..whole.turns.size] {
+    tab.click(css(".examples [data-tone={button(letter).name}]"))
+    watch_for_answer(tab, whole, i + 1)
+    wait(4s)
+  }
+
+  tab.click("Replay with subtitles")
+  for number in 1..=whole.turns.size { watch_for_answer(tab, whole, number) }
 }
 
 test "once jokes are worn, the hint doesn't invite one" {
