@@ -30,7 +30,7 @@ Protests, mockery and jokes that come before he has warmed become **sore subject
 - If he's angry, plead, and don't copy him.
 - If he's angry and his phrase is itself a plea, it adds that the same plea again is mockery, and names a shape that works at any size. That's a slow rise and then a fall if his is a plain fall, and otherwise a slow fall.
 
-The Plea and Protest buttons' captions describe the phrase that each would play now. No advice, caption or thumbnail gives away an answer that he hasn't begun, or moves the stave.
+The Plea and Protest buttons' captions describe the phrase that each would play now. No advice, caption or thumbnail gives away an answer that he hasn't begun, or moves the stave. The notes beside the stage also wait for a throwback's first note before they record it, mark its subject, or list one that he dredges up.
 
 A full temper ends in **a slammed door**, and full hurt in **a sulk**. So does midnight, which is twelve replies away. Full warmth with no sore subjects ends in **a duet**, whose bars are the last turns of your quarrel, bent to fit its chords.
 

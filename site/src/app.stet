@@ -63,7 +63,7 @@ view Page() {
       if game.screen is :choosing | :invited {
         <Program/>
       } else {
-        <Notebook so_far={game.shown} is_sulking={game.is_sulking}/>
+        <Notebook so_far={game.shown} begun={game.begun} is_sulking={game.is_sulking}/>
       }
       if not game.diary.is_empty() { <Diary/> }
     </main>

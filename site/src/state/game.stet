@@ -46,7 +46,7 @@ task write_up_the_diary {
   @endings_shown = max(@endings_shown, Int(@night) + 1)
 }
 
-// The quarrel as far as it has been performed, so that the page gives nothing away early.
+// The quarrel up to the latest reply that he has taken in, which is just before he answers it.
 pub live shown = @so_far.rewound(@replies_shown)
 live replies_shown: Size = playback.scene?.replies else 0
 
@@ -88,7 +88,8 @@ pub live his_share = if @is_remarking or @ending is not none { 0.0 } else { play
 // The quarrel up to the latest phrase that he has begun. Anything that depends on his phrase would
 // give the next one away, if it read `so_far` or `shown`.
 pub live begun = @so_far.rewound(@replies_answered)
-live replies_answered: Size = max(@so_far.turns.size - (if @his_share > 0.0 { 0 } else { 1 }), 0)
+live replies_answered: Size = @replies_shown - (if @is_drawing_breath { 1 } else { 0 })
+live is_drawing_breath = playback.scene?.event == :answer and @his_share == 0.0
 
 // The trumpet can cut in, but can't answer a phrase that he hasn't begun.
 pub live can_reply = @screen == :quarreling and @so_far.ending is none and @his_share > 0.0
