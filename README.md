@@ -91,9 +91,11 @@ The page keeps one week in the browser's storage, and sends nothing anywhere. It
 
 This is about single quarrels. **Nothing on the page discards a quarrel under way without your saying so.** It's under way from your first reply until its ending is shown. In that time "New quarrel" asks first, and so does opening a good link in the same tab. Keeping the quarrel is the default, and Escape chooses it. You then go on from the same place, and can open that link again later. The question drops a line that you're drawing, and he finishes his answer behind it. A damaged link only gets a message.
 
-Neither asks before your first reply, or once the ending has been shown. At the ending of a quarrel that you played, "Try it again" asks first. Keeping is the default there too, and a double tap doesn't agree.
+Neither asks before your first reply, or once the ending has been shown. At the ending of a quarrel that you played, "Try it again" asks first. Keeping is the default there too, and a double tap doesn't agree: a second tap within half a second is ignored.
 
 Nothing asks about a quarrel that someone sent, since its link still holds it. A single quarrel isn't saved or sent anywhere, so a reload ends one that's under way.
+
+**Neither "Try it again" nor "Start a new week" discards a reply of yours until you've agreed.**
 
 ## Links
 
@@ -113,6 +115,11 @@ The subtitles' words, the picture and the timbre may still change.
 The controls at the top never overlap and aren't cut off, from 320 pixels wide with a font of up to 24 pixels, or from 240 with the usual 16. If they don't fit beside the title, they take a second row.
 
 On a phone held sideways, from 667 by 320 up to 932 by 430, the picture moves to one side. The whole picture, the reading and the whole stave are in view when a quarrel or a night begins, and the picture and the subtitle when a replay does. The rest is a scroll away.
+
+## Known limits
+
+- High-contrast mode isn't supported. The three gauges and the breath bar are invisible there, and his line on the stave can be hard to see.
+- Holding Enter on "More time" flips it at every repeat of the key, so it may be left either way.
 
 ## The rules that it keeps
 
@@ -156,6 +163,7 @@ These are **only tested** too:
 - that each button's reply is heard as its label says, whatever he has just played, and that Plea and Protest play what their captions say;
 - that tracing his curve on the stave is an imitation, if you take as long as he did, or twice as long with "More time" on;
 - that flipping "More time" drops a line, that it stays set and opens off, and that it changes nothing in the buttons, cutting in, a save or a link;
+- that the notes wait for a throwback's first note, in a quarrel and in its replay;
 - what he's called in a sulk, and what it's put down to;
 - **that a week plays the same straight through, reloaded or from its link,** for generated weeks at every point, and on the page for two that are reloaded after every step;
 - that a week's link gives no ending away, and leaves the saved week alone;
