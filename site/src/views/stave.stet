@@ -66,7 +66,9 @@ pub view Stave() {
     <div class="margin">
       if pen.sketch is none { <p class="prompt">{prompt()}</p> }
       <p class="advice" role="status">
-        if game.can_reply and advice_on(game.so_far) is some(advice) { {words.how_to_mend(advice, pen.pace)} }
+        if game.can_reply and advice_on(game.so_far) is some(advice) {
+          {words.how_to_mend(advice, pen.pace)}
+        }
       </p>
     </div>
   </div>
