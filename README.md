@@ -120,6 +120,9 @@ On a phone held sideways, from 667 by 320 up to 932 by 430, the picture moves to
 
 - High-contrast mode isn't supported. The three gauges and the breath bar are invisible there, and his line on the stave can be hard to see.
 - Holding Enter on "More time" flips it at every repeat of the key, so it may be left either way.
+- A second tap that comes over half a second after the first can agree to a question, if "Start over" has come up under the finger.
+- With "More time" on, only the stave's advice says to copy him at half his speed. The hint in the notes and the Imitation button don't.
+- In a replay, the subtitle for a throwback comes about 0.6 seconds before his first note.
 
 ## The rules that it keeps
 
