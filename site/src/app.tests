@@ -92,6 +92,17 @@ test "a stray click says nothing, and nor does a line that's dropped with Escape
   expect verdict(tab) == nothing_said
 }
 
+test "a line is dropped when the window loses the focus" {
+  tab = open_quarrel("The Dishes")
+  sketch(tab, [18, 6], 300ms)
+  expect tab.count(css(".ink")) == 1
+  tab.hide()
+  tab.show()
+  wait(5s)
+  tab.pointer_up()
+  expect verdict(tab) == nothing_said and gauges(tab) == "4 2 0"
+}
+
 test "a second finger doesn't disturb the line, and an interrupted touch says nothing" {
   tab = open_quarrel("The Dishes")
   tab.finger_down(stave, 200.0, 200.0)

@@ -128,3 +128,26 @@ test "until a sent night's ending is shown, nothing on the page depends on how t
   expect good.is_visible("He renews the lease") and bad.is_visible("He moves in with the tuba")
   expect good.stored_keys(:local) == []
 }
+
+const two_jokes = "#solo-1100_kmoqsqomkmoqsqomkmoqsqomk-1300_vtrprsurpmopromjlmoljgijl"
+
+test "copying a quarrel's link says so, and whoever opens it is invited to watch" {
+  set_time_limit(120s)
+  mine = open_quarrel("The Solo")
+  reply(mine, ["Joke", "Joke"])
+  address = copy_the_link(mine)
+  expect address == "/{two_jokes}"
+  expect mine.is_visible("Copied. Whoever opens the link can watch this quarrel.")
+  theirs = open_tab(address)
+  expect theirs.is_visible("Someone has sent you a quarrel") and theirs.is_visible("The Solo")
+}
+
+test "copying a week's link says so, and its invitation counts the nights" {
+  set_time_limit(120s)
+  mine = open_week("QIJPIQ IIJIP")
+  address = copy_the_link(mine)
+  expect mine.is_visible("Copied. Whoever opens the link can watch the finished nights.")
+  theirs = open_tab(address, browser: "friend")
+  expect theirs.is_visible("Someone has sent you 2 nights of")
+  expect theirs.is_visible("A week in the flat")
+}

@@ -15,7 +15,12 @@ test "listening and apologizing ends in a duet" {
   expect tab.texts(css(".curtain :is(small, h2)")).map(text => text.lower_ascii())
     == ["after 6 replies, it ends in", "a duet"]
   expect tab.name_of(css("#stage")) == "Trumpet and Trombone dance as they play."
-  expect mood(tab) == "Trombone is fond"
+  expect mood(tab) == "Trombone is fond" and gauges(tab) == "0 1 12"
+  tab.click("Read the script")
+  lines = tab.texts(css(".script .line p"))
+  expect lines.size == 14
+  expect tab.texts(css(".script small"))[8].lower_ascii() == "trombone (throwing back no. 1)"
+  expect lines[8] == "“I saved you a seat, you know.” You did my voice. Is that really how I sound?"
 }
 
 test "his last line in a Saxophone duet names no day, since it has to suit a Friday too" {

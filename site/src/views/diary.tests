@@ -1,5 +1,5 @@
 import test_tabs { becomes_true, css, wait }
-import ../helpers { Silence, diary, gauges, let_him_finish, night, open_week, press }
+import ../helpers { Silence, diary, gauges, let_him_finish, night, open_week, press, sketch }
 import ../sound/speaker { Speaker }
 
 with test_tabs, Speaker = Silence {}
@@ -74,4 +74,18 @@ test "in a short window, grudges and worn tones leave room for the record, above
     record = tab.bounding_box(css("#record ol"))
     expect record.height > 100.0 and not record.overlaps(tab.bounding_box(css("#diary")))
   }
+}
+
+test "reading or replaying an earlier night drops the line that's being drawn" {
+  set_time_limit(120s)
+  (control, way_back) = each(("Read Tuesday", "Close"), ("Replay Tuesday", "Stop"))
+  tab = open_week("XXXX I")
+  sketch(tab, [18, 6], 300ms)
+  expect tab.count(css(".ink")) == 1
+  tab.press_in(control, "enter")
+  wait(6s)
+  tab.pointer_up()
+  tab.click(way_back)
+  let_him_finish()
+  expect tab.texts(css("#record b")) == ["1. Imitation, as sympathy"] and gauges(tab) == "3 5 2"
 }

@@ -136,3 +136,18 @@ test "no hint recommends a tone that's worn" (strongest: Feeling, worn: List<Sen
     == (strongest == :hurt and not worn.has(:plea) and not worn.has(:sympathy))
   if worn.has(:plea) { expect not hint.contains("sorry") }
 }
+
+test "a reply is read as it's played, taken in when it's over, and answered after that" {
+  set_time_limit(120s)
+  tab = open_quarrel("The Dishes")
+  reply(tab, ["Protest"])
+  tab.click("Plea")
+  wait(1s)
+  expect tab.texts(css(".verdict strong")) == ["A plea"] and tab.is_visible("Listen…")
+  expect gauges(tab) == "6 2 0" and tab.count(css("#record li")) == 1
+  expect tab.is_visible("11 left before midnight")
+  wait(1300ms)
+  expect gauges(tab) == "5 2 1" and tab.count(css("#record li")) == 2
+  expect tab.is_visible("10 left before midnight")
+  expect tab.is_visible("Listen…") and not has_begun(tab)
+}
