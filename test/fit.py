@@ -1,21 +1,11 @@
 #!/usr/bin/env python3
 """Opens the built page on small touch screens with enlarged text, and checks that it fits.
 
-A page test can't set the browser's font size, so this drives Chromium by its DevTools protocol.
+A page test can't set the browser's font size, which is why this is a script.
 """
-import contextlib
-import functools
-import http.server
-import json
-import os
-import signal
-import subprocess
 import sys
-import tempfile
-import threading
-import time
 
-from chromium import chromium_command
+from chromium import open_tab
 
 # Each screen has a width, a height and a font size, in pixels.
 WIDTHS = [320, 340, 360, 390, 430, 479, 480, 520, 560, 600, 667, 720, 959, 960, 1280]
@@ -24,10 +14,7 @@ SCREENS += [(width, 560, 16) for width in range(240, 320, 10)]
 SCREENS += [(width, 320, font) for width in (568, 667, 932) for font in (16, 24)]
 
 HELPERS = """
-const find = selector => document.querySelector(selector);
 const box = selector => find(selector).getBoundingClientRect().toJSON();
-const button = label => [...document.querySelectorAll("button")]
-  .find(one => (one.ariaLabel ?? one.textContent) === label);
 
 function wordBox(selector, word) {
   const text = [...find(selector).childNodes].find(node => node.data?.includes(word));
@@ -65,112 +52,28 @@ function* mastheadFaults(width) {
 """
 
 
-class Handler(http.server.SimpleHTTPRequestHandler):
-    def log_message(self, *_):
-        pass
+def set_screen(phone, width, height, font):
+    phone.call("Page.setFontSizes", fontSizes={"standard": font})
+    phone.call("Emulation.setDeviceMetricsOverride", width=width, height=height, deviceScaleFactor=1, mobile=True)
+    phone.settle()
 
 
-class Phone:
-    def __init__(self, commands, answers, address):
-        self.commands = commands
-        self.answers = answers
-        self.address = address
-        self.last_id = 0
-        self.session = {}
-        target = self.call("Target.createTarget", url="about:blank")
-        self.session = self.call("Target.attachToTarget", flatten=True, **target)
-        self.call("Page.enable")
-        self.call("Page.addScriptToEvaluateOnNewDocument", source=HELPERS)
-        self.call("Emulation.setTouchEmulationEnabled", enabled=True)
-
-    def call(self, method, **params):
-        self.last_id += 1
-        request = {"id": self.last_id, "method": method, "params": params, **self.session}
-        self.commands.write(json.dumps(request).encode() + b"\0")
-        self.commands.flush()
-        return self.wait_for("id", self.last_id)["result"]
-
-    def wait_for(self, key, value):
-        """Skips to one of Chromium's messages, each of which ends in a zero byte."""
-        while True:
-            message = json.loads(b"".join(iter(lambda: self.answers.read(1).strip(b"\0"), b"")))
-            if "error" in message:
-                sys.exit(message["error"])
-            if message.get(key) == value:
-                return message
-
-    def ask(self, expression):
-        answer = self.call("Runtime.evaluate", expression=expression, returnByValue=True, awaitPromise=True)
-        if "exceptionDetails" in answer:
-            sys.exit(f"{expression}: {answer['result']['description']}")
-        return answer["result"].get("value")
-
-    def until(self, condition):
-        deadline = time.monotonic() + 60
-        while not self.ask(f"Boolean({condition})"):
-            if time.monotonic() > deadline:
-                sys.exit(f"This never came true: {condition}")
-            time.sleep(0.02)
-
-    def settle(self):
-        self.ask("new Promise(done => requestAnimationFrame(() => requestAnimationFrame(done)))")
-
-    def set_screen(self, width, height, font):
-        self.call("Page.setFontSizes", fontSizes={"standard": font})
-        self.call("Emulation.setDeviceMetricsOverride", width=width, height=height, deviceScaleFactor=1, mobile=True)
-        self.settle()
-
-    def visit(self):
-        self.call("Page.navigate", url=self.address)
-        self.wait_for("method", "Page.frameNavigated")
-        self.until("document.querySelector('.topics')")
-
-    def press(self, label):
-        """A reply waits for him to finish."""
-        self.until(f"button({label!r})")
-        if self.ask(f"button({label!r}).matches('.examples *')"):
-            self.until("/Your turn|thrown back/.test(find('.prompt').textContent)")
-        self.ask(f"button({label!r}).click()")
-        self.settle()
-
-    def tap(self, box):
-        middle = {"x": box["x"] + box["width"] / 2, "y": box["y"] + box["height"] / 2}
-        self.ask("window.wasTapped = false; addEventListener('click', () => wasTapped = true, true)")
-        self.call("Input.dispatchTouchEvent", type="touchStart", touchPoints=[middle])
-        self.call("Input.dispatchTouchEvent", type="touchEnd", touchPoints=[])
-        self.until("wasTapped")
-        self.settle()
-
-
-@contextlib.contextmanager
-def open_phone():
-    handler = functools.partial(Handler, directory=os.environ["SITE"])
-    server = http.server.ThreadingHTTPServer(("127.0.0.1", 0), handler)
-    threading.Thread(target=server.serve_forever, daemon=True).start()
-    with tempfile.TemporaryDirectory(ignore_cleanup_errors=True) as profile:
-        options = [f"--user-data-dir={profile}", "--disable-background-networking", "--remote-debugging-pipe"]
-
-        # Chromium reads its commands from descriptor 3, and answers on 4.
-        browser = subprocess.Popen(
-            ["sh", "-c", 'exec "$@" 3<&0 4>&1 </dev/null >/dev/null 2>&1', "sh", *chromium_command(), *options],
-            stdin=subprocess.PIPE,
-            stdout=subprocess.PIPE,
-            start_new_session=True,
-        )
-        try:
-            yield Phone(browser.stdin, browser.stdout, f"http://127.0.0.1:{server.server_port}/")
-        finally:
-            os.killpg(browser.pid, signal.SIGKILL)
-            browser.wait()
+def tap(phone, box):
+    middle = {"x": box["x"] + box["width"] / 2, "y": box["y"] + box["height"] / 2}
+    phone.ask("window.wasTapped = false; addEventListener('click', () => wasTapped = true, true)")
+    phone.call("Input.dispatchTouchEvent", type="touchStart", touchPoints=[middle])
+    phone.call("Input.dispatchTouchEvent", type="touchEnd", touchPoints=[])
+    phone.until("wasTapped")
+    phone.settle()
 
 
 def tapping_the_word_time(phone):
     for width, font in [(360, 24), (320, 20), (320, 24), (240, 16)]:
-        phone.set_screen(width, 640, font)
+        set_screen(phone, width, 640, font)
         phone.visit()
         phone.press("The Dishes")
         place = phone.ask("box('#stave')")
-        phone.tap(phone.ask("wordBox('.more-time', 'time')"))
+        tap(phone, phone.ask("wordBox('.more-time', 'time')"))
         faults = {
             "the switch stayed off": not phone.ask("find('[role=switch]').checked"),
             "the sound went off": phone.ask("button('Sound').ariaPressed") != "true",
@@ -182,10 +85,9 @@ def tapping_the_word_time(phone):
 def the_top_of_each_screen(phone):
     phone.visit()
     for presses in [[], ["Start a new week"], ["Protest"] * 4 + ["Replay with subtitles", "Pause"], ["Stop"]]:
-        for label in presses:
-            phone.press(label)
+        phone.press(*presses)
         for width, height, font in SCREENS:
-            phone.set_screen(width, height, font)
+            set_screen(phone, width, height, font)
             for fault in phone.ask(f"[...mastheadFaults({width})]"):
                 yield f"{width} by {height}, font {font}, after {presses[-1:]}: {fault}"
 
@@ -193,11 +95,10 @@ def the_top_of_each_screen(phone):
 def the_longest_advice(phone):
     phone.visit()
     phone.ask("find('[role=switch]').click()")
-    for label in ["The Plunger"] + ["Plea"] * 4:
-        phone.press(label)
-    phone.until("/thrown back/.test(find('.prompt').textContent)")
+    phone.press("The Plunger", "Plea", "Plea", "Plea", "Plea")
+    phone.until("heHasFinished() && find('#stave .thrown')")
     for width, height, font in SCREENS:
-        phone.set_screen(width, height, font)
+        set_screen(phone, width, height, font)
         if phone.ask("box('.margin').top < box('#stave').top"):
             yield f"{width} by {height}, font {font}: it's cut off"
         if height == 320 and width >= 667 and phone.ask("box('#stave').bottom + scrollY") > height:
@@ -205,10 +106,9 @@ def the_longest_advice(phone):
 
 
 def main():
-    signal.signal(signal.SIGALRM, lambda *_: sys.exit("Chromium has stopped answering."))
-    signal.alarm(400)
     faults = []
-    with open_phone() as phone:
+    with open_tab(HELPERS) as phone:
+        phone.call("Emulation.setTouchEmulationEnabled", enabled=True)
         for check in [tapping_the_word_time, the_top_of_each_screen, the_longest_advice]:
             found = list(check(phone))
             print(f"{'FAILED' if found else 'ok'}: {check.__name__}", *found, sep="\n  ")

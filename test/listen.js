@@ -1,5 +1,5 @@
 // listen.py puts this in the built page, ahead of the page's own script. It plays to each ending, and
-// posts back the sound and the times at which things happened. The clock is its own and the sound is
+// gives back the sound and the times at which things happened. The clock is its own and the sound is
 // rendered offline, so a slow machine hears just what a fast one does.
 const sampleRate = 32000;
 const longestSeconds = 125;
@@ -29,7 +29,6 @@ OscillatorNode.prototype.stop = function (time) {
 };
 
 const settle = () => new Promise(resolve => setTimeout(resolve));
-const find = selector => document.querySelector(selector);
 
 async function wait(millis) {
   for (const end = now + millis; now < end; ) {
@@ -48,13 +47,13 @@ async function until(condition) {
   }
 }
 
-const untilHeFinishes = () => until(() => /Your turn|thrown back/.test(find(".prompt")?.textContent));
-
-async function click(label) {
-  const buttons = [...document.querySelectorAll("button")];
-  buttons.find(button => (button.ariaLabel ?? button.textContent) === label).click();
-  await settle();
-  await wait(frameMillis);
+async function press(...labels) {
+  for (const label of labels) {
+    await until(() => canPress(label));
+    button(label).click();
+    await settle();
+    await wait(frameMillis);
+  }
 }
 
 function point(type, across, pitch) {
@@ -79,76 +78,66 @@ async function drawSteps(pitches, stepMillis) {
   await wait(frameMillis);
 }
 
-async function reply(labels) {
-  for (const label of labels) {
-    await untilHeFinishes();
-    await click(label);
-  }
-}
-
 async function quarrel({ pitches, stepMillis, slowStepMillis }) {
   const times = {};
   const mark = name => { times[name] = now / 1000; };
 
-  while (!find(".topics")) await settle();
-  await click("The Dishes");
-  await untilHeFinishes();
+  await press("The Dishes");
+  await until(heHasFinished);
   mark("drawn");
   await drawSteps(pitches, stepMillis);
-  await reply(["Plea"]);
+  await press("Plea");
   await until(() => find("#trombone-balloon.thrown"));
   mark("thrown_back");
-  await reply(["Protest", "Protest", "Protest", "Protest"]);
+  await press("Protest", "Protest", "Protest", "Protest");
   await until(() => find(".slam"));
   mark("slammed");
   await wait(2000);
 
-  await click("Try it again");
-  await click("Start over");
+  await press("Try it again", "Start over");
   await until(() => find("#trombone-balloon"));
   await wait(200);
   mark("left");
-  await click("New quarrel");
+  await press("New quarrel");
   await wait(2000);
 
-  await click("The Solo");
-  await reply(["Joke", "Joke"]);
+  await press("The Solo");
+  await press("Joke", "Joke");
   await until(() => find(".curtain"));
   mark("sulk");
   await wait(6000);
 
-  await click("Try it again");
-  await click("Start over");
-  await reply(["Imitation", "Plea", "Imitation", "Joke", "Plea", "Joke"]);
+  await press("Try it again", "Start over");
+  await press("Imitation", "Plea", "Imitation", "Joke", "Plea", "Joke");
   await until(() => find(".curtain"));
   mark("duet");
   await wait(14000);
-  await click("New quarrel");
+  await press("New quarrel");
 
   find("[role=switch]").click();
-  await click("The Dishes");
-  await untilHeFinishes();
+  await press("The Dishes");
+  await until(heHasFinished);
   mark("unhurried");
   await drawSteps(pitches, slowStepMillis);
-  await click("New quarrel");
-  await click("Start a new one");
+  await press("New quarrel", "Start a new one");
   await wait(2000);
 
-  await click("Sound");
+  await press("Sound");
   mark("muted");
-  await click("The Dishes");
-  await untilHeFinishes();
+  await press("The Dishes");
+  await until(heHasFinished);
   return times;
 }
 
-async function record() {
-  const times = await quarrel(JSON.parse(new URLSearchParams(location.search).get("line")));
-  const sound = await tape.startRendering();
-  await fetch("/left", { method: "POST", body: sound.getChannelData(0) });
-  await fetch("/right", { method: "POST", body: sound.getChannelData(1) });
-  return { times, sampleRate };
+function toBase64(samples) {
+  const reader = new FileReader();
+  reader.readAsDataURL(new Blob([samples]));
+  return new Promise(resolve => { reader.onload = () => resolve(reader.result.split(",")[1]); });
 }
 
-record()
-  .catch(error => ({ error: error.stack }))
-  .then(report => fetch("/report", { method: "POST", body: JSON.stringify(report) }));
+async function record(line) {
+  const times = await quarrel(line);
+  const sound = await tape.startRendering();
+  const channels = await Promise.all([0, 1].map(side => toBase64(sound.getChannelData(side))));
+  return { times, sampleRate, channels };
+}

@@ -4,21 +4,15 @@
 A page test can't hear past the Speaker port. listen.js does the playing and the recording.
 """
 import array
+import base64
 import cmath
-import http.server
 import json
 import math
-import os
 import pathlib
-import signal
 import statistics
-import subprocess
 import sys
-import tempfile
-import threading
-import urllib.parse
 
-from chromium import chromium_command
+from chromium import open_tab
 
 # This is a joke, which stings. Backward or upside down, it would have other intervals.
 PITCHES = [6, 15, 10, 20, 3]
@@ -27,63 +21,13 @@ STEP_MILLIS = 400
 # With "More time", five of these take nearly all of a breath.
 SLOW_STEP_MILLIS = 1580
 
-SITE = pathlib.Path(os.environ["SITE"])
-PAGE = (SITE / "index.html").read_bytes()
-posted = {}
-has_reported = threading.Event()
-
-
-class Handler(http.server.SimpleHTTPRequestHandler):
-    def __init__(self, *args):
-        super().__init__(*args, directory=SITE)
-
-    def do_GET(self):
-        if self.path.startswith("/?"):
-            tag = b'<script type="module" src="/listen.js"></script>'
-            self.answer("text/html", PAGE.replace(b"<script", tag + b"<script", 1))
-        elif self.path == "/listen.js":
-            self.answer("text/javascript", pathlib.Path(__file__).with_suffix(".js").read_bytes())
-        else:
-            super().do_GET()
-
-    def do_POST(self):
-        posted[self.path] = self.rfile.read(int(self.headers["Content-Length"]))
-        self.answer("text/plain", b"")
-        if self.path == "/report":
-            has_reported.set()
-
-    def answer(self, content_type, body):
-        self.send_response(200)
-        self.send_header("Content-Type", content_type)
-        self.end_headers()
-        self.wfile.write(body)
-
-    def log_message(self, *_):
-        pass
-
 
 def record():
-    server = http.server.ThreadingHTTPServer(("127.0.0.1", 0), Handler)
-    threading.Thread(target=server.serve_forever, daemon=True).start()
-    steps = {"pitches": PITCHES, "stepMillis": STEP_MILLIS, "slowStepMillis": SLOW_STEP_MILLIS}
-    line = urllib.parse.quote(json.dumps(steps))
-    address = f"http://127.0.0.1:{server.server_port}/?line={line}"
-    with tempfile.TemporaryDirectory(ignore_cleanup_errors=True) as profile:
-        options = [f"--user-data-dir={profile}", "--disable-background-networking", address]
-        browser = subprocess.Popen(
-            chromium_command() + options, stderr=subprocess.DEVNULL, start_new_session=True
-        )
-        try:
-            if not has_reported.wait(300):
-                sys.exit("The page never reported.")
-        finally:
-            os.killpg(browser.pid, signal.SIGKILL)
-            browser.wait()
-
-    report = json.loads(posted["/report"])
-    if "error" in report:
-        sys.exit(report["error"])
-    channels = [array.array("f", posted[side]) for side in ("/left", "/right")]
+    line = {"pitches": PITCHES, "stepMillis": STEP_MILLIS, "slowStepMillis": SLOW_STEP_MILLIS}
+    with open_tab(pathlib.Path(__file__).with_suffix(".js").read_text()) as tab:
+        tab.visit()
+        report = tab.ask(f"record({json.dumps(line)})")
+    channels = [array.array("f", base64.b64decode(channel)) for channel in report["channels"]]
     return Recording(channels, report["sampleRate"]), report["times"]
 
 
