@@ -8,6 +8,7 @@ import ./state/game
 import ./state/leaving
 import ./state/pen
 import ./state/saving
+import ./state/shown
 import ./views/cinema { Cinema }
 import ./views/curtain { Curtain, Invitation }
 import ./views/desk { Desk }
@@ -53,7 +54,7 @@ view Page() {
           :choosing => <Menu/>
           :invited => <Invitation/>
           :replaying => <Cinema/>
-          :quarreling => if game.ending is some(ending) {
+          :quarreling => if shown.ending is some(ending) {
             <Curtain ending={ending}/>
           } else {
             <Desk/>
@@ -63,7 +64,7 @@ view Page() {
       if game.screen is :choosing | :invited {
         <Program/>
       } else {
-        <Notebook so_far={game.shown} begun={game.begun} is_sulking={game.is_sulking}/>
+        <Notebook/>
       }
       if not game.diary.is_empty() { <Diary/> }
     </main>

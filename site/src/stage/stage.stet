@@ -5,6 +5,7 @@ import ../show/part { Breath, Player }
 import ../state/game
 import ../state/pen
 import ../state/playback
+import ../state/shown
 import ../views/curve { Curve, Frame }
 import ./blocking { Pose }
 import ./cast { Trombone, Trumpet }
@@ -12,19 +13,19 @@ import ./evidence { Evidence }
 import ./room { Door, Room, WallClock }
 import ./saturday { Saturday }
 
-live mood = game.shown.feelings().mood()
-live sense = (pen.forming else game.latest_heard)?.sense
+live mood = shown.feelings.mood()
+live sense = (pen.forming else shown.latest_heard)?.sense
 
 fn breath_of(player: Player) -> Breath? { (try playback.scene).breath_of(player, playback.millis) }
 
 pub view Stage() {
-  if game.epilogue is some(outcome) { <Saturday outcome={outcome}/> } else { <Evening/> }
+  if shown.epilogue is some(outcome) { <Saturday outcome={outcome}/> } else { <Evening/> }
 }
 
 view Evening() {
-  live trombone = blocking.trombone_pose(@mood, game.ending, playback.millis)
-  live trumpet = blocking.trumpet_pose(@sense, game.ending, playback.millis)
-  live has_slammed = game.ending == :slam and playback.millis >= F64(door_slams)
+  live trombone = blocking.trombone_pose(@mood, shown.ending, playback.millis)
+  live trumpet = blocking.trumpet_pose(@sense, shown.ending, playback.millis)
+  live has_slammed = shown.ending == :slam and playback.millis >= F64(door_slams)
 
   <svg
     id="stage"
@@ -34,23 +35,23 @@ view Evening() {
     aria-label={description()}
   >
     <Room/>
-    <WallClock replies={game.shown.turns.size}/>
+    <WallClock replies={shown.turns.size}/>
     <Door
-      opening={if game.ending == :slam { blocking.door_opening(playback.millis) } else { 0.0 }}
+      opening={if shown.ending == :slam { blocking.door_opening(playback.millis) } else { 0.0 }}
     />
-    <Evidence topic={game.shown.topic}/>
-    if game.ending == :duet { <Limelight/> }
-    if game.ending == :sulk {
+    <Evidence topic={game.so_far.topic}/>
+    if shown.ending == :duet { <Limelight/> }
+    if shown.ending == :sulk {
       <rect class="lighting" width="960" height="380" fill="#0a0f33a8"/>
     }
     <Placed pose={@trombone}>
       <Trombone face={@trombone.face} breath={breath_of(:trombone)}/>
-      <Weather mood={if game.ending == :sulk { :wounded } else { @mood }}/>
+      <Weather mood={if shown.ending == :sulk { :wounded } else { @mood }}/>
     </Placed>
     <Placed pose={@trumpet}>
       <Trumpet face={@trumpet.face} breath={pen.breath else breath_of(:trumpet)}/>
     </Placed>
-    if game.ending is none { <Balloons/> }
+    if shown.ending is none { <Balloons/> }
     if @has_slammed {
       <text class="slam" transform="translate(560 210) rotate(-9)">"SLAM!"</text>
     }
@@ -58,8 +59,8 @@ view Evening() {
 }
 
 fn description() -> Text {
-  match game.ending {
-    none if game.is_sulking => "Trumpet and Trombone in their flat. Trombone is sulking."
+  match shown.ending {
+    none if shown.is_sulking => "Trumpet and Trombone in their flat. Trombone is sulking."
     none => "Trumpet and Trombone in their flat. Trombone looks {@mood.name}."
     some(:duet) => "Trumpet and Trombone dance as they play."
     some(:slam) => "Trombone storms out, and Trumpet is left alone."
@@ -116,27 +117,27 @@ view Weather(mood: Mood) {
 
 // What each has last played stays over his head.
 view Balloons() {
-  if game.trumpet_line is some((shape, played)) {
+  if shown.trumpet_line is some(line) {
     <g
       id="trumpet-balloon"
       class="balloon"
-      data-tone={game.latest_heard?.sense.name}
+      data-tone={shown.latest_heard?.sense.name}
       transform="translate(196 26)"
     >
       <path d="M24 0H186q24 0 24 24V68q0 24-24 24H160l-14 34-10-34H24Q0 92 0 68V24Q0 0 24 0"/>
-      <Curve shape={shape} frame={in_a_balloon} played={played}/>
+      <Curve shape={line.shape} frame={in_a_balloon} played={line.played}/>
     </g>
   }
-  if game.his_share > 0.0 {
+  if shown.his_line is some(line) {
     <g
       id="trombone-balloon"
       class="balloon"
-      class.thrown={game.shown.raised_sore() is not none}
+      class.thrown={shown.raised_sore is not none}
       transform="translate(526 14)"
     >
       <path d="M24 0H186q24 0 24 24V68q0 24-24 24H62l-2 32-22-32H24Q0 92 0 68V24Q0 0 24 0"/>
-      <Curve shape={game.shown.his_phrase()} frame={in_a_balloon} played={game.his_share}/>
-      if game.shown.raised_sore() is not none {
+      <Curve shape={line.shape} frame={in_a_balloon} played={line.played}/>
+      if shown.raised_sore is not none {
         <text x="7" y="46">"“"</text>
         <text x="180" y="100">"”"</text>
       }

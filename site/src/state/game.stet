@@ -1,14 +1,15 @@
 // The quarrel that's being played, and any week that it's a night of.
 import widgets/toasts
 import ../rules/examples { example_of }
-import ../rules/quarrel { Ending, Hearing, Quarrel, Remark, Turn }
+import ../rules/quarrel { Quarrel, Remark }
 import ../rules/reading { Reading }
 import ../rules/topics { Night, Topic }
-import ../rules/week { Outcome, Week }
+import ../rules/week { Week }
 import ../show/scenes { scenes_of }
 import ./pen
 import ./playback
 import ./saving
+import ./shown
 
 pub type Screen = choosing | quarreling | invited | replaying
 
@@ -40,65 +41,23 @@ pub live diary: List<Quarrel> = if @week is some(whole) {
 var endings_shown: Size = 0
 
 task write_up_the_diary {
-  run while @week is not none and @ending is not none
+  run while @week is not none and shown.ending is not none
   restart on @night
 
   @endings_shown = max(@endings_shown, Int(@night) + 1)
 }
 
-// The quarrel up to the latest reply that he has taken in, which is just before he answers it.
-pub live shown = @so_far.rewound(@replies_shown)
-live replies_shown: Size = playback.scene?.replies else 0
-
-// This is none until the last scene begins.
-pub live ending: Ending? = if playback.scene?.event is some(:ending(how)) { how } else { none }
-
-// How the week ends is told with Friday's ending, and shown once Friday's music is over.
-pub live outcome: Outcome? = if @screen == :quarreling
-    and @night == :friday
-    and @ending is not none {
-  @week?.outcome()
-} else {
-  none
-}
-
-pub live epilogue: Outcome? = if playback.is_over { @outcome } else { none }
-
-// A replay shows a sulk one scene early, in the direction on his last line.
-pub live is_sulking = (if @screen == :replaying { @shown.ending } else { @ending }) == :sulk
-
-// The trumpet's latest turn counts from when he begins to play it.
-live latest_turn: Turn? = if @is_remarking {
-  @so_far.turns.get(@replies_shown)
-} else {
-  @shown.turns.last()
-}
-
-live is_remarking = playback.scene?.event == :remark
-pub live latest_heard: Hearing? = @latest_turn?.heard
-
-// The trumpet's latest phrase, and how much of it he has played.
-pub live trumpet_line = @latest_turn.map(turn => {
-  (turn.remark.phrase, if @is_remarking { playback.share_played } else { 1.0 })
-})
-
-// How much of his latest phrase the trombone has played, from 0 to 1.
-pub live his_share = if @is_remarking or @ending is not none { 0.0 } else { playback.share_played }
-
-// The quarrel up to the latest phrase that he has begun. Anything that depends on his phrase would
-// give the next one away, if it read `so_far` or `shown`.
-pub live begun = @so_far.rewound(@replies_answered)
-live replies_answered: Size = @replies_shown - (if @is_drawing_breath { 1 } else { 0 })
-live is_drawing_breath = playback.scene?.event == :answer and @his_share == 0.0
-
 // The trumpet can cut in, but can't answer a phrase that he hasn't begun.
-pub live can_reply = @screen == :quarreling and @so_far.ending is none and @his_share > 0.0
-pub live would_cut_in = @his_share < 1.0
+pub live can_reply =
+  @screen == :quarreling and @so_far.ending is none and shown.his_line is not none
+
+pub live would_cut_in = shown.his_line?.played != 1.0
 
 // Whether leaving would lose anything. A quarrel's last reply settles its ending, but the player
 // has yet to see that. A replay has been seen or was sent, so there's nothing in it to lose.
 pub live is_at_risk = match @bill {
-  :own_quarrel(only) => @screen == :quarreling and not only.turns.is_empty() and @ending is none
+  :own_quarrel(only) =>
+    @screen == :quarreling and not only.turns.is_empty() and shown.ending is none
   :own_week(own) => own.has_a_reply() and saving.saved != own
   :sent_quarrel(_) | :sent_week(_) => false
 }

@@ -5,6 +5,7 @@ import ../show/scenes { Scene, scenes_of }
 import ./game
 import ./pen
 import ./playback
+import ./shown
 
 pub live script: List<Subtitle> =
   subtitles_of(game.so_far, earlier_nights: game.week?.nights else [])
@@ -31,6 +32,6 @@ fn time_to_read(scene: Scene, line: Subtitle) -> Int {
 task return_to_the_ending {
   run while game.screen == :replaying
 
-  await until game.ending is not none and playback.is_over
+  await until shown.ending is not none and playback.is_over
   game.stop_watching()
 }

@@ -9,6 +9,7 @@ import ../state/game
 import ../state/leaving
 import ../state/replay
 import ../state/sharing
+import ../state/shown
 import ./cinema { Script }
 import ./words
 
@@ -59,7 +60,7 @@ pub view Curtain(ending: Ending) {
     </div>
     if @next is some(next) { <Forecast next={next} ended={game.so_far}/> }
     if @next is not none and @is_last_sent { <p>"That's as far as this link goes."</p> }
-    if game.outcome is some(outcome) and game.week is some(week) {
+    if shown.outcome is some(outcome) and game.week is some(week) {
       <Epilogue outcome={outcome} duets={week.duets()}/>
     }
     <div class="row">

@@ -1,11 +1,11 @@
 // Where the player speaks for the trumpet, and is told how it came across.
 import ../rules/advice { contour_of }
-import ../rules/examples { example_of }
 import ../rules/feelings { sense_of }
 import ../rules/phrase { Phrase }
 import ../rules/reading { Reading }
 import ../state/game
 import ../state/pen
+import ../state/shown
 import ./curve { Thumbnail }
 import ./stave { Stave }
 import ./words
@@ -35,7 +35,7 @@ pub view Desk() {
 }
 
 view Verdict() {
-  live heard = pen.forming else game.latest_heard
+  live heard = pen.forming else shown.latest_heard
 
   <p class="verdict" role="status">
     if @heard is some(heard) {
@@ -44,7 +44,7 @@ view Verdict() {
       </span>
       <strong data-tone={heard.sense.name}>
         {words.name_of(heard.sense)}
-        if game.so_far.baggage.worn.has(heard.sense) { " (worn)" }
+        if shown.worn.has(heard.sense) { " (worn)" }
       </strong>
       <span>" because {words.reason_for(heard)}."</span>
     } else {
@@ -55,11 +55,11 @@ view Verdict() {
 
 // A button that waits is only `aria-disabled`, so that it keeps the keyboard's focus.
 view Example(kind: Reading) {
-  live example = example_of(kind, game.begun)
-  live played = if kind == :imitation { game.his_share } else { 1.0 }
+  live example = shown.example_of(kind)
+  live played = if kind == :imitation { shown.his_line?.played else 0.0 } else { 1.0 }
 
   // An imitation is only worn as sympathy, which is how he takes it once he has warmed.
-  live is_worn = game.so_far.baggage.worn.has(sense_of(kind, :fond))
+  live is_worn = shown.worn.has(sense_of(kind, :fond))
 
   (title, how) = recipe(kind, @example)
 

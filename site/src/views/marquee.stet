@@ -1,5 +1,6 @@
 // Says which night of the week it is, and if the week isn't being saved.
 import ../state/game
+import ../state/shown
 
 pub view Marquee() {
   <div class="marquee">
@@ -7,7 +8,7 @@ pub view Marquee() {
       <p id="unsaved" role="alert">"This week isn't being saved."</p>
     }
     <p id="night" role="status">
-      if game.epilogue is none {
+      if shown.epilogue is none {
         <b>{game.night.title}</b>": {game.night.topic.title}"
       } else {
         <b>"Saturday morning"</b>

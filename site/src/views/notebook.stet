@@ -1,16 +1,15 @@
 // What the trombone feels and remembers, and a record of what's been said.
 import ../rules/feelings { Feeling, Feelings, Sense, full }
-import ../rules/quarrel { Quarrel, Turn, most_turns, what_was_said }
+import ../rules/quarrel { Sore, Turn, most_turns, what_was_said }
+import ../state/shown
 import ./curve { Thumbnail }
 import ./words
 
-// `begun` is a turn behind `so_far` until the first note of his answer, and whatever he throws back
-// waits for that.
-pub view Notebook(so_far: Quarrel, begun: Quarrel, is_sulking: Bool) {
-  <aside class="notebook" class.over={so_far.ending is not none}>
-    <Temperament felt={so_far.feelings()} worn={so_far.baggage.worn} is_sulking={is_sulking}/>
-    <Sores so_far={so_far} begun={begun}/>
-    <Record turns={so_far.turns} answered={begun.turns.size}/>
+pub view Notebook() {
+  <aside class="notebook" class.over={shown.has_had_the_last_reply}>
+    <Temperament felt={shown.feelings} worn={shown.worn} is_sulking={shown.is_sulking}/>
+    <Sores sores={shown.sores} raised={shown.raised_sore} turns={shown.turns}/>
+    <Record turns={shown.turns}/>
   </aside>
 }
 
@@ -57,23 +56,16 @@ view Temperament(felt: Feelings, worn: List<Sense>, is_sulking: Bool) {
   </section>
 }
 
-view Sores(so_far: Quarrel, begun: Quarrel) {
-  live raised = if begun.turns.size == so_far.turns.size { so_far.raised_sore() } else { none }
-
-  // A subject that he's about to dredge up is neither sore already nor the reply that has just
-  // stung.
-  live listed = so_far.oldest_sores_first()
-    .filter(sore => begun.sores.has(sore) or sore == :turn(begun.turns.size))
-
+view Sores(sores: List<Sore>, raised: Sore?, turns: List<Turn>) {
   <section id="sores">
     <h3>"Sore subjects"</h3>
-    if @listed.is_empty() {
+    if sores.is_empty() {
       <p>"None at the moment. But he forgets nothing."</p>
     } else {
       <ul>
-        for sore in @listed key sore.title() {
-          (phrase, heard) = what_was_said(sore, so_far.turns)
-          <li data-tone={heard.sense.name} class.raised={@raised == sore}>
+        for sore in sores key sore.title() {
+          (phrase, heard) = what_was_said(sore, turns)
+          <li data-tone={heard.sense.name} class.raised={raised == sore}>
             {sore.title()}
             <Thumbnail shape={phrase}/>
           </li>
@@ -86,7 +78,7 @@ view Sores(so_far: Quarrel, begun: Quarrel) {
   </section>
 }
 
-view Record(turns: List<Turn>, answered: Size) {
+view Record(turns: List<Turn>) {
   <section id="record">
     <h3>"Your replies " <small>"{most_turns - turns.size} left before midnight"</small></h3>
     if turns.is_empty() { <p>"You haven't made a sound yet."</p> }
@@ -97,7 +89,7 @@ view Record(turns: List<Turn>, answered: Size) {
           <div>
             <b>"{i + 1}. {words.name_of(turn.heard.sense)}"</b>
             <small>{words.consequences(turn)}</small>
-            if i < answered and turn.recalls is some(sore) {
+            if turn.recalls is some(sore) {
               <i>"He threw back {sore.title()} ({words.outline(turn.reply)})"</i>
             }
           </div>

@@ -1,6 +1,7 @@
 import test_tabs { BrowserTab, becomes_true, css, wait }
 import ../helpers { Silence, draw, gauges, open_quarrel, open_week, press, reply }
 import ../rules/helpers as quarrels { button, week_of }
+import ../rules/quarrel { Quarrel }
 import ../sound/speaker { Speaker }
 
 with test_tabs, Speaker = Silence {}

@@ -1,9 +1,9 @@
 // The sheet of music paper that the player draws on.
-import ../rules/advice { advice_on }
 import ../rules/phrase { top_pitch }
 import ../rules/stroke { Dot }
 import ../state/game
 import ../state/pen { Sketch }
+import ../state/shown
 import ./curve { Curve, Frame }
 import ./words
 
@@ -28,7 +28,7 @@ fn prompt() -> Text {
     return "He's still playing. You can cut in, but he won't like it."
   }
 
-  if game.so_far.raised_sore() is some(sore) {
+  if shown.raised_sore is some(sore) {
     whose = if sore is :turn(_) { "your own " } else { "" }
     return "That was {whose}{sore.title()}, thrown back at you."
   }
@@ -52,9 +52,9 @@ pub view Stave() {
       on.pointercancel={pen.cancel(event.id)}
     >
       <path class="rules" d="M0 60H1000M0 100H1000M0 140H1000M0 180H1000M0 220H1000"/>
-      if game.his_share > 0.0 {
-        <g class="his" class.thrown={game.so_far.raised_sore() is not none}>
-          <Curve shape={game.so_far.his_phrase()} frame={his_place} played={game.his_share}/>
+      if shown.his_line is some(line) {
+        <g class="his" class.thrown={shown.raised_sore is not none}>
+          <Curve shape={line.shape} frame={his_place} played={line.played}/>
         </g>
       }
       if pen.sketch is some(sketch) { <Ink sketch={sketch}/> }
@@ -66,9 +66,7 @@ pub view Stave() {
     <div class="margin">
       if pen.sketch is none { <p class="prompt">{prompt()}</p> }
       <p class="advice" role="status">
-        if game.can_reply and advice_on(game.so_far) is some(advice) {
-          {words.how_to_mend(advice, pen.pace)}
-        }
+        if shown.advice is some(advice) { {words.how_to_mend(advice, pen.pace)} }
       </p>
     </div>
   </div>
