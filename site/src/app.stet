@@ -66,7 +66,7 @@ view Page() {
       } else {
         <Notebook/>
       }
-      if not game.diary.is_empty() { <Diary/> }
+      <Diary/>
     </main>
     <dialog.ConfirmDialog/>
     <toasts.ToastList/>

@@ -2,7 +2,6 @@
 import ../rules/feelings { Mood }
 import ../show/finale { door_slams }
 import ../show/part { Breath, Player }
-import ../state/game
 import ../state/pen
 import ../state/playback
 import ../state/shown
@@ -39,7 +38,7 @@ view Evening() {
     <Door
       opening={if shown.ending == :slam { blocking.door_opening(playback.millis) } else { 0.0 }}
     />
-    <Evidence topic={game.so_far.topic}/>
+    <Evidence topic={shown.topic}/>
     if shown.ending == :duet { <Limelight/> }
     if shown.ending == :sulk {
       <rect class="lighting" width="960" height="380" fill="#0a0f33a8"/>

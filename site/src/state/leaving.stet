@@ -3,6 +3,7 @@ import router
 import widgets/dialog
 import ../rules/topics { Topic }
 import ./game
+import ./own_week
 import ./pen
 import ./saving
 
@@ -68,7 +69,7 @@ pub fn may_replace_the_week() -> Bool {
 
 // Only the browser can ask before a reload, or before the tab is closed.
 task guard_an_unsaved_week {
-  run while game.is_unsaved and game.is_at_risk
+  run while own_week.is_unsaved and game.is_at_risk
 
   await router.ask_before_leaving("This week isn't being saved. Leave it?")
 }

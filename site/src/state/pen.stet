@@ -6,6 +6,7 @@ import ../rules/stroke { Dot, Stroke }
 import ../show/part { Breath, improvised }
 import ../sound/speaker { Speaker }
 import ./game
+import ./replying
 
 pub data Sketch { pointer: Int, line: Stroke, cuts_in: Bool, began: F64, millis: F64 = 0.0 }
 
@@ -20,12 +21,12 @@ pub live drawn: Phrase? = if @sketch is some(held) and held.line.is_a_line() {
   none
 }
 
-pub live forming: Hearing? = @drawn.map(said => game.so_far.hear(said))
+pub live forming: Hearing? = @drawn.map(said => game.quarrel.hear(said))
 pub live breath: Breath? = @sketch.map(held => improvised(held.line.tip().pitch, held.millis))
 
 pub fn press(pointer: Int, dot: Dot, time: F64) {
-  if @sketch is not none or not game.can_reply { return }
-  @sketch = Sketch { pointer, line: Stroke(dot), cuts_in: game.would_cut_in, began: time }
+  if @sketch is not none or not replying.can_reply { return }
+  @sketch = Sketch { pointer, line: Stroke(dot), cuts_in: replying.would_cut_in, began: time }
 }
 
 pub fn move(pointer: Int, dot: Dot) {
@@ -36,7 +37,7 @@ pub fn lift(pointer: Int) {
   held = @sketch else return
   if held.pointer != pointer { return }
   if @drawn is some(said) {
-    game.say_drawn(Remark { phrase: said, cuts_in: held.cuts_in })
+    replying.say_drawn(Remark { phrase: said, cuts_in: held.cuts_in })
   }
 
   drop()

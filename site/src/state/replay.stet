@@ -8,12 +8,12 @@ import ./playback
 import ./shown
 
 pub live script: List<Subtitle> =
-  subtitles_of(game.so_far, earlier_nights: game.week?.nights else [])
+  subtitles_of(game.quarrel, earlier_nights: game.week?.nights else [])
 
 pub live position: Int = playback.scene.map(scene => scene.position()) else 0
 
 pub fn play_from(wanted: Int) {
-  var queue = scenes_of(game.so_far)
+  var queue = scenes_of(game.quarrel)
   for i, line in @script { queue[i].millis = time_to_read(queue[i], line) }
   game.watch()
   playback.perform(queue[wanted.clamp(0, queue.size - 1)..])

@@ -2,7 +2,7 @@
 import storage
 import ../rules/link
 import ../rules/week { Week }
-import ./game
+import ./own_week
 
 const key = "week"
 
@@ -16,7 +16,7 @@ pub live is_worth_keeping = @saved is some(kept) and kept.has_a_reply()
 // The week that the player has chosen to replace. It's remembered in case the first try fails.
 var given_up: Week? = none
 
-live other_tabs = storage.watch(key, on.outside_change: _ = game.catch_up())
+live other_tabs = storage.watch(key, on.outside_change: _ = own_week.catch_up())
 
 // Returns true if what's saved has changed. A tab that was frozen hasn't heard of that.
 pub fn read_again() -> Bool {

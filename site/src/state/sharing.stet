@@ -16,7 +16,7 @@ pub action copy_link() {
   (code, noun) = if game.week is some(week) {
     (link.encode_week(week.finished_nights()), "the finished nights")
   } else {
-    (link.encode(game.so_far), "this quarrel")
+    (link.encode(game.quarrel), "this quarrel")
   }
 
   if await Clipboard.write("{window.origin}{router.url.cut('#').0}#{code}") {
@@ -51,10 +51,10 @@ task open_link {
   // If "New quarrel" is still asking, this change of address would decline both questions.
   leaving.start_afresh.stop()
   if @offered is not none {
-    await until game.so_far.ending is none
+    await until game.quarrel.ending is none
   } else if await leaving.may_leave("Open the link") {
     if not is_on_the_stage(sent) { game.invite_to(sent) }
-    await until game.so_far.ending is none
+    await until game.quarrel.ending is none
   }
 
   // They've declined or moved on, so a reload shouldn't bring it back. Opening it again should.

@@ -7,6 +7,7 @@ import ../rules/feelings { Feelings, Sense }
 import ../rules/phrase { Phrase }
 import ../rules/quarrel { Ending, Hearing, Sore, Turn }
 import ../rules/reading { Reading }
+import ../rules/topics { Topic }
 import ../rules/week { Outcome }
 import ./game
 import ./playback
@@ -21,15 +22,15 @@ live replies_taken_in: Size = playback.scene?.replies else 0
 live replies_answered: Size = @replies_taken_in - (if @is_drawing_breath { 1 } else { 0 })
 
 // These two are private, since `taken_in` already holds the answer that he's about to give.
-live taken_in = game.so_far.rewound(@replies_taken_in)
-live answered = game.so_far.rewound(@replies_answered)
+live taken_in = game.quarrel.rewound(@replies_taken_in)
+live answered = game.quarrel.rewound(@replies_answered)
 
 // A phrase, and the share of it that has been played, from 0 to 1.
 pub data Line { shape: Phrase, played: F64 }
 
 // The trumpet's latest turn counts from when he begins to play it.
 live latest_turn: Turn? = if @is_remarking {
-  game.so_far.turns.get(@replies_taken_in)
+  game.quarrel.turns.get(@replies_taken_in)
 } else {
   @taken_in.turns.last()
 }
@@ -41,9 +42,11 @@ pub live trumpet_line: Line? = @latest_turn.map(turn => Line {
   played: if @is_remarking { playback.share_played } else { 1.0 },
 })
 
+pub live topic: Topic = @taken_in.topic
+pub live worn: List<Sense> = @taken_in.baggage.worn
+
 // What a reply does to him shows as soon as he has taken it in.
 pub live feelings: Feelings = @taken_in.feelings()
-pub live worn: List<Sense> = @taken_in.baggage.worn
 pub live has_had_the_last_reply = @taken_in.ending is not none
 
 // Anything that depends on his answer waits for its first note.

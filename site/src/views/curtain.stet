@@ -7,6 +7,7 @@ import ../rules/week { Outcome, night_after }
 import ../script/trombone_lines
 import ../state/game
 import ../state/leaving
+import ../state/own_week
 import ../state/replay
 import ../state/sharing
 import ../state/shown
@@ -46,19 +47,19 @@ fn why_he_sulks(whole: Quarrel) -> Text {
 pub view Curtain(ending: Ending) {
   var is_reading = false
 
-  live next = if game.week is none { none } else { night_after(game.night, game.so_far) }
+  live next = if game.week is none { none } else { night_after(game.night, game.quarrel) }
   live is_last_sent = game.bill is :sent_week(sent) and sent.night() == game.night
   live can_go_on = @next is not none and not @is_last_sent
 
-  (title, story) = summary(ending, game.so_far)
+  (title, story) = summary(ending, game.quarrel)
 
   <section class="curtain">
     <div role="status">
-      <small>"After {game.so_far.turns.size.with_noun("reply", "replies")}, it ends in"</small>
+      <small>"After {game.quarrel.turns.size.with_noun("reply", "replies")}, it ends in"</small>
       <h2>{title}</h2>
       <p>{story}</p>
     </div>
-    if @next is some(next) { <Forecast next={next} ended={game.so_far}/> }
+    if @next is some(next) { <Forecast next={next} ended={game.quarrel}/> }
     if @next is not none and @is_last_sent { <p>"That's as far as this link goes."</p> }
     if shown.outcome is some(outcome) and game.week is some(week) {
       <Epilogue outcome={outcome} duets={week.duets()}/>
@@ -74,12 +75,12 @@ pub view Curtain(ending: Ending) {
       <button on.click={@is_reading = true}>"Read the script"</button>
       <button on.click={sharing.copy_link()}>"Copy a link"</button>
       if game.week is none {
-        <button on.click={leaving.begin(game.so_far.topic)}>"Try it again"</button>
+        <button on.click={leaving.begin(game.quarrel.topic)}>"Try it again"</button>
       }
     </div>
   </section>
   if @is_reading {
-    <Script title={game.so_far.topic.title} lines={replay.script} on.close={@is_reading = false}/>
+    <Script title={game.quarrel.topic.title} lines={replay.script} on.close={@is_reading = false}/>
   }
 }
 
@@ -92,7 +93,7 @@ fn go_on() {
   if game.bill is :sent_week(_) {
     replay.play_night(Night.all[Int(game.night) + 1])
   } else {
-    game.next_night()
+    own_week.begin_next_night()
   }
 
   Window.scroll_into_view("top")
@@ -145,9 +146,9 @@ pub view Invitation() {
         <h2>"A week in the flat"</h2>
       } else {
         <small>"Someone has sent you a quarrel"</small>
-        <h2>{game.so_far.topic.title}</h2>
+        <h2>{game.quarrel.topic.title}</h2>
       }
-      <p>{game.so_far.topic.premise}</p>
+      <p>{game.quarrel.topic.premise}</p>
     </div>
     <div class="row">
       <button class="primary" on.click={watch()}>

@@ -3,8 +3,8 @@ import ../rules/advice { contour_of }
 import ../rules/feelings { sense_of }
 import ../rules/phrase { Phrase }
 import ../rules/reading { Reading }
-import ../state/game
 import ../state/pen
+import ../state/replying
 import ../state/shown
 import ./curve { Thumbnail }
 import ./stave { Stave }
@@ -69,8 +69,8 @@ view Example(kind: Reading) {
     data-tone={kind.name}
     aria-label={title}
     aria-describedby={if @is_worn { "worn-{kind.name}" } else { none }}
-    aria-disabled={not game.can_reply}
-    on.click={if pen.sketch is none { game.say_example(kind) }}
+    aria-disabled={not replying.can_reply}
+    on.click={if pen.sketch is none { replying.say_example(kind) }}
   >
     <Thumbnail shape={@example} played={@played}/>
     <span><b>{title}</b><small>{how}</small></span>

@@ -1,7 +1,7 @@
 // The nights of the week that are over, to replay or read.
 import ../rules/topics { Night }
 import ../script/subtitles { subtitles_of }
-import ../state/game
+import ../state/diary
 import ../state/pen
 import ../state/replay
 import ./cinema { Script }
@@ -13,6 +13,10 @@ fn watch(night: Night) {
 }
 
 pub view Diary() {
+  if not diary.nights.is_empty() { <Entries/> }
+}
+
+view Entries() {
   var open_at: Size? = none
 
   // A line that was left under the script would run out of breath, and be said.
@@ -24,7 +28,7 @@ pub view Diary() {
   <section id="diary" aria-label="Diary">
     <h3>"Diary"</h3>
     <ol>
-      for i, whole in game.diary key i {
+      for i, whole in diary.nights key i {
         night = Night.all[i]
         ending = whole.ending else continue
         <li>
@@ -39,10 +43,10 @@ pub view Diary() {
       }
     </ol>
   </section>
-  if @open_at is some(index) and game.diary.get(index) is some(whole) {
+  if @open_at is some(index) and diary.nights.get(index) is some(whole) {
     <Script
       title={whole.topic.title}
-      lines={subtitles_of(whole, earlier_nights: game.diary)}
+      lines={subtitles_of(whole, earlier_nights: diary.nights)}
       on.close={@open_at = none}
     />
   }

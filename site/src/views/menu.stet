@@ -1,7 +1,7 @@
 // The choice of what to quarrel about.
 import ../rules/topics { Topic }
-import ../state/game
 import ../state/leaving
+import ../state/own_week
 import ../state/saving
 import ./curve { Thumbnail }
 
@@ -9,12 +9,12 @@ action start_a_week() {
   skip if running
 
   if not await leaving.may_replace_the_week() { return }
-  game.begin_week()
+  own_week.begin()
   Window.scroll_into_view("top")
 }
 
 fn continue_the_week() {
-  game.continue_week()
+  own_week.resume()
   Window.scroll_into_view("top")
 }
 

@@ -1,8 +1,8 @@
 // The sheet of music paper that the player draws on.
 import ../rules/phrase { top_pitch }
 import ../rules/stroke { Dot }
-import ../state/game
 import ../state/pen { Sketch }
+import ../state/replying
 import ../state/shown
 import ./curve { Curve, Frame }
 import ./words
@@ -23,8 +23,8 @@ fn dot_under(event: PointerEvent) -> Dot {
 }
 
 fn prompt() -> Text {
-  if not game.can_reply { return "Listen…" }
-  if game.would_cut_in {
+  if not replying.can_reply { return "Listen…" }
+  if replying.would_cut_in {
     return "He's still playing. You can cut in, but he won't like it."
   }
 
