@@ -21,9 +21,13 @@ with Speaker = WebAudio {}
 
 // A quarrel that's under way, or a week that isn't saved, is never left or replaced by a link's
 // unless the player agreed.
-claim before game.leave() { not game.is_at_risk or dialog.confirm returned true }
+claim before game.leave() {
+  leaving.lost_by_leaving is none or dialog.confirm returned true
+}
 
-claim before game.invite_to(_) { not game.is_at_risk or dialog.confirm returned true }
+claim before game.invite_to(_) {
+  leaving.lost_by_leaving is none or dialog.confirm returned true
+}
 
 // Nor is a quarrel begun over one that the player has replied in, even if that one is over.
 claim before game.begin(_) {

@@ -4,9 +4,8 @@ import ../rules/topics { Night, Topic }
 import ../rules/week { Week }
 import ../show/scenes { scenes_of }
 import ./diary
+import ./leaving
 import ./playback
-import ./saving
-import ./shown
 
 pub type Screen = choosing | quarreling | invited | replaying
 
@@ -29,26 +28,11 @@ pub live quarrel: Quarrel = match @bill {
   :own_week(whole) | :sent_week(whole) => whole.nights[Int(@night)]
 }
 
-// Whether leaving would lose anything. A quarrel's last reply settles its ending, but the player
-// has yet to see that. A replay has been seen or was sent, so there's nothing in it to lose.
-pub live is_at_risk = match @bill {
-  :own_quarrel(only) =>
-    @screen == :quarreling and not only.turns.is_empty() and shown.ending is none
-  :own_week(own) => own.has_a_reply() and saving.saved != own
-  :sent_quarrel(_) | :sent_week(_) => false
-}
-
 pub fn begin(topic: Topic) {
-  insist_that_nothing_is_at_risk()
+  leaving.insist_that_nothing_has_to_be_left()
   @bill = :own_quarrel(Quarrel(topic))
   @screen = :quarreling
   playback.perform(scenes_of(@quarrel))
-}
-
-pub fn insist_that_nothing_is_at_risk() {
-  if @is_at_risk {
-    panic("a quarrel that's under way, or an unsaved week, has to be left first")
-  }
 }
 
 // Goes to where the player's week has got to, which is his last phrase or tonight's ending.

@@ -1,20 +1,22 @@
 // Takes the player's own week from night to night, and keeps it in step with the save.
 import ../rules/week { Week }
+import ./beginning
 import ./game
+import ./leaving
 import ./pen
 import ./saving
 
 pub live is_unsaved = game.bill is :own_week(own) and saving.saved != own
 
 pub fn begin() {
-  game.insist_that_nothing_is_at_risk()
+  leaving.insist_that_nothing_has_to_be_left()
   saving.give_up()
   saving.save(Week())
   game.take_up(Week())
 }
 
 pub fn resume() {
-  game.insist_that_nothing_is_at_risk()
+  leaving.insist_that_nothing_has_to_be_left()
   _ = saving.read_again()
   if saving.saved is some(own) { game.take_up(own) }
 }
@@ -37,6 +39,6 @@ pub fn catch_up() -> Bool {
   if not was_saved and not theirs.continues(own) { return false }
   pen.drop()
   game.take_up(theirs)
-  if theirs.tonight().turns.is_empty() { Window.scroll_into_view("top") }
+  if theirs.tonight().turns.is_empty() { beginning.show_the_stage() }
   true
 }

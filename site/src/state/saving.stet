@@ -11,7 +11,6 @@ var text: Text? = Storage.get(:local, key)
 
 pub live saved: Week? = if @text is some(written) { link.decode_week(written) } else { none }
 pub live is_unreadable = @text is not none and @saved is none
-pub live is_worth_keeping = @saved is some(kept) and kept.has_a_reply()
 
 // The week that the player has chosen to replace. It's remembered in case the first try fails.
 var given_up: Week? = none

@@ -52,7 +52,7 @@ task open_link {
   leaving.start_afresh.stop()
   if @offered is not none {
     await until game.quarrel.ending is none
-  } else if await leaving.may_leave("Open the link") {
+  } else if await leaving.may_take(:open_a_link) {
     if not is_on_the_stage(sent) { game.invite_to(sent) }
     await until game.quarrel.ending is none
   }

@@ -5,8 +5,8 @@ import ../rules/quarrel { Ending, Quarrel }
 import ../rules/topics { Night }
 import ../rules/week { Outcome, night_after }
 import ../script/trombone_lines
+import ../state/beginning
 import ../state/game
-import ../state/leaving
 import ../state/own_week
 import ../state/replay
 import ../state/sharing
@@ -68,14 +68,14 @@ pub view Curtain(ending: Ending) {
       if @can_go_on {
         <button class="primary" on.click={go_on()}>"Next night"</button>
       }
-      <button class.primary={not @can_go_on} on.click={watch()}>
+      <button class.primary={not @can_go_on} on.click={beginning.begin(:replay)}>
         <Icon name={icons.captions}/>
         "Replay with subtitles"
       </button>
       <button on.click={@is_reading = true}>"Read the script"</button>
       <button on.click={sharing.copy_link()}>"Copy a link"</button>
       if game.week is none {
-        <button on.click={leaving.begin(game.quarrel.topic)}>"Try it again"</button>
+        <button on.click={beginning.begin(:quarrel(game.quarrel.topic))}>"Try it again"</button>
       }
     </div>
   </section>
@@ -84,19 +84,15 @@ pub view Curtain(ending: Ending) {
   }
 }
 
-fn watch() {
-  replay.play_from(0)
-  Window.scroll_into_view("top")
-}
-
+// A week that was sent has been played already, so its next night is only watched.
 fn go_on() {
-  if game.bill is :sent_week(_) {
-    replay.play_night(Night.all[Int(game.night) + 1])
-  } else {
-    own_week.begin_next_night()
-  }
-
-  Window.scroll_into_view("top")
+  beginning.begin(
+    if game.bill is :sent_week(_) {
+      :replay_of(Night.all[Int(game.night) + 1])
+    } else {
+      :next_night
+    }
+  )
 }
 
 view Forecast(next: Quarrel, ended: Quarrel) {
@@ -151,7 +147,7 @@ pub view Invitation() {
       <p>{game.quarrel.topic.premise}</p>
     </div>
     <div class="row">
-      <button class="primary" on.click={watch()}>
+      <button class="primary" on.click={beginning.begin(:replay)}>
         <Icon name={icons.captions}/>
         "Watch with subtitles"
       </button>

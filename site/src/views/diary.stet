@@ -1,16 +1,11 @@
 // The nights of the week that are over, to replay or read.
 import ../rules/topics { Night }
 import ../script/subtitles { subtitles_of }
+import ../state/beginning
 import ../state/diary
 import ../state/pen
-import ../state/replay
 import ./cinema { Script }
 import ./words
-
-fn watch(night: Night) {
-  replay.play_night(night)
-  Window.scroll_into_view("top")
-}
 
 pub view Diary() {
   if not diary.nights.is_empty() { <Entries/> }
@@ -33,7 +28,11 @@ view Entries() {
         ending = whole.ending else continue
         <li>
           <p><small>{night.title}</small><b>{words.title_of(ending)}</b></p>
-          <button class="small" aria-label="Replay {night.title}" on.click={watch(night)}>
+          <button
+            class="small"
+            aria-label="Replay {night.title}"
+            on.click={beginning.begin(:replay_of(night))}
+          >
             "Replay"
           </button>
           <button class="small" aria-label="Read {night.title}" on.click={open_script(i)}>

@@ -1,22 +1,9 @@
 // The choice of what to quarrel about.
 import ../rules/topics { Topic }
-import ../state/leaving
+import ../state/beginning
 import ../state/own_week
 import ../state/saving
 import ./curve { Thumbnail }
-
-action start_a_week() {
-  skip if running
-
-  if not await leaving.may_replace_the_week() { return }
-  own_week.begin()
-  Window.scroll_into_view("top")
-}
-
-fn continue_the_week() {
-  own_week.resume()
-  Window.scroll_into_view("top")
-}
 
 pub view Menu() {
   <section class="menu">
@@ -24,7 +11,7 @@ pub view Menu() {
     <WeekOffer/>
     <div class="topics">
       for topic in Topic.all {
-        <button class="plain" aria-label={topic.title} on.click={leaving.begin(topic)}>
+        <button class="plain" aria-label={topic.title} on.click={beginning.begin(:quarrel(topic))}>
           <b>{topic.title}<Thumbnail shape={topics.grievance(topic)}/></b>
           <span>{topic.premise}</span>
           <small>"He starts out {topics.first_feelings(topic).mood().name}."</small>
@@ -47,9 +34,9 @@ view WeekOffer() {
     </div>
     <div class="row">
       if saving.saved is not none {
-        <button class="primary" on.click={continue_the_week()}>"Continue the week"</button>
+        <button class="primary" on.click={beginning.begin(:saved_week)}>"Continue the week"</button>
       }
-      <button class.primary={saving.saved is none} on.click={start_a_week()}>
+      <button class.primary={saving.saved is none} on.click={beginning.begin(:new_week)}>
         "Start a new week"
       </button>
     </div>
