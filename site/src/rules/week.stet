@@ -53,11 +53,13 @@ pub fn Week.say(edit self, remark: Remark) {
   @nights[@nights.size - 1].say(remark)
 }
 
-// How the next night will start, once this one has ended.
-pub fn night_after(night: Night, whole: Quarrel) -> Quarrel? {
+pub data NextNight { night: Night, start: Quarrel }
+
+// Which night is next and how it will start, once this one has ended.
+pub fn night_after(night: Night, whole: Quarrel) -> NextNight? {
   if whole.ending is none { return none }
   next = try Night.all.get(Int(night) + 1)
-  Quarrel(next.topic, baggage: baggage_after(night, whole))
+  NextNight { night: next, start: Quarrel(next.topic, baggage: baggage_after(night, whole)) }
 }
 
 // This does nothing until tonight has ended, or after Friday.
@@ -71,7 +73,7 @@ pub fn Week.begin_next_night(edit self) {
 
   claim every i, night in old @nights { @nights[i] == night }
 
-  if night_after(@night(), @tonight()) is some(next) { @nights.push(next) }
+  if night_after(@night(), @tonight()) is some(next) { @nights.push(next.start) }
 }
 
 pub fn Week.finished_nights(self) -> [Quarrel] {

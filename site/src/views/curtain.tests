@@ -1,10 +1,9 @@
 import test_tabs { BrowserTab, becomes_true, css, open_tab }
 import ../helpers { gauges, open_quarrel, reply, stave }
-import ../rules/helpers as quarrels { dragged_out, played }
+import ../rules/helpers as quarrels { played }
 import ../rules/link
 import ../rules/quarrel { Quarrel }
 import ../rules/reading { Reading }
-import ../rules/topics { Topic }
 
 with test_tabs
 
@@ -101,25 +100,6 @@ test "full hurt on the twelfth reply is put down to hurt, and not to midnight" {
   tab = at_the_ending_of(played(:solo, pleas + [Reading.question; 7] + [Reading.plea, :joke]))
   expect tab.count(css("#record li")) == 12 and mood(tab) == "Trombone is sulking"
   expect story(tab) == "That hurt too much. He'll be facing the wall until further notice."
-}
-
-test "any late ending's words agree with the gauges and the sore subjects" (
-  topic: Topic,
-  kinds: [Reading; 12],
-) {
-  whole = dragged_out(topic, kinds)
-  ending = whole.ending else panic("it's over by midnight")
-  is_midnight = ending == :sulk and whole.feelings().hurt < 12
-  shortfall = 12 - whole.feelings().warmth
-  told = summary(ending, whole).1.replace(",", "")
-  for i in 0..12 {
-    expect told.contains("no. {i + 1} ") == (is_midnight and whole.sores.has(:turn(i)))
-  }
-
-  expect told.contains("warmth") == (is_midnight and shortfall > 0)
-  expect told.contains("warmth") == told.contains("warmth was {shortfall} short")
-  expect (told.contains("warmth") or told.contains("still sore")) == is_midnight
-  expect told.starts_with("That hurt too much.") == (ending == :sulk and not is_midnight)
 }
 
 test "he isn't called sulking until the sulk is shown, by the ending or by a subtitle" {

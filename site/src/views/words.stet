@@ -1,9 +1,11 @@
-// The words with which the page describes a quarrel.
+// The words with which the page describes a quarrel, its ending and a week.
 import ../rules/advice { Advice, Contour }
-import ../rules/feelings { Feeling, Sense }
+import ../rules/feelings { Feeling, Sense, full }
 import ../rules/pace { Pace }
 import ../rules/phrase { Phrase }
-import ../rules/quarrel { Ending, Hearing, Turn }
+import ../rules/quarrel { Ending, Hearing, Quarrel, Turn }
+import ../rules/topics
+import ../rules/week { Outcome }
 
 pub table name_of(sense: Sense) -> Str {
   :question => "A question"
@@ -12,12 +14,6 @@ pub table name_of(sense: Sense) -> Str {
   :joke     => "A joke"
   :sympathy => "Imitation, as sympathy"
   :mockery  => "Imitation, as mockery"
-}
-
-pub table title_of(ending: Ending) -> Str {
-  :duet => "A duet"
-  :slam => "A slammed door"
-  :sulk => "A sulk"
 }
 
 pub fn reason_for(heard: Hearing) -> Text {
@@ -106,4 +102,59 @@ pub fn outline(shape: Phrase) -> Text {
 
 fn signed(number: Int) -> Text {
   if number < 0 { "−{-number}" } else { "+{number}" }
+}
+
+pub table title_of(ending: Ending) -> Str {
+  :duet => "A duet"
+  :slam => "A slammed door"
+  :sulk => "A sulk"
+}
+
+pub fn story_of(ending: Ending, whole: Quarrel) -> Text {
+  match ending {
+    :duet => "They've made up, and the tune is made of what you said to each other."
+    :slam => "His temper boiled over. He's staying with the tuba tonight."
+    :sulk => why_he_sulks(whole)
+  }
+}
+
+fn why_he_sulks(whole: Quarrel) -> Text {
+  felt = whole.feelings()
+  if felt.hurt == full {
+    return "That hurt too much. He'll be facing the wall until further notice."
+  }
+
+  var missing = List<Text>()
+  if felt.warmth < full {
+    missing.push("his warmth was {full - felt.warmth} short of a duet")
+  }
+
+  var sores = whole.oldest_sores_first().map(sore => sore.title())
+  if sores.pop() is some(last) {
+    subject = if sores.is_empty() { "{last} was" } else { "{sores.join(", ")} and {last} were" }
+    missing.push("{subject} still sore")
+  }
+
+  "Midnight came, and {missing.join(", and ")}. He says that it's fine."
+}
+
+pub fn what_he_brings(next: Quarrel, worn_before: [Sense]) -> List<Text> {
+  var items = List<Text>()
+  for feeling in Feeling.all {
+    extra = next.first_feelings().level(feeling) - topics.first_feelings(next.topic).level(feeling)
+    if extra > 0 { items.push("{extra} more {feeling.name}") }
+  }
+
+  for grudge in next.sores { items.push("A grudge: {grudge.title()}") }
+  for tone in next.baggage.worn { items.push("Worn out: {tone_name(tone)}") }
+  for tone in worn_before {
+    if not next.baggage.worn.has(tone) { items.push("Fresh again: {tone_name(tone)}") }
+  }
+
+  items
+}
+
+pub table headline(outcome: Outcome) -> Str {
+  :renews_the_lease       => "He renews the lease"
+  :moves_in_with_the_tuba => "He moves in with the tuba"
 }

@@ -1,7 +1,8 @@
 import ../rules/advice { advice_on }
-import ../rules/helpers { Move }
+import ../rules/helpers { Move, dragged_out }
 import ../rules/phrase { through }
 import ../rules/quarrel { Quarrel, Remark }
+import ../rules/reading { Reading }
 import ../rules/topics { Topic }
 
 // What someone would draw who took these words as they stand, and knew nothing of the switch. Each
@@ -33,4 +34,23 @@ test "doing just what the advice says mends any throwback, at either pace" (
       expect next.turns.last()?.mends == so_far.raised_sore()
     }
   }
+}
+
+test "any late ending's words agree with the gauges and the sore subjects" (
+  topic: Topic,
+  kinds: [Reading; 12],
+) {
+  whole = dragged_out(topic, kinds)
+  ending = whole.ending else panic("it's over by midnight")
+  is_midnight = ending == :sulk and whole.feelings().hurt < 12
+  shortfall = 12 - whole.feelings().warmth
+  told = story_of(ending, whole).replace(",", "")
+  for i in 0..12 {
+    expect told.contains("no. {i + 1} ") == (is_midnight and whole.sores.has(:turn(i)))
+  }
+
+  expect told.contains("warmth") == (is_midnight and shortfall > 0)
+  expect told.contains("warmth") == told.contains("warmth was {shortfall} short")
+  expect (told.contains("warmth") or told.contains("still sore")) == is_midnight
+  expect told.starts_with("That hurt too much.") == (ending == :sulk and not is_midnight)
 }
