@@ -10,9 +10,10 @@ import ./state/pen
 import ./state/saving
 import ./state/shown
 import ./views/cinema { Cinema }
-import ./views/curtain { Curtain, Invitation }
 import ./views/desk { Desk }
 import ./views/diary { Diary }
+import ./views/ending { TheEnd }
+import ./views/invitation { Invitation }
 import ./views/marquee { Marquee }
 import ./views/menu { Menu, Program }
 import ./views/notebook { Notebook }
@@ -59,7 +60,7 @@ view Page() {
           :invited => <Invitation/>
           :replaying => <Cinema/>
           :quarreling => if shown.ending is some(ending) {
-            <Curtain ending={ending}/>
+            <TheEnd ending={ending}/>
           } else {
             <Desk/>
           }
