@@ -1,4 +1,5 @@
 @import "stet/look";
+@import "./sideways.css";
 
 @palette { color: #f2b843; gray: warm }
 
@@ -70,17 +71,6 @@ main { display: grid; grid-template-columns: minmax(0, 1fr); gap: 0.9rem }
 
 @media (width >= 960px) {
   main { grid-template-columns: minmax(0, 1fr) 20.5rem; min-height: 35rem }
-}
-
-/* On a phone held sideways, the picture moves aside. Several views' sheets have this query too. */
-@media (560px <= width < 960px) and (height < 500px) {
-  .masthead { min-height: 3.25rem }
-  .masthead h1 { font-size: 3.2vw }
-  .theater { grid-template-columns: minmax(0, 2fr) minmax(0, 3fr); align-items: start }
-  .proscenium { position: sticky; top: 0.5rem }
-
-  /* This is what's left of the window below the masthead. */
-  main { --room: calc(100svh - 3.6rem) }
 }
 
 .curve { fill: none; stroke: currentColor; stroke-linecap: round; stroke-linejoin: round }

@@ -19,10 +19,3 @@
 
 .script { display: grid; gap: 0.8rem; margin-top: 1rem }
 .script [data-speaker=trombone] { padding-inline-start: 2rem }
-
-/* Held sideways, the buttons fit too, so that focusing one can't scroll the subtitle away. */
-@media (560px <= width < 960px) and (height < 500px) {
-  .cinema { min-height: min(19rem, var(--room)); padding: 0.6rem }
-  .subtitle { padding-block: 0.4rem }
-  .subtitle p { font-size: 1.3rem }
-}

@@ -1,10 +1,17 @@
-.desk { display: grid; gap: 0.6rem; container-type: inline-size }
+.desk {
+  /* sideways.css fits the stave below the verdict by these two. */
+  --desk-gap: 0.6rem;
+  --two-line-verdict-height: 3rem;
+  display: grid;
+  gap: var(--desk-gap);
+  container-type: inline-size;
+}
 
 /* The verdict's height doesn't follow its words, so that the stave never moves under the pointer. */
 .verdict { align-content: center; height: 2rem; text-align: center; color: var(--muted-foreground) }
 
 @container (width < 700px) {
-  .verdict { height: 3rem; line-height: 1.3 }
+  .verdict { height: var(--two-line-verdict-height); line-height: 1.3 }
 }
 
 .verdict strong {
@@ -54,11 +61,4 @@ mark {
   button span { align-content: start }
 }
 
-/* The desk is as narrow as this on a phone held sideways too. */
-@media (width < 720px) or ((width < 960px) and (height < 500px)) {
-  .verdict { font-size: 0.85rem }
-  .examples { gap: 0.25rem; font-size: min(0.8rem, 3.3vw) }
-  button { padding-inline: 0; font-size: inherit }
-  small { font-size: 0.7rem }
-  mark { padding-inline: 0.25em; font-size: 0.8em }
-}
+/* The smaller type for a phone, whichever way it's held, is in sideways.css. */

@@ -12,8 +12,3 @@
 p { padding: 0.1em 0.7em; border-radius: 0.8em; background: var(--night) }
 b { color: var(--brass) }
 #unsaved { background: #ff8468; color: var(--ink); font-weight: bold }
-
-/* Held sideways, the picture is small, and has room below it. */
-@media (560px <= width < 960px) and (height < 500px) {
-  .marquee { position: static; margin-top: 0.4rem }
-}

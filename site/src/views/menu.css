@@ -39,6 +39,6 @@ aside h2 { font-size: 2rem; line-height: 1.1; text-align: start }
 aside h3 { margin-top: 1.5rem; color: var(--brass); font-size: 1.25rem }
 aside p { margin-top: 0.4rem }
 
-@media (width < 560px) or ((width < 960px) and (height < 500px)) {
+@media (width < 560px) {
   .topics { grid-template-columns: 1fr }
 }

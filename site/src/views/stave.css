@@ -32,9 +32,3 @@ svg :global(*) { vector-effect: non-scaling-stroke }
 
 .advice { max-width: none; color: #8c2a14; font-weight: bold }
 .breath { position: absolute; bottom: 0; height: 6px; background: #b9852a }
-
-/* Held sideways, it has to fit below the verdict, and its words have to fit on it. */
-@media (560px <= width < 960px) and (height < 500px) {
-  svg { max-height: calc(var(--room) - 3.6rem) }
-  .margin { font-size: min(1rem, 2.5vw, 5svh) }
-}
