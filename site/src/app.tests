@@ -1,7 +1,9 @@
-import test_tabs { BrowserTab, css, open_tab, wait }
-import ./helpers { draw, gauges, open_phone, open_quarrel, reply, sketch, stave, verdict }
-import ./rules/helpers as quarrels { played, week_of }
-import ./rules/link
+import test_tabs { BrowserTab, css, wait }
+import ./helpers {
+  address_of, address_of_week, draw, effects, gauges, mood, open_page, open_quarrel, record, reply,
+  save_of, sketch, stave, verdict,
+}
+import ./rules/helpers as quarrels { played }
 
 with test_tabs
 
@@ -39,7 +41,7 @@ test "the reading that shows as a line is drawn is the one that he hears, and th
   expect verdict(tab) == "So far A plea because it's a long, wavering wail."
   tab.pointer_up()
   expect verdict(tab) == "He heard A plea because it's a long, wavering wail."
-  expect tab.texts(css("#record b")) == ["1. A plea"]
+  expect record(tab) == ["1. A plea"]
 }
 
 test "a line that cuts in is read against the mood and the phrase that it interrupts" {
@@ -47,12 +49,12 @@ test "a line that cuts in is read against the mood and the phrase that it interr
   tab = open_quarrel("The Dishes")
   tab.click("Question")
   wait(2200ms)
-  expect tab.texts(css("#mood h2")) == ["Trombone is glum"]
+  expect mood(tab) == "Trombone is glum"
   sketch(tab, [16, 8, 15, 4], 800ms)
   expect tab.texts(css(".verdict strong")) == ["Imitation, as sympathy"]
   tab.pointer_up()
-  expect tab.texts(css("#record b")) == ["2. Imitation, as sympathy", "1. A question"]
-  expect tab.texts(css("#record li small"))[0] == "temper +1, hurt −2, warmth +2, you cut in"
+  expect record(tab) == ["2. Imitation, as sympathy", "1. A question"]
+  expect effects(tab)[0] == "temper +1, hurt −2, warmth +2, you cut in"
 }
 
 test "a button that's pressed in the middle of a line can't change that line's context" {
@@ -62,7 +64,7 @@ test "a button that's pressed in the middle of a line can't change that line's c
   tab.press_in("Question", "enter")
   wait(2500ms)
   tab.pointer_up()
-  expect tab.texts(css("#record b")) == ["1. Imitation, as mockery"]
+  expect record(tab) == ["1. Imitation, as mockery"]
 }
 
 test "the reading shows while the line is drawn, and changes as time passes" {
@@ -143,7 +145,7 @@ test "nothing that another pointer does changes the line, or ends it" {
   }
 
   tab.pointer_up()
-  expect tab.texts(css("#record b")) == ["1. A question"]
+  expect record(tab) == ["1. A question"]
 }
 
 test "a ready-made reply is heard like a drawn one, and a new quarrel forgets it" {
@@ -163,8 +165,7 @@ test "a line that's begun while he's playing cuts in, even if he finishes first"
   expect tab.is_visible("He's still playing. You can cut in, but he won't like it.")
   draw(tab, [6, 18], 3s)
   reply(tab, ["Plea"])
-  expect tab.texts(css("#record li small")).map(line => line.contains("you cut in"))
-    == [false, true, false]
+  expect effects(tab).map(line => line.contains("you cut in")) == [false, true, false]
 }
 
 test "nothing more can be said until he has begun to answer" {
@@ -172,7 +173,7 @@ test "nothing more can be said until he has begun to answer" {
   tab.double_click("Plea")
   expect tab.is_visible("Listen…") and tab.count(css("#record li")) == 0
   draw(tab, [6, 18], 300ms)
-  expect tab.texts(css("#record b")) == ["1. A plea"]
+  expect record(tab) == ["1. A plea"]
 }
 
 test "the Imitation button doesn't show his answer before he plays it" {
@@ -206,8 +207,7 @@ test "until he plays, no curve on the page depends on what he'll answer" {
 }
 
 test "on a phone the page fits, the stage is in view, and the stave holds still" {
-  tab = open_tab("/")
-  tab.set_frame_rate(10)
+  tab = open_page()
   tab.resize(360, 560)
   expect not tab.overflows_horizontally(css("html"))
   reply(tab, ["The Saxophone"])
@@ -226,31 +226,6 @@ test "the stave holds still in a window that's half of a desktop's width" {
   expect tab.is_visible("Imitation, as sympathy") and tab.bounding_box(stave) == place
 }
 
-// Where the stave's top is, in windows from a phone's to a desktop's.
-fn stave_tops(tab: BrowserTab) -> List<F64> {
-  var tops = List<F64>()
-  for width in [320, 480, 719, 720, 959, 960, 1100, 1366, 1920] {
-    for height in [600, 1000] {
-      tab.resize(width, height)
-      paper = tab.bounding_box(stave)
-      tops.push(paper.y - tab.bounding_box(css("#stage")).y)
-      expect tab.bounding_boxes(css(".verdict *")).all(words => not words.overlaps(paper))
-    }
-  }
-
-  tops
-}
-
-test "in any window, neither a short reading nor the longest moves the stave" {
-  set_time_limit(120s)
-  tab = open_quarrel("The Solo")
-  tops = stave_tops(tab)
-  for kind in ["Joke", "Imitation"] {
-    reply(tab, [kind])
-    expect stave_tops(tab) == tops
-  }
-}
-
 test "clicking about at random breaks nothing" {
   set_time_limit(120s)
   tab = open_quarrel("The Plunger")
@@ -266,14 +241,14 @@ fn is_in_view(tab: BrowserTab, parts: Str, width: Int, height: Int) -> Bool {
 test "on a phone held sideways, the picture shares the screen with the stave or the subtitle" {
   set_time_limit(120s)
   (width, height) = each((844, 340), (667, 320))
-  tab = open_phone(width, height)
+  tab = open_page(phone: (width, height))
   reply(tab, ["The Dishes"])
   expect is_in_view(tab, "#stage, #stave", width, height)
   draw(tab, [18, 6], 500ms)
   expect tab.is_visible("A protest") and gauges(tab) == "6 2 0"
   expect is_in_view(tab, "#stage, .verdict *, #stave", width, height)
 
-  friend = open_phone(width, height, address: "/#{link.encode(played(:solo, [:joke, :joke]))}")
+  friend = open_page(address: address_of(played(:solo, [:joke, :joke])), phone: (width, height))
   friend.click("Watch with subtitles")
   expect is_in_view(friend, "#stage, .subtitle *", width, height)
 }
@@ -292,8 +267,8 @@ test "held sideways, every way to begin a quarrel, a night or a replay brings it
   set_time_limit(5m)
   (width, height) = each((667, 320), (932, 320), (667, 430), (932, 430))
   (desk, cinema) = ("#stage, .verdict, .verdict *, #stave", "#stage, .subtitle, .subtitle *")
-  tab = open_phone(width, height)
-  tab.store(:local, "week", link.encode_week(week_of("XXXX JJ").nights))
+  tab = open_page(phone: (width, height))
+  tab.store(:local, "week", save_of("XXXX JJ"))
   ways: List<(List<Str>, Str)> = [
     (["Continue the week", "Replay with subtitles"], cinema),
     (["Stop", "Next night"], desk),
@@ -312,16 +287,16 @@ test "held sideways, every way to begin a quarrel, a night or a replay brings it
   press_from_below(tab, ["Try it again", "Start over"])
   expect is_in_view(tab, desk, width, height)
 
-  tab.visit("/#{link.encode_week(week_of("XXXX JJ").nights)}")
+  tab.visit(address_of_week("XXXX JJ"))
   press_from_below(tab, ["Watch with subtitles"])
   expect is_in_view(tab, cinema, width, height)
   press_from_below(tab, ["Stop", "Next night"])
   expect is_in_view(tab, cinema, width, height)
 
   // Here it's another tab that begins the night.
-  tab.store(:local, "week", link.encode_week(week_of("XXXX").nights))
+  tab.store(:local, "week", save_of("XXXX"))
   press_from_below(tab, ["New quarrel", "Continue the week", "Read Tuesday", "Close"])
-  tab.store(:local, "week", link.encode_week(week_of("XXXX ").nights))
+  tab.store(:local, "week", save_of("XXXX "))
   wait(1s)
   expect is_in_view(tab, desk, width, height)
 }

@@ -1,5 +1,7 @@
-import test_tabs { BrowserTab, css, open_blank_tab, open_tab, wait }
-import ./rules/helpers as quarrels { button }
+import test_tabs { BrowserTab, css, open_blank_tab, wait }
+import ./rules/helpers as quarrels { button, week_of }
+import ./rules/link
+import ./rules/quarrel { Quarrel }
 import ./show/part { Breath }
 import ./show/scenes { Scene }
 import ./sound/speaker { Speaker }
@@ -20,20 +22,43 @@ pub const solo_link = "/#solo-2100_trpnmkkkjjklnpqqponlkihfe-2000~kmoqsttttttsrq
   + "-1900_gijlmoponnmlkjihgfefgijkl-1100_kmoqsqomkmoqsqomkmoqsqomk"
   + "-2000_kmoqsttttttsrqponmlkkjjii-1000_gikmonlkilnqsqpnlortwusqo"
 
-pub fn open_quarrel(topic: Str) -> BrowserTab {
-  tab = open_tab("/")
-  tab.set_frame_rate(10)
-  tab.click(topic)
-  let_him_finish()
+pub fn address_of(whole: Quarrel) -> Text { "/#{link.encode(whole)}" }
+
+pub fn address_of_week(presses: Str) -> Text { "/#{save_of(presses)}" }
+
+// What a tab that made these presses would have saved.
+pub fn save_of(presses: Str) -> Text { link.encode_week(week_of(presses).nights) }
+
+// Every frame has to run, so a test that plays for long asks for few. A week has fewer still.
+pub fn open_page(
+  address: Str = "/",
+  browser: Str = "tab",
+  frame_rate: Int = 10,
+  phone: (Int, Int)? = none,
+) -> BrowserTab {
+  tab = open_blank_tab(browser: browser)
+  if phone is some((width, height)) {
+    tab.add_touch_screen()
+    tab.resize(width, height)
+  }
+
+  tab.visit(address)
+  tab.set_frame_rate(frame_rate)
   tab
 }
 
-pub fn open_phone(width: Int, height: Int, address: Str = "/") -> BrowserTab {
-  tab = open_blank_tab()
-  tab.add_touch_screen()
-  tab.resize(width, height)
-  tab.visit(address)
-  tab.set_frame_rate(10)
+pub fn open_quarrel(topic: Str, more_time: Bool = false) -> BrowserTab {
+  tab = open_page()
+  if more_time { tab.click("More time") }
+  reply(tab, [topic])
+  tab
+}
+
+// Starts a week, and goes on as `press` does.
+pub fn open_week(presses: Str, browser: Str = "tab") -> BrowserTab {
+  tab = open_page(browser: browser, frame_rate: 4)
+  reply(tab, ["Start a new week"])
+  press(tab, presses)
   tab
 }
 
@@ -67,15 +92,6 @@ pub fn reply(tab: BrowserTab, kinds: [Str]) {
   }
 }
 
-// Starts a week, and goes on as `press` does.
-pub fn open_week(presses: Str, browser: Str = "tab") -> BrowserTab {
-  tab = open_tab("/", browser: browser)
-  tab.set_frame_rate(4)
-  reply(tab, ["Start a new week"])
-  press(tab, presses)
-  tab
-}
-
 // The buttons go by their first letters, except that X is Protest. A space is "Next night".
 pub fn press(tab: BrowserTab, presses: Str) {
   for letter in presses.chars {
@@ -85,6 +101,22 @@ pub fn press(tab: BrowserTab, presses: Str) {
     let_him_finish()
   }
 }
+
+// Gives the address at which a friend would open it.
+pub fn copy_the_link(tab: BrowserTab) -> Text {
+  tab.click("Copy a link")
+  copied = tab.copied() else panic("nothing was copied")
+  "/#{copied.cut('#').1 else ""}"
+}
+
+// The latest reply comes first, here and in `effects`.
+pub fn record(tab: BrowserTab) -> List<Text> { tab.texts(css("#record b")) }
+
+pub fn effects(tab: BrowserTab) -> List<Text> { tab.texts(css("#record li small")) }
+
+pub fn sores(tab: BrowserTab) -> List<Text> { tab.texts(css("#sores li")) }
+
+pub fn mood(tab: BrowserTab) -> Text { tab.texts(css("#mood h2")).join("") }
 
 pub fn night(tab: BrowserTab) -> Text { tab.texts(css("#night")).join("") }
 

@@ -1,5 +1,5 @@
 import test_tabs { css }
-import ../helpers { draw, heights, let_him_finish, open_quarrel, reply, sketch }
+import ../helpers { draw, heights, let_him_finish, open_quarrel, record, reply, sketch }
 
 with test_tabs
 
@@ -30,7 +30,7 @@ test "at every turn, tracing the curve on the stave shows as an imitation, and i
     sketch(tab, notes, 1500ms)
     expect tab.texts(css(".verdict strong")) == ["Imitation, as sympathy"]
     tab.pointer_up()
-    expect tab.texts(css("#record b"))[0] == "{number}. Imitation, as sympathy"
+    expect record(tab)[0] == "{number}. Imitation, as sympathy"
     let_him_finish()
   }
 }

@@ -1,5 +1,5 @@
 import test_tabs { BrowserTab, css, wait }
-import ../helpers { Silence, draw, gauges, night, open_week, press }
+import ../helpers { Silence, draw, effects, gauges, night, open_week, press, sores }
 import ../sound/speaker { Speaker }
 
 with test_tabs, Speaker = Silence {}
@@ -7,8 +7,6 @@ with test_tabs, Speaker = Silence {}
 fn forecast(tab: BrowserTab) -> List<Text> { tab.texts(css("#forecast li")) }
 
 fn picture(tab: BrowserTab) -> Text { tab.name_of(css("#stage")) }
-
-fn sores(tab: BrowserTab) -> List<Text> { tab.texts(css("#sores li")) }
 
 test "each night of a good week says which it is, and starts as the last one's ending said" {
   set_time_limit(120s)
@@ -80,7 +78,7 @@ test "a grudge is named by its night wherever it shows, and is played as it was 
   thrown = (Speaker.play.calls.last() else panic("silence")).args.scene.parts[0].shape
   expect thrown.swings() == [-18] and 250 <= thrown.millis <= 500
   press(tab, "I")
-  expect tab.texts(css("#record li small"))[0].ends_with("mended Tuesday's no. 1")
+  expect effects(tab)[0].ends_with("mended Tuesday's no. 1")
   press(tab, "JJJJJJJJJ")
   expect gauges(tab) == "0 2 12"
   expect tab.is_visible(

@@ -1,6 +1,7 @@
 import test_tabs { BrowserTab, css, open_tab, wait }
 import ../helpers {
-  gauges, let_him_finish, open_phone, open_quarrel, press, reply, sketch, solo_link,
+  copy_the_link, gauges, let_him_finish, open_page, open_quarrel, press, record, reply, sketch,
+  solo_link,
 }
 
 with test_tabs
@@ -9,8 +10,6 @@ const first_screen = "What is it this time?"
 const damaged = "That link doesn't hold a whole quarrel. It may have been cut short."
 
 fn is_asking(tab: BrowserTab) -> Bool { tab.is_visible("Leave this quarrel?") }
-
-fn record(tab: BrowserTab) -> List<Text> { tab.texts(css("#record b")) }
 
 test "New quarrel asks once there's a reply, and Escape keeps the quarrel" {
   tab = open_quarrel("The Solo")
@@ -166,7 +165,7 @@ fn script_and_link(tab: BrowserTab) -> (List<Text>, Text?) {
 
 test "a tap that's meant for Next line, or a double tap, doesn't erase a finished quarrel" {
   set_time_limit(120s)
-  tab = open_phone(390, 664)
+  tab = open_page(phone: (390, 664))
   reply(tab, ["The Solo", "Joke", "Joke"])
   before = script_and_link(tab)
   tab.click("Replay with subtitles")
@@ -208,8 +207,7 @@ test "Try it again asks at each ending of the player's own, and keeping is the d
 
 test "a quarrel that was sent is tried again without asking, and then it's the player's own" {
   set_time_limit(120s)
-  tab = open_tab(solo_link)
-  tab.set_frame_rate(10)
+  tab = open_page(address: solo_link)
   reply(tab, ["Watch with subtitles", "Stop", "Try it again"])
   expect gauges(tab) == "1 7 0" and record(tab) == []
   reply(tab, ["Joke", "Joke", "Try it again"])
@@ -219,8 +217,8 @@ test "a quarrel that was sent is tried again without asking, and then it's the p
 test "opening the link to one's own quarrel leaves it one's own" {
   set_time_limit(120s)
   tab = open_quarrel("The Solo")
-  reply(tab, ["Joke", "Joke", "Copy a link"])
-  tab.visit("/#{tab.copied()?.cut('#').1 else ""}")
+  reply(tab, ["Joke", "Joke"])
+  tab.visit(copy_the_link(tab))
   tab.click("Try it again")
   expect tab.is_visible("Try this quarrel again?")
 }

@@ -1,7 +1,7 @@
-import test_tabs { BrowserTab, css, open_blank_tab, open_tab, wait }
+import test_tabs { BrowserTab, css, open_tab, wait }
 import ../helpers {
-  Silence, draw, gauges, let_him_finish, night, open_quarrel, open_week, reply, sketch, stave,
-  verdict,
+  Silence, copy_the_link, draw, effects, gauges, let_him_finish, night, open_page, open_quarrel,
+  open_week, record, reply, sketch, stave, verdict,
 }
 import ../sound/speaker { Speaker }
 
@@ -10,16 +10,6 @@ with test_tabs, Speaker = Silence {}
 const more_time = "More time"
 const protest = "A protest because it's short and sharp."
 const plea = "A plea because it's slow, and doesn't lift at the end."
-
-fn open_with_more_time(topic: Str, is_on: Bool = true) -> BrowserTab {
-  tab = open_tab("/")
-  tab.set_frame_rate(10)
-  if is_on { tab.click(more_time) }
-  reply(tab, [topic])
-  tab
-}
-
-fn record(tab: BrowserTab) -> List<Text> { tab.texts(css("#record b")) }
 
 fn breath_left(tab: BrowserTab) -> F64 {
   tab.bounding_box(css(".breath")).width / tab.bounding_box(stave).width
@@ -33,7 +23,7 @@ test "with more time, a fall is still a protest after a second and a half" {
     (false, 1500ms, plea, "3 2 1"),
     (false, 2100ms, plea, "3 2 1"),
   )
-  tab = open_with_more_time("The Dishes", is_on: is_on)
+  tab = open_quarrel("The Dishes", more_time: is_on)
   draw(tab, [18, 6], time)
   expect verdict(tab) == "He heard {heard}" and gauges(tab) == levels
 }
@@ -44,14 +34,14 @@ test "with more time, a wiggle is a joke for five seconds" {
     (4500ms, "A joke because it's a quick wiggle.", "1 10 0"),
     (5500ms, "A plea because it's a long, wavering wail.", "1 6 1"),
   )
-  tab = open_with_more_time("The Solo")
+  tab = open_quarrel("The Solo", more_time: true)
   draw(tab, [10, 18, 10, 18, 10, 18, 10], time)
   expect verdict(tab) == "He heard {heard}" and gauges(tab) == levels
 }
 
 test "with more time, the reading as it's drawn, the breath bar and the breath all take twice as long" {
   set_time_limit(120s)
-  tab = open_with_more_time("The Dishes")
+  tab = open_quarrel("The Dishes", more_time: true)
   sketch(tab, [18, 6], 1500ms)
   expect verdict(tab) == "So far {protest}"
   wait(600ms)
@@ -79,7 +69,7 @@ test "his complaint takes as long as ever, and with more time its copy has to ta
     (false, 1300ms, "1. Imitation, as mockery", "7 2 0"),
     (false, 800ms, "1. Imitation, as mockery", "7 2 0"),
   )
-  tab = open_with_more_time("The Dishes", is_on: is_on)
+  tab = open_quarrel("The Dishes", more_time: is_on)
   expect Speaker.play.calls[0].args.scene.parts[0].shape.millis == 1600
   draw(tab, [7, 18, 7, 19], time)
   expect record(tab) == [heard] and gauges(tab) == levels
@@ -89,20 +79,19 @@ test "with more time, a quick throwback is copied within 1.8 seconds, and pleade
   set_time_limit(120s)
   (time, heard, levels) =
     each((1500ms, "3. Imitation, as sympathy", "2 6 4"), (2100ms, "3. A plea", "2 7 2"))
-  tab = open_with_more_time("The Solo")
+  tab = open_quarrel("The Solo", more_time: true)
   draw(tab, [22, 4], 500ms)
   draw(tab, [10, 19, 8], 2500ms)
   expect record(tab) == ["2. A plea", "1. A protest"] and gauges(tab) == "2 8 1"
   expect tab.is_visible("That was your own no. 1, thrown back at you.")
   draw(tab, [22, 4], time)
   expect record(tab)[0] == heard and gauges(tab) == levels
-  expect tab.texts(css("#record li small"))[0].ends_with("mended no. 1")
+  expect effects(tab)[0].ends_with("mended no. 1")
 }
 
 test "on a phone, a key flips the switch and drops the line, and it stays on for a week" {
   set_time_limit(120s)
-  tab = open_tab("/")
-  tab.set_frame_rate(10)
+  tab = open_page()
   tab.resize(320, 600)
   reply(tab, ["The Dishes"])
   expect not tab.is_checked(more_time) and not tab.overflows_horizontally(css("html, .masthead"))
@@ -127,10 +116,7 @@ test "on a phone, a key flips the switch and drops the line, and it stays on for
 
 test "in any window a finger can flip the switch, which takes no room from the stage or the stave" {
   set_time_limit(120s)
-  tab = open_blank_tab()
-  tab.add_touch_screen()
-  tab.visit("/")
-  tab.set_frame_rate(10)
+  tab = open_page(phone: (320, 600))
   reply(tab, ["The Dishes"])
   for width in [320, 360, 479, 480, 600, 720, 960, 1920] {
     tab.resize(width, 600)
@@ -148,7 +134,7 @@ test "in any window a finger can flip the switch, which takes no room from the s
 
 test "turning it off drops a line too, and changes the next line and no earlier one" {
   set_time_limit(120s)
-  tab = open_with_more_time("The Solo")
+  tab = open_quarrel("The Solo", more_time: true)
   draw(tab, [18, 6], 1500ms)
   sketch(tab, [18, 6], 5s)
   tab.press_in(more_time, "space")
@@ -161,13 +147,12 @@ test "turning it off drops a line too, and changes the next line and no earlier 
 
 test "with more time, he minds being cut in on as much as ever" {
   set_time_limit(120s)
-  tab = open_tab("/")
-  tab.set_frame_rate(10)
+  tab = open_page()
   tab.click(more_time)
   tab.click("The Dishes")
   wait(1s)
   draw(tab, [18, 6], 1500ms)
-  expect tab.texts(css("#record li small")) == ["temper +3, you cut in"]
+  expect effects(tab) == ["temper +3, you cut in"]
 }
 
 test "the buttons play the same week with the switch on" {
@@ -180,9 +165,10 @@ test "the buttons play the same week with the switch on" {
 
 test "a week that's drawn at both paces plays the same in another tab, reloaded and from its link" {
   set_time_limit(120s)
-  tab = open_with_more_time("Start a new week")
-  other = open_tab("/")
-  other.set_frame_rate(4)
+  tab = open_page()
+  tab.click(more_time)
+  reply(tab, ["Start a new week"])
+  other = open_page(frame_rate: 4)
   reply(other, ["Continue the week"])
   draw(tab, [18, 6], 1500ms)
   draw(tab, [6, 18], 9s)
@@ -195,8 +181,7 @@ test "a week that's drawn at both paces plays the same in another tab, reloaded 
   played = tab.texts(css(".notebook"))
   expect not other.is_checked(more_time) and other.texts(css(".notebook")) == played
 
-  tab.click("Copy a link")
-  friend = open_tab("/#{tab.copied()?.cut('#').1 else ""}", browser: "friend")
+  friend = open_tab(copy_the_link(tab), browser: "friend")
   if each(false, true) { friend.click(more_time) }
   friend.click("Watch with subtitles")
   friend.click("Stop")

@@ -1,6 +1,7 @@
 import test_tabs { BrowserTab, css, open_blank_tab, open_tab, role, wait }
 import ../helpers {
-  Silence, diary, gauges, let_him_finish, night, open_week, press, reply, sketch, solo_link, stave,
+  Silence, address_of_week, copy_the_link, diary, gauges, let_him_finish, night, open_page,
+  open_week, press, record, reply, save_of, sketch, solo_link, stave,
 }
 import ../rules/helpers as quarrels { week_of }
 import ../sound/speaker { Speaker }
@@ -10,8 +11,6 @@ with test_tabs, Speaker = Silence {}
 const topics = "What is it this time?"
 const unsaved = "This week isn't being saved."
 const unreadable = "The saved week can't be read. You can start a new one."
-
-fn record(tab: BrowserTab) -> List<Text> { tab.texts(css("#record b")) }
 
 fn reload_and_continue(tab: BrowserTab) {
   tab.reload()
@@ -138,9 +137,6 @@ test "two tabs take turns at one week" {
   expect night(first) == "Wednesday: The Solo" and diary(first) == ["A duet"]
 }
 
-// What a tab that made these presses would have saved.
-fn save_of(presses: Str) -> Text { link.encode_week(week_of(presses).nights) }
-
 test "a tab that missed another's replies catches up when it's used, and undoes none" {
   (mine, theirs, control) = each(("", "QI", "Protest"), ("XXXX", "XXXX IP", "Next night"))
   tab = open_week(mine)
@@ -203,8 +199,7 @@ test "with storage full it says so, plays on and asks before leaving, until a re
 }
 
 test "a week that was never saved is guarded at an ending, in a replay and at a reload" {
-  tab = open_tab("/")
-  tab.set_frame_rate(4)
+  tab = open_page(frame_rate: 4)
   tab.set_storage_full(true)
   reply(tab, ["Start a new week"])
   expect tab.is_visible(unsaved)
@@ -284,8 +279,7 @@ test "the longest week is saved, continued and sent whole" {
   tab = open_week(longest)
   reload_and_continue(tab)
   expect diary(tab) == ["A sulk"; 4] and tab.is_visible("He moves in with the tuba")
-  tab.click("Copy a link")
-  expect tab.copied()?.cut('#').1 == save_of(longest)
+  expect copy_the_link(tab) == address_of_week(longest)
 }
 
 test "clicking about at random in a week breaks nothing" {

@@ -1,6 +1,9 @@
-import test_tabs { BrowserTab, becomes_true, css, open_tab }
-import ../helpers { diary, draw, gauges, night, open_quarrel, open_week, press, reply, solo_link }
-import ../rules/helpers as quarrels { good_week, week_of }
+import test_tabs { becomes_true, css, open_tab }
+import ../helpers {
+  address_of_week, copy_the_link, diary, draw, gauges, night, open_page, open_quarrel, open_week,
+  reply, solo_link,
+}
+import ../rules/helpers as quarrels { good_week }
 
 with test_tabs
 
@@ -9,10 +12,8 @@ test "a friend who opens the link gets the same quarrel, and can then start thei
   mine = open_quarrel("The Solo")
   draw(mine, [10, 21, 7], 400ms)
   reply(mine, ["Question", "Joke"])
-  mine.click("Copy a link")
-  copied = mine.copied() else panic("nothing was copied")
 
-  theirs = open_tab("/#{copied.cut('#').1 else ""}", browser: "friend")
+  theirs = open_tab(copy_the_link(mine), browser: "friend")
   expect theirs.texts(css(".curtain h2")) == ["The Solo"]
   theirs.click("Watch with subtitles")
   expect theirs.is_visible("I saved you a seat, you know.")
@@ -27,8 +28,7 @@ test "a friend who opens the link gets the same quarrel, and can then start thei
 
 test "a link that has been sent still replays as it did" {
   set_time_limit(120s)
-  tab = open_tab(solo_link)
-  tab.set_frame_rate(10)
+  tab = open_page(address: solo_link)
   tab.click("Watch with subtitles")
   for levels in ["1 5 2", "2 4 3", "2 2 5", "1 2 8", "1 1 11", "0 1 12"] {
     for _ in 0..2 { tab.click("Next line") }
@@ -58,12 +58,6 @@ test "a broken link says so, and offers the usual choice" {
   tab = open_tab("/#solo-400_abc")
   expect tab.is_visible("That link doesn't hold a whole quarrel. It may have been cut short.")
   expect tab.is_visible("What is it this time?")
-}
-
-fn copy_the_link(tab: BrowserTab) -> Text {
-  tab.click("Copy a link")
-  copied = tab.copied() else panic("nothing was copied")
-  "/#{copied.cut('#').1 else ""}"
 }
 
 test "a friend watches the finished nights in order, and their own week is untouched" {
@@ -96,15 +90,10 @@ test "a friend watches the finished nights in order, and their own week is untou
   expect gauges(theirs) == "3 4 3"
 }
 
-fn open_sent(presses: Str) -> BrowserTab {
-  tab = open_tab("/#{link.encode_week(week_of(presses).nights)}")
-  tab.set_frame_rate(4)
-  tab
-}
-
 test "until a sent night's ending is shown, nothing on the page depends on how the week went" {
   set_time_limit(120s)
-  (good, bad) = (open_sent(good_week), open_sent("QIJPIQ IIJIP XX XX"))
+  good = open_page(address: address_of_week(good_week), frame_rate: 4)
+  bad = open_page(address: address_of_week("QIJPIQ IIJIP XX XX"), frame_rate: 4)
   for control in [
     "Watch with subtitles",
     "Stop",

@@ -1,6 +1,7 @@
 import test_tabs { BrowserTab, becomes_true, css, wait }
 import ../helpers {
-  draw, gauges, heights, open_phone, open_quarrel, open_week, press, reply, sketch, stave, verdict,
+  draw, effects, gauges, heights, mood, open_page, open_quarrel, open_week, record, reply, sketch,
+  sores, stave, verdict,
 }
 
 with test_tabs
@@ -15,8 +16,8 @@ fn caption(tab: BrowserTab, button: Str) -> Text {
 }
 
 fn expect_mended_by(tab: BrowserTab, latest: Str) {
-  expect tab.texts(css("#record b"))[0] == latest
-  expect tab.texts(css("#record li small"))[0].ends_with("mended no. 1")
+  expect record(tab)[0] == latest
+  expect effects(tab)[0].ends_with("mended no. 1")
 }
 
 fn after_four_pleas(topic: Str) -> BrowserTab {
@@ -37,17 +38,17 @@ test "when he angrily throws back a slow fall, the page names another plea, whic
 test "the same plea again is still mockery, and a tie in his feelings gets the same warning" {
   set_time_limit(120s)
   tab = after_four_pleas(each("The Plunger", "The Dishes"))
-  expect tab.texts(css("#mood h2")) == ["Trombone is cross"]
+  expect mood(tab) == "Trombone is cross"
   expect advice(tab) == "{warning} a slow rise, then a fall."
   draw(tab, [18, 6], 1500ms)
-  expect tab.texts(css("#record b"))[0] == "5. Imitation, as mockery"
-  expect tab.texts(css("#sores li")) == ["no. 1", "no. 5"] and advice(tab) == ""
+  expect record(tab)[0] == "5. Imitation, as mockery"
+  expect sores(tab) == ["no. 1", "no. 5"] and advice(tab) == ""
 }
 
 test "if he isn't angry, the advice is to plead or copy him" {
   set_time_limit(120s)
   tab = after_four_pleas("The Solo")
-  expect tab.texts(css("#mood h2")) == ["Trombone is glum"]
+  expect mood(tab) == "Trombone is glum"
   expect advice(tab) == "To mend it, plead, or copy him."
   draw(tab, [18, 6], 1500ms)
   expect_mended_by(tab, "5. Imitation, as sympathy")
@@ -57,7 +58,7 @@ test "if he angrily throws back a quick fall, there's no warning, and a slow one
   set_time_limit(120s)
   tab = open_quarrel("The Dishes")
   reply(tab, ["Protest", "Plea"])
-  expect tab.texts(css("#mood h2")) == ["Trombone is cross"] and advice(tab) == plead_only
+  expect mood(tab) == "Trombone is cross" and advice(tab) == plead_only
   draw(tab, [18, 6], 1500ms)
   expect_mended_by(tab, "3. A plea")
 }
@@ -94,13 +95,13 @@ test "with more time, the advice gives a plea's time and a copy's speed, and fol
   tab.click("More time")
   expect advice(tab) == with_more_time
   draw(tab, [18, 6], time)
-  expect tab.texts(css("#record b"))[0] == heard and gauges(tab) == levels
+  expect record(tab)[0] == heard and gauges(tab) == levels
   expect tab.has_text(css("#record"), "mended no. 1") == (time == 2200ms)
 }
 
 test "with more time, the plea that's named on a phone is given its time, and mends" {
   set_time_limit(120s)
-  tab = open_phone(320, 800)
+  tab = open_page(phone: (320, 800))
   reply(tab, ["The Plunger"])
   tab.click("More time")
   place = tab.bounding_box(stave)
@@ -113,6 +114,7 @@ test "with more time, the plea that's named on a phone is given its time, and me
 }
 
 // Where the stave and the buttons are below the stage, in windows from a phone's to a desktop's.
+// In each, the words above the stave and on it have to fit.
 fn layouts(tab: BrowserTab) -> List<(Int, F64, F64)> {
   var found = List<(Int, F64, F64)>()
   for width in [320, 360, 480, 719, 720, 959, 960, 1100, 1280, 1366, 1920] {
@@ -122,6 +124,7 @@ fn layouts(tab: BrowserTab) -> List<(Int, F64, F64)> {
       found += tab.bounding_boxes(css("#stave, .examples"))
         .map(box => (width, box.y - top, box.height))
       paper = tab.bounding_box(stave)
+      expect tab.bounding_boxes(css(".verdict *")).all(part => not part.overlaps(paper))
       words = tab.bounding_box(css(".margin"))
       expect words.y > paper.y + paper.height / 2.0
         and words.y + words.height < paper.y + paper.height
@@ -130,6 +133,16 @@ fn layouts(tab: BrowserTab) -> List<(Int, F64, F64)> {
   }
 
   found
+}
+
+test "in any window, neither a short reading nor the longest moves the stave" {
+  set_time_limit(120s)
+  tab = open_quarrel("The Solo")
+  at_first = layouts(tab)
+  for kind in ["Joke", "Imitation"] {
+    reply(tab, [kind])
+    expect layouts(tab) == at_first
+  }
 }
 
 test "in any window, the longest advice fits on the stave, and neither it nor a caption moves anything" {
@@ -232,8 +245,7 @@ test "a worn tone is marked on its button, as it's drawn and in the record, and 
   expect verdict(tab) == "So far A question (worn) because it ends on the way up."
   tab.pointer_up()
   expect gauges(tab) == "4 2 3"
-  expect tab.texts(css("#record li small"))
-    == ["temper −3, hurt +1, worn tone", "temper −1, warmth +1"]
+  expect effects(tab) == ["temper −3, hurt +1, worn tone", "temper −1, warmth +1"]
 }
 
 test "in any window, the marks of worn tones fit, and move nothing" {

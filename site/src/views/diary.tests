@@ -1,5 +1,7 @@
 import test_tabs { becomes_true, css, wait }
-import ../helpers { Silence, diary, gauges, let_him_finish, night, open_week, press, sketch }
+import ../helpers {
+  Silence, diary, gauges, let_him_finish, night, open_week, press, record, sketch, sores,
+}
 import ../sound/speaker { Speaker }
 
 with test_tabs, Speaker = Silence {}
@@ -42,7 +44,7 @@ test "a replay of an earlier night says which it is, and then tonight goes on wh
   let_him_finish()
   expect tab.texts(css("main")) == tonight
   press(tab, "I")
-  expect tab.texts(css("#sores li")) == ["Tuesday's no. 2"]
+  expect sores(tab) == ["Tuesday's no. 2"]
 }
 
 test "a replay that's begun at a later ending returns to that ending" {
@@ -71,8 +73,8 @@ test "in a short window, grudges and worn tones leave room for the record, above
   expect tab.count(css("#sores li")) == 6 and tab.count(css("#worn")) == 1 and diary(tab).size == 2
   for width in [960, 1366] {
     tab.resize(width, 600)
-    record = tab.bounding_box(css("#record ol"))
-    expect record.height > 100.0 and not record.overlaps(tab.bounding_box(css("#diary")))
+    list = tab.bounding_box(css("#record ol"))
+    expect list.height > 100.0 and not list.overlaps(tab.bounding_box(css("#diary")))
   }
 }
 
@@ -87,5 +89,5 @@ test "reading or replaying an earlier night drops the line that's being drawn" {
   tab.pointer_up()
   tab.click(way_back)
   let_him_finish()
-  expect tab.texts(css("#record b")) == ["1. Imitation, as sympathy"] and gauges(tab) == "3 5 2"
+  expect record(tab) == ["1. Imitation, as sympathy"] and gauges(tab) == "3 5 2"
 }

@@ -1,7 +1,6 @@
 import test_tabs { BrowserTab, becomes_true, css, open_tab }
-import ../helpers { gauges, open_quarrel, reply, stave }
+import ../helpers { address_of, gauges, mood, open_quarrel, reply, stave }
 import ../rules/helpers as quarrels { played }
-import ../rules/link
 import ../rules/quarrel { Quarrel }
 import ../rules/reading { Reading }
 
@@ -55,8 +54,6 @@ test "a sulk is put down to midnight, if time ran out" {
   expect tab.is_visible("A sulk") and tab.has_text(css(".curtain"), "Midnight came")
 }
 
-fn mood(tab: BrowserTab) -> Text { tab.texts(css("#mood h2")).join("") }
-
 fn story(tab: BrowserTab) -> Text { tab.texts(css(".curtain p")).join("") }
 
 test "if all was mended by midnight, he's sulking for want of warmth" {
@@ -80,7 +77,7 @@ test "if he had warmed fully by midnight, only the sore subject is blamed" {
 }
 
 fn at_the_ending_of(whole: Quarrel) -> BrowserTab {
-  tab = open_tab("/#{link.encode(whole)}")
+  tab = open_tab(address_of(whole))
   tab.click("Watch with subtitles")
   tab.click("Stop")
   tab

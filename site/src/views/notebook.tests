@@ -1,5 +1,7 @@
 import test_tabs { BrowserTab, becomes_true, css, wait }
-import ../helpers { Silence, draw, gauges, open_quarrel, open_week, press, reply }
+import ../helpers {
+  Silence, draw, effects, gauges, mood, open_quarrel, open_week, press, record, reply, sores,
+}
 import ../rules/helpers as quarrels { button, week_of }
 import ../rules/quarrel { Quarrel }
 import ../sound/speaker { Speaker }
@@ -8,18 +10,17 @@ with test_tabs, Speaker = Silence {}
 
 test "the gauges and the record follow each reply" {
   tab = open_quarrel("The Dishes")
-  expect tab.texts(css("#mood h2")) == ["Trombone is cross"] and gauges(tab) == "4 2 0"
+  expect mood(tab) == "Trombone is cross" and gauges(tab) == "4 2 0"
   expect tab.is_visible("You haven't made a sound yet.")
   expect tab.has_text(css("#mood"), "Copy him now, and it's mockery.")
   track = tab.bounding_box(css("[aria-label=temper]"))
   expect tab.bounding_box(css("[aria-label=temper] div")).width.is_near(track.width / 3.0, 1.0)
   reply(tab, ["Question", "Imitation", "Imitation"])
-  expect tab.texts(css("#mood h2")) == ["Trombone is thawing"] and gauges(tab) == "1 0 4"
+  expect mood(tab) == "Trombone is thawing" and gauges(tab) == "1 0 4"
   expect tab.has_text(css("#mood"), "Copy him now, and it's sympathy.")
   expect tab.texts(css("#record h3 small")) == ["9 left before midnight"]
-  expect tab.texts(css("#record b"))
-    == ["3. Imitation, as sympathy", "2. Imitation, as sympathy", "1. A question"]
-  expect tab.texts(css("#record li small")) == [
+  expect record(tab) == ["3. Imitation, as sympathy", "2. Imitation, as sympathy", "1. A question"]
+  expect effects(tab) == [
     "hurt −1, warmth +1, same tone again",
     "hurt −2, warmth +2",
     "temper −3, hurt +1, warmth +1",
@@ -29,7 +30,7 @@ test "the gauges and the record follow each reply" {
 test "a drawn protest becomes a sore subject, comes back with its intervals, and can be mended" {
   tab = open_quarrel("The Solo")
   draw(tab, [10, 21, 7], 400ms)
-  expect tab.texts(css("#sores li")) == ["no. 1"] and tab.count(css(".raised")) == 0
+  expect sores(tab) == ["no. 1"] and tab.count(css(".raised")) == 0
   reply(tab, ["Question"])
   expect tab.texts(css("#record i")) == ["He threw back no. 1 (+11 −14)"]
   expect tab.texts(css(".raised")) == ["no. 1"]
@@ -38,7 +39,7 @@ test "a drawn protest becomes a sore subject, comes back with its intervals, and
   expect drawn is not none and tab.attribute(css("#sores polyline"), "points") == drawn
   draw(tab, [18, 6], 1500ms)
   expect tab.count(css("#sores li")) == 0
-  expect tab.texts(css("#record li small"))[0] == "hurt −1, warmth +2, mended no. 1"
+  expect effects(tab)[0] == "hurt −1, warmth +2, mended no. 1"
 }
 
 test "a protest that cuts in on a sore subject leaves it sore, and adds another" {
@@ -48,8 +49,8 @@ test "a protest that cuts in on a sore subject leaves it sore, and adds another"
   tab.click("Plea")
   expect becomes_true(5s, () => tab.count(css("#stave .thrown")) == 1)
   reply(tab, ["Protest"])
-  expect tab.texts(css("#record li small"))[0] == "temper +3, you cut in"
-  expect tab.texts(css("#sores li")) == ["no. 1", "no. 3"]
+  expect effects(tab)[0] == "temper +3, you cut in"
+  expect sores(tab) == ["no. 1", "no. 3"]
 }
 
 fn has_begun(tab: BrowserTab) -> Bool { tab.count(css("#stave .his")) == 1 }
@@ -60,7 +61,7 @@ test "a throwback isn't marked or recorded until its first note" {
   reply(tab, ["Protest"])
   tab.click("Plea")
   while not has_begun(tab) {
-    expect tab.texts(css("#sores li")) == ["no. 1"] and tab.count(css(".raised")) == 0
+    expect sores(tab) == ["no. 1"] and tab.count(css(".raised")) == 0
     expect not tab.has_text(css("#record"), "He threw back")
     wait(100ms)
   }
@@ -78,7 +79,7 @@ test "a subject that he dredges up isn't listed until its first note" {
     wait(100ms)
   }
 
-  expect tab.texts(css("#sores li")) == ["no. 1"]
+  expect sores(tab) == ["no. 1"]
 }
 
 // Watches until he begins this answer, or just after. Before then the notes may say what a reply
@@ -89,11 +90,11 @@ fn watch_for_answer(tab: BrowserTab, whole: Quarrel, number: Size) {
     has_answered = taken_in.turns.size == number and tab.count(css("#trombone-balloon")) == 1
     answered = whole.rewound(if has_answered { number } else { number - 1 })
     thrown = answered.turns.filter_map(turn => turn.recalls)
-    sores = taken_in.oldest_sores_first()
+    listed = taken_in.oldest_sores_first()
       .filter(sore => sore is not :turn(index) or whole.turns[index].stings() or thrown.has(sore))
     marked = if answered == taken_in { answered.raised_sore() } else { none }
     expect tab.count(css("#record i")) == thrown.size
-    expect tab.texts(css("#sores li")) == sores.map(sore => sore.title())
+    expect sores(tab) == listed.map(sore => sore.title())
     expect tab.texts(css(".raised")).first() == marked?.title()
     if has_answered { return }
     wait(250ms)
