@@ -18,6 +18,8 @@ pub Silence is Speaker {
 
 pub const stave = css("#stave")
 
+pub const nothing_said = "Draw the trumpet's reply on the stave, or pick a ready-made one below."
+
 pub const solo_link = "/#solo-2100_trpnmkkkjjklnpqqponlkihfe-2000~kmoqsttttttsrqponmlkkjjii"
   + "-1900_gijlmoponnmlkjihgfefgijkl-1100_kmoqsqomkmoqsqomkmoqsqomk"
   + "-2000_kmoqsttttttsrqponmlkkjjii-1000_gikmonlkilnqsqpnlortwusqo"

@@ -13,6 +13,18 @@ pub fn played(topic: Topic, readings: [Reading], baggage: Baggage = Baggage {}) 
   so_far
 }
 
+// Plays as `played` does, but a reply that would end the quarrel before midnight is swapped for one
+// that doesn't, if there's any.
+pub fn dragged_out(topic: Topic, readings: [Reading; 12]) -> Quarrel {
+  var kept = List<Reading>()
+  for wanted in readings {
+    choices: List<Reading> = [wanted, :plea, :question, :imitation]
+    kept.push(choices.first_where(kind => played(topic, kept + [kind]).ending is none) else wanted)
+  }
+
+  played(topic, kept)
+}
+
 // Plays a week with the buttons, which go by their first letters, except that X is Protest. A space
 // is "Next night".
 pub fn week_of(presses: Str) -> Week {
@@ -38,17 +50,6 @@ pub table button(letter: Char) -> Reading {
 
 // Four duets.
 pub const good_week = "QIJPIQ IIJIP PQPJPJ QIIQIJQJ"
-
-// The same, but a reply that would end it before midnight is swapped for one that doesn't, if any.
-pub fn dragged_out(topic: Topic, readings: [Reading; 12]) -> Quarrel {
-  var kept = List<Reading>()
-  for wanted in readings {
-    choices: List<Reading> = [wanted, :plea, :question, :imitation]
-    kept.push(choices.first_where(kind => played(topic, kept + [kind]).ending is none) else wanted)
-  }
-
-  played(topic, kept)
-}
 
 // Lines drawn at random seldom imitate him or last long, so a game mixes in ready-made ones.
 pub type Line = ready_made(Reading) | drawn([Pitch; 6], Millis)

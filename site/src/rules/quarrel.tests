@@ -190,7 +190,13 @@ test "at each point of a quarrel, every kind of reply moves him as a plain model
   }
 }
 
-test "it does with worn tones too, which change nothing else about how a reply is heard" (
+test "the plain model holds once he has warmed, which a random quarrel seldom gets to" {
+  kinds: List<Reading> = [:question, :imitation, :plea, :imitation, :plea, :joke]
+  expect played(:saxophone, kinds[..4]).feelings().mood() == :thawing
+  expect_replies_follow_the_model(played(:saxophone, kinds[..each(4..=6)]))
+}
+
+test "the plain model holds with worn tones, which change nothing else about how a reply is heard" (
   topic: Topic,
   last_night: Ending?,
   worn: [Sense; 2],
@@ -203,20 +209,6 @@ test "it does with worn tones too, which change nothing else about how a reply i
   }
 }
 
-test "a worn tone calms him, and warms him only by mending" {
-  baggage = Baggage { last_night: :duet, grudges: [tuesdays(0)], worn: [:question, :plea] }
-  so_far = played(:plunger, [:question, :question, :plea], baggage: baggage)
-  expect so_far.first_feelings() == Feelings { temper: 8, hurt: 1, warmth: 2 }
-  expect so_far.turns[0].after == Feelings { temper: 5, hurt: 2, warmth: 2 }
-  expect so_far.turns[2].after == Feelings { temper: 2, hurt: 2, warmth: 3 }
-}
-
-test "it does once he has warmed too, which a random quarrel seldom gets to" {
-  kinds: List<Reading> = [:question, :imitation, :plea, :imitation, :plea, :joke]
-  expect played(:saxophone, kinds[..4]).feelings().mood() == :thawing
-  expect_replies_follow_the_model(played(:saxophone, kinds[..each(4..=6)]))
-}
-
 fn expect_replies_follow_the_model(so_far: Quarrel) {
   if so_far.ending is not none { return }
   for kind in Reading.all {
@@ -227,6 +219,14 @@ fn expect_replies_follow_the_model(so_far: Quarrel) {
       expect next.feelings() == plain_feelings_after(so_far, remark)
     }
   }
+}
+
+test "a worn tone calms him, and warms him only by mending" {
+  baggage = Baggage { last_night: :duet, grudges: [tuesdays(0)], worn: [:question, :plea] }
+  so_far = played(:plunger, [:question, :question, :plea], baggage: baggage)
+  expect so_far.first_feelings() == Feelings { temper: 8, hurt: 1, warmth: 2 }
+  expect so_far.turns[0].after == Feelings { temper: 5, hurt: 2, warmth: 2 }
+  expect so_far.turns[2].after == Feelings { temper: 2, hurt: 2, warmth: 3 }
 }
 
 // The page shows a rewound quarrel, and not the one that was played.
