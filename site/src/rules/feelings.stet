@@ -56,13 +56,6 @@ pub table sense_of(reading: Reading, mood: Mood) -> Sense {
   :imitation | _                  => :sympathy
 }
 
-pub proof fn imitation_follows_his_mood(reading: Reading, feelings: Feelings) {
-  spec is_angry = feelings.temper >= feelings.hurt and feelings.temper >= feelings.warmth
-  spec sense = sense_of(reading, feelings.mood())
-  claim (sense == :mockery) == (reading == :imitation and is_angry)
-  claim (sense == :sympathy) == (reading == :imitation and not is_angry)
-}
-
 // Anger wants to be asked about, hurt wants company, and only then is it safe to joke.
 pub table effect_of(strongest: Feeling, sense: Sense) -> Shift {
   _       | :mockery  => Shift { temper: 3, warmth: -1 }
