@@ -43,12 +43,12 @@ A phrase is what a line becomes once it's drawn. For every phrase and every quar
 - It hears a phrase as the right kind, always the same way in the same context, and tells mockery from sympathy by his mood.
 - It decides rightly what stings, what's sore, when he throws a phrase back and what mends it. A throwback keeps every interval.
 - It picks the right kind of advice, and following that mends the throwback.
-- Kindness never backfires, and a sting never helps.
+- A plea or sympathy that waits its turn never makes his feelings worse, and a sting never makes them better.
 - It ends a quarrel at the right moment, with the right ending.
-- "More time" doubles each limit on a line's time, apart from rounding, and changes none of its notes.
-- A week has the right nights, first feelings, worn tones and outcome, and a worn tone warms him only by mending. He keeps at most two grudges, and none after a duet. Each is a real, unmended reply, and he keeps the oldest first.
+- "More time" doubles each limit on a line's time, apart from rounding, and changes none of its notes. With it off, a line keeps its own time.
+- A week has the right nights, first feelings, worn tones and outcome, and a worn tone warms him only by mending. He keeps at most two grudges, and none after a duet. Each is a real, unmended reply, and he never drops an older one to keep a newer.
 - It lines up a quarrel's phrases in order, unchanged and with time to finish, and the synthesizer goes through each in the phrase's own time.
-- No button or link causes a loss that's listed under "Leaving and starting over" until you've agreed, and a save undoes no reply that this tab has read.
+- No button or link causes a loss that's listed under "Leaving and starting over" until you've agreed. Apart from that, a save undoes no reply that this tab has read.
 
 The proofs are about calls that return, and the last two also assume that a page runs as Stet's model of one says.
 
@@ -60,7 +60,7 @@ Every other rule is only tested, including some that the proofs rest on.
 
 - Drawing is only tested: timing a line, turning it into a phrase, and finding its rises and falls, with the same intervals wherever it's drawn.
 - So is all that the page shows, and when. That includes the advice's words, the reading as you draw, the ready-made replies, the subtitles and the layout. Only tests say that nothing panics.
-- So are how far each reply moves him, a worn tone's other effects, which sore subject he throws back, and its height and speed. The same goes for which shape the advice names when both would do, and for his second grudge being the second oldest.
+- So are how far each reply moves him, a worn tone's other effects, which sore subject he throws back, how far up or down he moves it, and that it keeps its speed. The same goes for which shape the advice names when both would do, and for his second grudge being the second oldest.
 - Searches with the buttons alone find all three endings for every topic, and a duet from every way that a night can start.
 - Only tests check when a quarrel is under way or a week unsaved, that nothing asks needlessly, that keeping changes nothing, and that a double tap doesn't agree.
 - Only tests check that saves and links read back and play the same, that tabs catch up, and what happens when storage is full or unreadable.
